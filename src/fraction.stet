@@ -1,0 +1,146 @@
+// Exact fractions that are 0 or more. They have no size limit, since the denominator of a course
+// total grows with each assignment that has a different number of points.
+import big { Nat }
+
+// A Fraction is kept in lowest terms, so `==` compares values and it can be a Map's key.
+pub type Fraction { pub readonly numerator: Nat, pub readonly denominator: Nat }
+  claim @denominator.value() > 0
+
+pub spec fn Fraction.top(self) -> Int { @numerator.value() }
+pub spec fn Fraction.bottom(self) -> Int { @denominator.value() }
+
+// Says whether this has the value top / bottom.
+pub spec fn Fraction.equals(self, top: Int, bottom: Int) -> Bool {
+  @top() * bottom == top * @bottom()
+}
+
+pub spec fn Fraction.reaches(self, other: Fraction) -> Bool {
+  @top() * other.bottom() >= other.top() * @bottom()
+}
+
+pub fn whole(number: Size) -> Fraction {
+  claim result.top() == number and result.bottom() == 1
+
+  Fraction { numerator: Nat.from_u64(u64(number)), denominator: Nat.from_u64(1) }
+}
+
+fn in_lowest_terms(take numerator: Nat, take denominator: Nat) -> Fraction {
+  proved require denominator.value() > 0
+  claim result.equals((old numerator).value(), (old denominator).value())
+
+  divisor = numerator.gcd(denominator)
+  if divisor.to_u64() == 1 { return Fraction { numerator, denominator } }
+  Fraction {
+    numerator: divide_evenly(numerator, divisor),
+    denominator: divide_evenly(denominator, divisor),
+  }
+}
+
+fn divide_evenly(number: Nat, divisor: Nat) -> Nat {
+  claim divisor.value() > 0 and result.value() * divisor.value() == number.value()
+
+  division = number.div_rem(divisor) else panic("a common divisor isn't 0")
+  if not division.remainder.is_zero() { panic("a common divisor leaves no remainder") }
+  division.quotient
+}
+
+pub fn Fraction.is_zero(self) -> Bool {
+  claim result == (@top() == 0)
+
+  @numerator.is_zero()
+}
+
+// Returns -1, 0 or 1, as this is less than, equal to or greater than `other`.
+pub fn Fraction.compare(self, other: Fraction) -> Int {
+  claim (result >= 0) == @reaches(other)
+  claim (result <= 0) == other.reaches(self)
+
+  @numerator.mul(other.denominator).compare(other.numerator.mul(@denominator))
+}
+
+pub fn Fraction.is_at_least(self, other: Fraction) -> Bool {
+  claim result == @reaches(other)
+
+  @compare(other) >= 0
+}
+
+pub fn Fraction.plus(self, other: Fraction) -> Fraction {
+  claim result.equals(@top() * other.bottom() + other.top() * @bottom(), @bottom() * other.bottom())
+
+  sum = @numerator.mul(other.denominator).add(other.numerator.mul(@denominator))
+  in_lowest_terms(sum, @denominator.mul(other.denominator))
+}
+
+// Returns none if `other` is larger.
+pub fn Fraction.minus(self, other: Fraction) -> Fraction? {
+  claim (result is not none) == @reaches(other)
+  claim if result is some(rest) {
+    rest.equals(@top() * other.bottom() - other.top() * @bottom(), @bottom() * other.bottom())
+  }
+
+  rest = try @numerator.mul(other.denominator).checked_sub(other.numerator.mul(@denominator))
+  in_lowest_terms(rest, @denominator.mul(other.denominator))
+}
+
+pub fn Fraction.times(self, other: Fraction) -> Fraction {
+  claim result.equals(@top() * other.top(), @bottom() * other.bottom())
+
+  in_lowest_terms(@numerator.mul(other.numerator), @denominator.mul(other.denominator))
+}
+
+// Returns none if `other` is 0.
+pub fn Fraction.divided_by(self, other: Fraction) -> Fraction? {
+  claim (result is none) == (other.top() == 0)
+  claim if result is some(quotient) {
+    quotient.equals(@top() * other.bottom(), @bottom() * other.top())
+  }
+
+  if other.is_zero() { return none }
+  in_lowest_terms(@numerator.mul(other.denominator), @denominator.mul(other.numerator))
+}
+
+pub fn sum(parts: [Fraction]) -> Fraction {
+  var total = whole(0)
+  for part in parts { total = total.plus(part) }
+  total
+}
+
+// Rounds down, so that a total just under a boundary never looks as if it had reached it.
+pub fn Fraction.to_decimal(self, places: Size) -> Text {
+  require places > 0
+
+  scaled =
+    @numerator.mul(power_of_ten(places)).div_rem(@denominator) else panic("a denominator isn't 0")
+  digits = scaled.quotient.decimal().pad_start(places + 1, '0')
+  "{digits[..digits.size - places]}.{digits[digits.size - places..]}"
+}
+
+fn power_of_ten(exponent: Size) -> Nat { Nat.from_u64(10).pow(exponent) }
+
+pub Fraction is Equal
+
+pub Fraction is Shown {
+  fn text(self) -> Text {
+    if @denominator.to_u64() == 1 { "{@numerator}" } else { "{@numerator}/{@denominator}" }
+  }
+}
+
+// Reads "7", "89.5" or "100/3". A number in JSON is read from its digits, and never as a float.
+pub Fraction is FromText {
+  is_number = true
+  misfit = "must be a number that's 0 or more, such as 7, 89.5 or \"100/3\""
+
+  fn read(text: Str) -> Fraction? {
+    (above, below) = text.cut('/')
+    number = try read_decimal(above)
+    if below is some(divisor) { number.divided_by(try read_decimal(divisor)) } else { number }
+  }
+}
+
+fn read_decimal(text: Str) -> Fraction? {
+  (units, after_point) = text.cut('.')
+  decimals = after_point else ""
+  denominator = power_of_ten(decimals.size)
+  if denominator.is_zero() { panic("a power of ten isn't 0") }
+  in_lowest_terms(try Nat.parse_decimal("{units}{decimals}"), denominator)
+}
