@@ -18,6 +18,10 @@ pub spec fn Fraction.reaches(self, other: Fraction) -> Bool {
   @top() * other.bottom() >= other.top() * @bottom()
 }
 
+pub proof fn reaching_is_transitive(high: Fraction, middle: Fraction, low: Fraction) {
+  claim if high.reaches(middle) and middle.reaches(low) { high.reaches(low) }
+}
+
 pub fn whole(number: Size) -> Fraction {
   claim result.top() == number and result.bottom() == 1
 

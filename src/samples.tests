@@ -1,0 +1,31 @@
+// Helpers that the tests of several modules share.
+import json
+import ./fraction { Fraction }
+import ./syllabus { Syllabus }
+
+pub fn number(text: Str) -> Fraction { Fraction.read(text) else panic("that's a number") }
+
+pub const syllabus_json = """
+  \{
+    "free_late_days": 2,
+    "late_penalty_per_day": 10,
+    "categories": [
+      \{"name": "homework", "weight": 60, "drop_lowest": 1, "takes_late_days": true, "assignments": [
+        \{"name": "hw1", "questions": \{"a": 5, "b": 5}},
+        \{"name": "hw2", "questions": \{"a": 10}},
+        \{"name": "project", "required": true, "questions": \{"a": 50}}
+      ]},
+      \{"name": "exams", "weight": 40, "minimums": \{"C": 50, "A": 80}, "assignments": [
+        \{"name": "final", "questions": \{"q1": 40, "q2": 40, "q3": 20}}
+      ]}
+    ],
+    "letters": [
+      \{"name": "A", "from": 90}, \{"name": "B", "from": 80}, \{"name": "C", "from": 70},
+      \{"name": "F", "from": 0}
+    ]
+  }
+  """
+
+pub fn sample_syllabus() -> Syllabus {
+  json.decode_strict<Syllabus>(syllabus_json) catch _ { panic("the sample is a syllabus") }
+}
