@@ -1,6 +1,7 @@
 // Helpers that the tests of several modules share.
 import json
 import ./fraction { Fraction }
+import ./marks { Student, Submission }
 import ./syllabus { Syllabus }
 
 pub fn number(text: Str) -> Fraction { Fraction.read(text) else panic("that's a number") }
@@ -28,4 +29,25 @@ pub const syllabus_json = """
 
 pub fn sample_syllabus() -> Syllabus {
   json.decode_strict<Syllabus>(syllabus_json) catch _ { panic("the sample is a syllabus") }
+}
+
+// A student with full marks in the sample course, all on time.
+pub fn perfect(name: Str) -> Student {
+  var student = Student { name, work: Map() }
+  for category in sample_syllabus().categories {
+    for assignment in category.assignments {
+      student.work[assignment.name] = Submission { marks: assignment.questions }
+    }
+  }
+
+  student
+}
+
+// Returns the student with one submission replaced by the one in this JSON.
+pub fn handing_in(take student: Student, assignment: Str, submission: Str) -> Student {
+  student.work[assignment] = json.decode_strict<Submission>(submission) catch _ {
+    panic("that's a submission")
+  }
+
+  student
 }
