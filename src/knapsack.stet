@@ -1,0 +1,113 @@
+// Picks one offer from each of several menus, within limits on late days and drops.
+//
+// Picking greedily goes wrong. The lowest percentage isn't always the best score to drop, a late
+// day is wasted on work that's then dropped, and very late work gains nothing from its first day.
+// So this keeps the best selection so far for each combination of late days, drops and size.
+import ./fraction { Fraction, whole }
+
+// What an offer costs and brings, or several together. A score is `gain / size`.
+pub data Tally { size: Fraction, gain: Fraction, late_days: Size = 0, drops: Size = 0 }
+
+pub data Offer<T: Owned> { item: T, tally: Tally }
+
+// Offers are frozen because many selections share each one.
+pub type Menu<T: Owned> = List<Frozen<Offer<T>>>
+
+pub data Selection<T: Owned> { offers: List<Frozen<Offer<T>>>, tally: Tally }
+
+pub data Limits { late_days: Size = 0, drops: Size = 0 }
+
+// The selection has one offer from each menu, and stays within the limits.
+pub spec fn is_allowed<T: Owned>(
+  selection: Selection<T>,
+  menus: [Menu<T>],
+  limits: Limits,
+) -> Bool {
+  selection.offers.size == menus.size
+    and (every at, menu in menus {
+      any offer in menu { identical(offer, selection.offers[at]) }
+    })
+    and selection.offers.sum(offer => offer.tally.late_days) == selection.tally.late_days
+    and selection.offers.sum(offer => offer.tally.drops) == selection.tally.drops
+    and selection.tally.late_days <= limits.late_days
+    and selection.tally.drops <= limits.drops
+}
+
+// Returns the selection with the most gain for each number of late days, number of drops and size.
+pub fn selections<T: Owned>(menus: [Menu<T>], limits: Limits) -> List<Selection<T>> {
+  claim every selection in result { is_allowed(selection, menus, limits) }
+
+  nothing = Selection<T> { offers: [], tally: Tally { size: whole(0), gain: whole(0) } }
+  var found: List<Selection<T>> = [nothing]
+  for at, menu in menus {
+    invariant every selection in found { is_allowed(selection, menus[..at], limits) }
+
+    var best = Map<(Size, Size, Fraction), Selection<T>>()
+    for selection in found {
+      invariant every _, longer in best { is_allowed(longer, menus[..at + 1], limits) }
+
+      for offer in menu {
+        invariant every _, longer in best { is_allowed(longer, menus[..at + 1], limits) }
+
+        tally = selection.tally.plus(offer.tally, limits) else continue
+        key = (tally.late_days, tally.drops, tally.size)
+        if best.get(key) is some(rival) and rival.tally.gain.is_at_least(tally.gain) { continue }
+        best[key] = Selection { offers: selection.offers + [offer], tally }
+      }
+    }
+
+    found = best.values()
+  }
+
+  found
+}
+
+// Returns none if the sum is over a limit.
+fn Tally.plus(self, other: Tally, limits: Limits) -> Tally? {
+  late_days = @late_days + other.late_days
+  drops = @drops + other.drops
+  if late_days > limits.late_days or drops > limits.drops { return none }
+  Tally { size: @size.plus(other.size), gain: @gain.plus(other.gain), late_days, drops }
+}
+
+// Returns the selection with the highest score for each number of late days. One whose size is 0
+// has no score, so it's never chosen.
+pub fn best_by_late_days<T: Owned>(menus: [Menu<T>], limits: Limits) -> List<Selection<T>> {
+  claim every selection in result { is_allowed(selection, menus, limits) }
+
+  var best = Map<Size, Selection<T>>()
+  for selection in selections(menus, limits) {
+    invariant every _, kept in best { is_allowed(kept, menus, limits) }
+
+    tally = selection.tally
+    if tally.size.is_zero() { continue }
+    if best.get(tally.late_days) is some(rival) and not tally.beats(rival.tally) { continue }
+    best[tally.late_days] = selection
+  }
+
+  best.values()
+}
+
+// Returns the selection with the highest score, or none if none has a score.
+pub fn best<T: Owned>(menus: [Menu<T>], limits: Limits) -> Selection<T>? {
+  claim if result is some(selection) { is_allowed(selection, menus, limits) }
+
+  var winner: Selection<T>? = none
+  for selection in best_by_late_days(menus, limits) {
+    if winner is some(rival) and not selection.tally.beats(rival.tally) { continue }
+    winner = selection
+  }
+
+  winner
+}
+
+pub fn Tally.score(self) -> Fraction {
+  @gain.divided_by(@size) else panic("only a tally with a size is asked for its score")
+}
+
+// Of two equal scores, the cheaper one wins, so that nothing is spent without a reason.
+fn Tally.beats(self, other: Tally) -> Bool {
+  order = @score().compare(other.score())
+  if order != 0 { return order > 0 }
+  (@late_days, @drops) < (other.late_days, other.drops)
+}
