@@ -1,0 +1,105 @@
+// Finds a student's best grade, choosing the drops and the late days together.
+import ./fraction { Fraction }
+import ./knapsack { Limits, Menu, Offer, Selection, Tally }
+import ./letters
+import ./sheet { Sheet, Work }
+import ./syllabus { Category, Syllabus }
+import ./treatments { Treatment, is_proper }
+
+pub data Grade {
+  total: Fraction,
+  rank: Size,  // the letter's place in the syllabus, where 0 is the best
+  categories: List<CategoryGrade>,
+}
+
+pub data CategoryGrade { score: Fraction, treatments: List<Treatment> }
+
+pub fn Grade.letter(self, rules: Syllabus) -> Str { rules.letters[@rank].name }
+
+// What holds of every grade that a student is given.
+pub spec fn keeps_the_rules(grade: Grade, rules: Syllabus, allowance: Int) -> Bool {
+  grade.categories.size == rules.categories.size
+    and (every at, category in rules.categories { drops_properly(grade.categories[at], category) })
+    and grade.categories.sum(part => late_days_spent(part)) <= allowance
+    and letters.is_best_earned(
+      rules,
+      grade.rank,
+      grade.total,
+      grade.categories.map(part => part.score),
+    )
+}
+
+spec fn drops_properly(part: CategoryGrade, category: Category) -> Bool {
+  part.treatments.size == category.assignments.size
+    and part.treatments.count(treatment => treatment.is_dropped) <= category.drop_lowest
+    and every at, assignment in category.assignments {
+      part.treatments[at].assignment == assignment.name
+        and not (assignment.required and part.treatments[at].is_dropped)
+    }
+}
+
+spec fn late_days_spent(part: CategoryGrade) -> Int {
+  part.treatments.sum(treatment => treatment.late_days_spent)
+}
+
+// The best total also has the best letter, since a category with a minimum takes no late days, and
+// so never competes with the others.
+pub fn grade(sheet: Sheet, rules: Syllabus, allowance: Size) -> Grade {
+  claim keeps_the_rules(result, rules, allowance)
+
+  menus = List.filled_by(rules.categories.size, at => {
+    category_menu(sheet.categories[at], rules.categories[at], rules, allowance)
+  })
+
+  best = knapsack.best(menus, Limits { late_days: allowance })
+    else panic("every category has points to earn, and some category has a weight")
+  categories = best.offers.map(offer => offer.item)
+  total = best.tally.score()
+  rank = letters.best_rank(rules, total, categories.map(part => part.score))
+  Grade { total, rank, categories }
+}
+
+// Lists the category's best grade for each number of late days that could be spent on it.
+fn category_menu(
+  works: [Work],
+  category: Category,
+  rules: Syllabus,
+  allowance: Size,
+) -> Menu<CategoryGrade> {
+  claim every offer in result {
+    drops_properly(offer.item, category) and offer.tally.late_days == late_days_spent(offer.item)
+  }
+
+  menus = List.filled_by(category.assignments.size, at => {
+    treatments.menu(works[at], category.assignments[at], category, rules, allowance)
+  })
+
+  limits = Limits { late_days: allowance, drops: category.drop_lowest }
+  knapsack.best_by_late_days(menus, limits).map(selection => category_offer(selection, category))
+}
+
+spec fn is_proper_selection(selection: Selection<Treatment>, category: Category) -> Bool {
+  selection.offers.size == category.assignments.size
+    and (every at, offer in selection.offers { is_proper(offer, category.assignments[at]) })
+    and selection.offers.sum(offer => offer.tally.late_days) == selection.tally.late_days
+    and selection.offers.sum(offer => offer.tally.drops) <= category.drop_lowest
+}
+
+fn category_offer(
+  selection: Selection<Treatment>,
+  category: Category,
+) -> Frozen<Offer<CategoryGrade>> {
+  proved require is_proper_selection(selection, category)
+  claim drops_properly(result.item, category)
+  claim result.tally.late_days == late_days_spent(result.item)
+
+  score = selection.tally.score()
+  item = CategoryGrade { score, treatments: selection.offers.map(offer => offer.item) }
+  tally = Tally {
+    size: category.weight,
+    gain: score.times(category.weight),
+    late_days: selection.tally.late_days,
+  }
+
+  Frozen.of(Offer { item, tally })
+}

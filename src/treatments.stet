@@ -1,0 +1,96 @@
+// The ways in which one assignment may count toward a student's grade.
+import ./fraction { Fraction, whole }
+import ./knapsack { Menu, Offer, Tally }
+import ./sheet { Work }
+import ./syllabus { Assignment, Category, Syllabus }
+
+pub data Treatment {
+  assignment: Text,
+  marks: Marks,
+  days_late: Size,
+  late_days_spent: Size = 0,
+  is_dropped: Bool = false,
+}
+
+// An assignment's points, before any late penalty.
+pub data Marks { earned: Fraction, possible: Fraction }
+
+// The treatment follows the syllabus, and the search is charged what it really costs.
+pub spec fn is_proper(offer: Offer<Treatment>, assignment: Assignment) -> Bool {
+  offer.item.assignment == assignment.name
+    and not (assignment.required and offer.item.is_dropped)
+    and offer.tally.late_days == offer.item.late_days_spent
+    and offer.tally.drops == if offer.item.is_dropped { 1 } else { 0 }
+}
+
+// Lists every treatment of this work that could be the best one.
+pub fn menu(
+  work: Work,
+  assignment: Assignment,
+  category: Category,
+  rules: Syllabus,
+  allowance: Size,
+) -> Menu<Treatment> {
+  claim every offer in result { is_proper(offer, assignment) }
+
+  marks = Marks {
+    earned: fraction.sum(work.questions.map(question => question.earned)),
+    possible: fraction.sum(work.questions.map(question => question.points)),
+  }
+
+  plain = Treatment { assignment: assignment.name, marks, days_late: work.days_late }
+  spendable = if category.takes_late_days { min(allowance, work.days_late) } else { 0 }
+  var offers: Menu<Treatment> = []
+  for late_days_spent in useful_late_days(work.days_late, spendable, rules) {
+    offers.push(offer_of(Treatment { ..plain, late_days_spent }, category, rules))
+  }
+
+  if not assignment.required {
+    offers.push(offer_of(Treatment { ..plain, is_dropped: true }, category, rules))
+  }
+
+  offers
+}
+
+// Returns 0, and each number of late days up to `spendable` that would save part of the score.
+fn useful_late_days(days_late: Size, spendable: Size, rules: Syllabus) -> List<Size> {
+  var useful: List<Size> = [0]
+  if rules.late_penalty_per_day.is_zero() { return useful }
+  for spent in reverse 1..=spendable {
+    if percent_kept(days_late - spent, rules).is_zero() { break }
+    useful.push(spent)
+  }
+
+  useful
+}
+
+// The penalty can take the whole score, but no more.
+fn percent_kept(uncovered_days: Size, rules: Syllabus) -> Fraction {
+  whole(100).minus(rules.late_penalty_per_day.times(whole(uncovered_days))) else whole(0)
+}
+
+// The score after any late penalty. It's none if there are no points to earn.
+pub fn Treatment.percent(self, rules: Syllabus) -> Fraction? {
+  kept = percent_kept(@days_late - @late_days_spent, rules)
+  @marks.earned.times(kept).divided_by(@marks.possible)
+}
+
+fn offer_of(
+  take treatment: Treatment,
+  category: Category,
+  rules: Syllabus,
+) -> Frozen<Offer<Treatment>> {
+  var tally = Tally { size: whole(0), gain: whole(0), late_days: treatment.late_days_spent }
+  if treatment.is_dropped {
+    tally.drops = 1
+  } else if treatment.percent(rules) is some(percent) {
+    tally.size = match category.scoring {
+      :equal => whole(1)
+      :points => treatment.marks.possible
+    }
+
+    tally.gain = percent.times(tally.size)
+  }
+
+  Frozen.of(Offer { item: treatment, tally })
+}
