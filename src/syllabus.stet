@@ -53,6 +53,10 @@ pub fn Syllabus.assignment(self, place: Place) -> read Assignment {
   @categories[place.category].assignments[place.assignment]
 }
 
+pub fn Category.has_points(self) -> Bool {
+  @assignments.any(each => each.questions.any((_, points) => not points.is_zero()))
+}
+
 // Fails unless every student can be given a grade by these rules.
 pub fn Syllabus.check(self) fails Refusal {
   @check_letters()
@@ -86,9 +90,7 @@ fn Syllabus.check_letters(self) {
 }
 
 fn Category.check(self, letters: [Letter]) {
-  if @assignments.all(each => each.questions.all((_, points) => points.is_zero())) {
-    fail refuse("{@name} has no points to earn")
-  }
+  if not @has_points() { fail refuse("{@name} has no points to earn") }
 
   // Otherwise the best letter and the best total could need different uses of the late days, and a
   // harmless amendment that raised one could lower the other.

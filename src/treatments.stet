@@ -33,9 +33,10 @@ pub fn menu(
 ) -> Menu<Treatment> {
   claim every offer in result { is_proper(offer, assignment) }
 
+  counted = work.questions.filter(question => not question.is_void)
   marks = Marks {
-    earned: fraction.sum(work.questions.map(question => question.earned)),
-    possible: fraction.sum(work.questions.map(question => question.points)),
+    earned: fraction.sum(counted.map(question => question.earned)),
+    possible: fraction.sum(counted.map(question => question.points)),
   }
 
   plain = Treatment { assignment: assignment.name, marks, days_late: work.days_late }

@@ -1,0 +1,88 @@
+// Corrections that are made after grades have been published.
+import json { Json }
+import ./fraction { Fraction, whole }
+import ./marks { Student }
+import ./refusal { Refusal, first_repeat }
+import ./syllabus { Place, Syllabus }
+
+pub data Amendment { name: Text, assignment: Text, change: Change }
+
+pub type Change =
+  | void_question(WholeQuestion)  // It leaves both the points earned and the points possible.
+  | full_credit(WholeQuestion)    // All who handed the work in get its points.
+  | accept_answer(SecondAnswer)   // All who gave this answer get its points.
+  | correct_mark(NewMark)
+  | extend_deadline(Extension)
+
+pub data WholeQuestion { question: Text }
+pub data SecondAnswer { question: Text, answer: Text }
+pub data NewMark { student: Text, question: Text, points: Fraction }
+pub data Extension { days: Size, student: Text? = none }  // With no student, it's for everyone.
+
+pub Amendment is Json
+pub Change is Json { tag = :member("type") }
+
+pub fn Change.question(self) -> Str? {
+  match self {
+    :void_question(target) | :full_credit(target) => target.question
+    :accept_answer(second) => second.question
+    :correct_mark(mark) => mark.question
+    :extend_deadline(_) => none
+  }
+}
+
+// Returns none if the change is for the whole class.
+pub fn Change.student(self) -> Text? {
+  match self {
+    :void_question(_) | :full_credit(_) | :accept_answer(_) => none
+    :correct_mark(mark) => mark.student
+    :extend_deadline(extension) => extension.student
+  }
+}
+
+// Fails unless every amendment fits the syllabus and the class.
+pub fn check(amendments: [Amendment], rules: Syllabus, students: [Student]) fails Refusal {
+  if first_repeat(amendments.map(amendment => amendment.name)) is some(name) {
+    fail Refusal { input: :amendments, reason: "two amendments are named {name}" }
+  }
+
+  for amendment in amendments { amendment.check_target(rules, students) }
+  check_voids(amendments, rules)
+}
+
+fn Amendment.check_target(self, rules: Syllabus, students: [Student]) {
+  place = rules.find(@assignment) else fail @refuse("there's no assignment named {@assignment}")
+  if @change.student() is some(name) and not students.any(student => student.name == name) {
+    fail @refuse("there's no student named {name}")
+  }
+
+  question = @change.question() else return
+  points = rules.assignment(place).questions.get(question)
+    else fail @refuse("{@assignment} has no question named {question}")
+  if @change is :correct_mark(mark) and not points.is_at_least(mark.points) {
+    fail @refuse("{question} is only worth {points} points")
+  }
+}
+
+// The syllabus doesn't say where the weight of a category with no points left would go.
+fn check_voids(amendments: [Amendment], rules: Syllabus) {
+  var categories = copy rules.categories
+  for amendment in amendments {
+    :void_question(target) = amendment.change else continue
+    place = amendment.place(rules)
+    edit category = categories[place.category]
+    category.assignments[place.assignment].questions[target.question] = whole(0)
+    if not category.has_points() {
+      fail amendment.refuse("it would leave {category.name} with no points to earn")
+    }
+  }
+}
+
+// The amendment has to have passed its check.
+pub fn Amendment.place(self, rules: Syllabus) -> Place {
+  rules.find(@assignment) else panic("a checked amendment names an assignment")
+}
+
+fn Amendment.refuse(self, reason: Str) -> Refusal {
+  Refusal { input: :amendments, reason: "{@name}: {reason}" }
+}

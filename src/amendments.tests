@@ -1,0 +1,39 @@
+import ./samples { amendment, perfect, sample_syllabus }
+
+fn reason(amendments: [Amendment]) -> Text? {
+  check(amendments, sample_syllabus(), [perfect("Ann")]) catch refusal { return refusal.reason }
+  none
+}
+
+fn void(question: Str) -> Amendment {
+  Amendment {
+    name: question,
+    assignment: "final",
+    change: :void_question(WholeQuestion { question }),
+  }
+}
+
+test "an amendment has to name things that exist" {
+  expect reason([Amendment { ..void("q1"), assignment: "quiz" }])
+    == "q1: there's no assignment named quiz"
+  expect reason([void("q9")]) == "q9: final has no question named q9"
+  expect reason([amendment("x", "hw1", `{"type": "extend_deadline", "days": 1, "student": "Al"}`)])
+    == "x: there's no student named Al"
+}
+
+test "a corrected mark can't be over the question's points" {
+  mark = `{"type": "correct_mark", "student": "Ann", "question": "q3", "points": 20}`
+  expect reason([amendment("x", "final", mark)]) is none
+  expect reason([amendment("x", "final", mark.replace("20", "20.5"))])
+    == "x: q3 is only worth 20 points"
+}
+
+test "amendments need different names, so that a report can tell them apart" {
+  expect reason([void("q1"), void("q1")]) == "two amendments are named q1"
+}
+
+test "a category can't lose all its points" {
+  expect reason([void("q1"), void("q2")]) is none
+  expect reason([void("q1"), void("q2"), void("q3")])
+    == "q3: it would leave exams with no points to earn"
+}

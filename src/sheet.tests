@@ -1,0 +1,47 @@
+import ./grading
+import ./samples { amendment, handing_in, number, perfect, sample_syllabus }
+
+const final = `{"marks": {"q1": 40, "q2": 20, "q3": 0}, "answers": {"q3": "B"}, "days_late": 2}`
+
+// Returns the student's exam score after these changes to the final.
+fn exam_score(student: Student, changes: [Str]) -> Fraction {
+  rules = sample_syllabus()
+  var sheet = Sheet.of(student, rules)
+  for change in changes { _ = sheet.amend(amendment("x", "final", change), rules) }
+  grading.grade(sheet, rules, 0).categories[1].score
+}
+
+fn anns_score(changes: [Str]) -> Fraction {
+  exam_score(handing_in(perfect("Ann"), "final", final), changes)
+}
+
+test "a void question leaves the points earned and the points possible" {
+  expect anns_score([]) == whole(48)
+  expect anns_score([`{"type": "void_question", "question": "q3"}`]) == whole(60)
+  expect anns_score([`{"type": "void_question", "question": "q1"}`]) == number("80/3")
+}
+
+test "a second answer earns the points for those who gave it" {
+  expect anns_score([`{"type": "accept_answer", "question": "q3", "answer": "B"}`]) == whole(64)
+  expect anns_score([`{"type": "accept_answer", "question": "q3", "answer": "b"}`]) == whole(48)
+  expect anns_score([`{"type": "accept_answer", "question": "q2", "answer": "B"}`]) == whole(48)
+}
+
+test "full credit is only for work that was handed in" {
+  credit = `{"type": "full_credit", "question": "q2"}`
+  expect anns_score([credit]) == whole(64)
+  expect exam_score(Student { name: "Bo", work: Map() }, [credit]) == whole(0)
+}
+
+test "a corrected mark is for one student" {
+  mark = `{"type": "correct_mark", "student": "Ann", "question": "q1", "points": 30}`
+  expect anns_score([mark]) == whole(40)
+  expect anns_score([mark.replace("Ann", "Bo")]) == whole(48)
+}
+
+test "extensions add up, and early work earns no bonus" {
+  one_day = `{"type": "extend_deadline", "days": 1}`
+  expect anns_score([one_day]) == whole(54)
+  expect anns_score([one_day, one_day, one_day]) == whole(60)
+  expect anns_score([`{"type": "extend_deadline", "days": 1, "student": "Bo"}`]) == whole(48)
+}
