@@ -1,0 +1,97 @@
+// The library's entry point: regrades a class, and says which amendment made each change.
+import ./amendments { Amendment }
+import ./fraction { Fraction }
+import ./grading { Grade, keeps_the_rules }
+import ./marks { Student }
+import ./refusal { Refusal }
+import ./sheet { Sheet }
+import ./syllabus { Syllabus }
+
+pub data Standing { total: Fraction, rank: Size }
+
+pub data Outcome {
+  student: Text,
+  published: Grade,
+  amended: Grade,
+  // The standing that was published, and then the one after each amendment.
+  history: List<Standing>,
+}
+
+// What one amendment did, on top of the ones before it. `amendment` is its place in the list.
+pub data Step { amendment: Size, before: Standing, after: Standing }
+
+// Applies the amendments in order. Returns an outcome for each student, in the same order.
+pub fn regrade(rules: Syllabus, students: [Student], corrections: [Amendment]) -> List<Outcome>
+    fails Refusal {
+  claim if succeeds {
+    result.size == students.size
+      and every at, student in students { is_fair(result[at], student, rules, corrections) }
+  }
+
+  rules.check()
+  marks.check(students, rules)
+  amendments.check(corrections, rules, students)
+  students.map(student => regrade_student(student, rules, corrections))
+}
+
+spec fn is_fair(
+  outcome: Outcome,
+  student: Student,
+  rules: Syllabus,
+  corrections: [Amendment],
+) -> Bool {
+  allowance = student.free_late_days else rules.free_late_days
+  outcome.student == student.name
+    and keeps_the_rules(outcome.published, rules, allowance)
+    and keeps_the_rules(outcome.amended, rules, allowance)
+    and outcome.history.size == corrections.size + 1
+    and is_standing_of(outcome.history[0], outcome.published)
+    and is_standing_of(outcome.history[corrections.size], outcome.amended)
+}
+
+spec fn is_standing_of(standing: Standing, grade: Grade) -> Bool {
+  standing.total == grade.total and standing.rank == grade.rank
+}
+
+fn regrade_student(student: Student, rules: Syllabus, corrections: [Amendment]) -> Outcome {
+  claim is_fair(result, student, rules, corrections)
+
+  allowance = student.allowance(rules)
+  var sheet = Sheet.of(student, rules)
+  published = grading.grade(sheet, rules, allowance)
+  var amended = copy published
+  var history: List<Standing> = [Standing.of(published)]
+  for amendment in corrections {
+    if sheet.amend(amendment, rules) { amended = grading.grade(sheet, rules, allowance) }
+    history.push(Standing.of(amended))
+  }
+
+  Outcome { student: student.name, published, amended, history }
+}
+
+pub fn Standing.of(grade: Grade) -> Standing { Standing { total: grade.total, rank: grade.rank } }
+
+// Lists the amendments that changed the student's total or letter, in order.
+pub fn Outcome.steps(self) -> List<Step> {
+  // No change is left out, and none is made up.
+  claim every at in 0..@history.size - 1 {
+    if @history[at] != @history[at + 1] {
+      any step in result { step.amendment == at }
+    }
+  }
+
+  claim every step in result {
+    step.amendment + 1 < @history.size
+      and step.before == @history[step.amendment]
+      and step.after == @history[step.amendment + 1]
+      and step.before != step.after
+  }
+
+  var steps = List<Step>()
+  for at in 0..@history.size - 1 {
+    step = Step { amendment: at, before: @history[at], after: @history[at + 1] }
+    if step.before != step.after { steps.push(step) }
+  }
+
+  steps
+}

@@ -1,0 +1,83 @@
+import ./samples { amendment, handing_in, perfect, sample_syllabus }
+
+fn outcome(student: Student, corrections: [Amendment]) -> Outcome {
+  regrade(sample_syllabus(), [student], corrections)[0]
+}
+
+// Describes each step, as in "void: 80 B to 90 A".
+fn story(student: Student, corrections: [Amendment]) -> List<Text> {
+  outcome(student, corrections).steps().map(step => {
+    "{corrections[step.amendment].name}: {describe(step.before)} to {describe(step.after)}"
+  })
+}
+
+fn describe(standing: Standing) -> Text {
+  "{standing.total} {sample_syllabus().letters[standing.rank].name}"
+}
+
+fn sitting_final(q1: Int, q2: Int, q3: Int) -> Student {
+  marks = "\{\"q1\": {q1}, \"q2\": {q2}, \"q3\": {q3}}"
+  handing_in(perfect("Ann"), "final", "\{\"marks\": {marks}, \"answers\": \{\"q3\": \"B\"}}")
+}
+
+fn void(assignment: Str, question: Str) -> Amendment {
+  amendment(
+    "void {question}",
+    assignment,
+    "\{\"type\": \"void_question\", \"question\": \"{question}\"}",
+  )
+}
+
+fn accept_b() -> Amendment {
+  amendment("accept", "final", `{"type": "accept_answer", "question": "q3", "answer": "B"}`)
+}
+
+test "a void question can lift a student over an exam minimum, or put them under it" {
+  expect story(sitting_final(20, 20, 0), [void("final", "q3")]) == ["void q3: 76 F to 80 B"]
+  expect story(sitting_final(20, 10, 20), [void("final", "q3")]) == ["void q3: 80 B to 75 F"]
+}
+
+test "each amendment answers for what it adds to the ones before it" {
+  ann = sitting_final(40, 20, 0)
+  expect story(ann, [accept_b(), void("final", "q3")])
+    == ["accept: 84 B to 92 A", "void q3: 92 A to 90 B"]
+  expect story(ann, [void("final", "q3"), accept_b()]) == ["void q3: 84 B to 90 B"]
+  expect story(ann, []).is_empty()
+}
+
+test "a void question changes which score is dropped" {
+  var ann = handing_in(perfect("Ann"), "hw1", `{"marks": {"a": 5, "b": 0}}`)
+  ann = handing_in(ann, "hw2", `{"marks": {"a": 7}}`)
+  found = outcome(ann, [void("hw1", "b")])
+  expect found.published.categories[0].treatments.map(each => each.is_dropped)
+    == [true, false, false]
+  expect found.amended.categories[0].treatments.map(each => each.is_dropped) == [false, true, false]
+}
+
+test "an assignment with no questions left doesn't count, and doesn't use a drop" {
+  var ann = handing_in(perfect("Ann"), "hw1", `{"marks": {"a": 0, "b": 0}}`)
+  ann = handing_in(ann, "hw2", `{"marks": {"a": 0}}`)
+  expect story(ann, [void("hw2", "a")]) == ["void a: 70 C to 100 A"]
+}
+
+test "an extension frees late days for other work" {
+  var ann = handing_in(perfect("Ann"), "project", `{"marks": {"a": 50}, "days_late": 2}`)
+  ann = handing_in(ann, "hw1", `{"marks": {"a": 0, "b": 0}}`)
+  ann = handing_in(ann, "hw2", `{"marks": {"a": 5}, "days_late": 2}`)
+  extension = amendment("extend", "project", `{"type": "extend_deadline", "days": 2}`)
+  found = outcome(ann, [extension])
+  expect found.published.categories[0].treatments.map(each => each.late_days_spent) == [0, 0, 2]
+  expect found.amended.categories[0].treatments.map(each => each.late_days_spent) == [0, 2, 0]
+  expect story(ann, [extension]) == ["extend: 82 B to 85 B"]
+}
+
+test "each of the three inputs is checked" {
+  rules = sample_syllabus()
+  expect regrade(Syllabus { ..rules, categories: [] }, [], []) fails Refusal {
+    input: :syllabus,
+    ..,
+  }
+
+  expect regrade(rules, [sitting_final(41, 0, 0)], []) fails Refusal { input: :marks, .. }
+  expect regrade(rules, [], [void("final", "q9")]) fails Refusal { input: :amendments, .. }
+}
