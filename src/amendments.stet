@@ -5,7 +5,13 @@ import ./marks { Student }
 import ./refusal { Refusal, first_repeat }
 import ./syllabus { Place, Syllabus }
 
-pub data Amendment { name: Text, assignment: Text, change: Change }
+pub data Amendment {
+  name: Text,
+  assignment: Text,
+  change: Change,
+  // A promise that it lowers nobody's grade. It's waived for each student whom it would hurt.
+  harmless: Bool,
+}
 
 pub type Change =
   | void_question(WholeQuestion)  // It leaves both the points earned and the points possible.

@@ -10,6 +10,7 @@ fn void(question: Str) -> Amendment {
     name: question,
     assignment: "final",
     change: :void_question(WholeQuestion { question }),
+    harmless: true,
   }
 }
 

@@ -1,4 +1,4 @@
-// Finds a student's best grade, choosing the drops and the late days together.
+// Finds a student's best grade, choosing the drops, the late days and the waivers together.
 import ./fraction { Fraction }
 import ./knapsack { Limits, Menu, Offer, Selection, Tally }
 import ./letters
@@ -99,6 +99,7 @@ fn category_offer(
     size: category.weight,
     gain: score.times(category.weight),
     late_days: selection.tally.late_days,
+    waivers: selection.tally.waivers,
   }
 
   Frozen.of(Offer { item, tally })

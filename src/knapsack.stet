@@ -6,7 +6,13 @@
 import ./fraction { Fraction, whole }
 
 // What an offer costs and brings, or several together. A score is `gain / size`.
-pub data Tally { size: Fraction, gain: Fraction, late_days: Size = 0, drops: Size = 0 }
+pub data Tally {
+  size: Fraction,
+  gain: Fraction,
+  late_days: Size = 0,
+  drops: Size = 0,
+  waivers: Size = 0,  // These have no limit, and only break ties.
+}
 
 pub data Offer<T: Owned> { item: T, tally: Tally }
 
@@ -51,7 +57,7 @@ pub fn selections<T: Owned>(menus: [Menu<T>], limits: Limits) -> List<Selection<
 
         tally = selection.tally.plus(offer.tally, limits) else continue
         key = (tally.late_days, tally.drops, tally.size)
-        if best.get(key) is some(rival) and rival.tally.gain.is_at_least(tally.gain) { continue }
+        if best.get(key) is some(rival) and not tally.gains_more_than(rival.tally) { continue }
         best[key] = Selection { offers: selection.offers + [offer], tally }
       }
     }
@@ -67,7 +73,18 @@ fn Tally.plus(self, other: Tally, limits: Limits) -> Tally? {
   late_days = @late_days + other.late_days
   drops = @drops + other.drops
   if late_days > limits.late_days or drops > limits.drops { return none }
-  Tally { size: @size.plus(other.size), gain: @gain.plus(other.gain), late_days, drops }
+  Tally {
+    size: @size.plus(other.size),
+    gain: @gain.plus(other.gain),
+    late_days,
+    drops,
+    waivers: @waivers + other.waivers,
+  }
+}
+
+fn Tally.gains_more_than(self, other: Tally) -> Bool {
+  order = @gain.compare(other.gain)
+  if order != 0 { order > 0 } else { @waivers < other.waivers }
 }
 
 // Returns the selection with the highest score for each number of late days. One whose size is 0
@@ -109,5 +126,5 @@ pub fn Tally.score(self) -> Fraction {
 fn Tally.beats(self, other: Tally) -> Bool {
   order = @score().compare(other.score())
   if order != 0 { return order > 0 }
-  (@late_days, @drops) < (other.late_days, other.drops)
+  (@waivers, @late_days, @drops) < (other.waivers, other.late_days, other.drops)
 }

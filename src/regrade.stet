@@ -47,6 +47,15 @@ spec fn is_fair(
     and outcome.history.size == corrections.size + 1
     and is_standing_of(outcome.history[0], outcome.published)
     and is_standing_of(outcome.history[corrections.size], outcome.amended)
+    and keeps_promises(outcome.history, corrections)
+}
+
+spec fn keeps_promises(history: [Standing], corrections: [Amendment]) -> Bool {
+  history.size == corrections.size + 1 and every at, amendment in corrections {
+    if amendment.harmless {
+      history[at + 1].total.reaches(history[at].total) and history[at + 1].rank <= history[at].rank
+    }
+  }
 }
 
 spec fn is_standing_of(standing: Standing, grade: Grade) -> Bool {
@@ -62,11 +71,23 @@ fn regrade_student(student: Student, rules: Syllabus, corrections: [Amendment]) 
   var amended = copy published
   var history: List<Standing> = [Standing.of(published)]
   for amendment in corrections {
-    if sheet.amend(amendment, rules) { amended = grading.grade(sheet, rules, allowance) }
+    if sheet.amend(amendment, rules) {
+      fresh = grading.grade(sheet, rules, allowance)
+      if amendment.harmless and falls(amended, fresh) {
+        panic("a harmless amendment only adds choices, so the best grade can't fall")
+      }
+
+      amended = fresh
+    }
+
     history.push(Standing.of(amended))
   }
 
   Outcome { student: student.name, published, amended, history }
+}
+
+fn falls(before: Grade, after: Grade) -> Bool {
+  not after.total.is_at_least(before.total) or after.rank > before.rank
 }
 
 pub fn Standing.of(grade: Grade) -> Standing { Standing { total: grade.total, rank: grade.rank } }

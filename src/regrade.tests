@@ -1,4 +1,4 @@
-import ./samples { amendment, handing_in, perfect, sample_syllabus }
+import ./samples { amendment, handing_in, harmless, perfect, sample_syllabus }
 
 fn outcome(student: Student, corrections: [Amendment]) -> Outcome {
   regrade(sample_syllabus(), [student], corrections)[0]
@@ -69,6 +69,49 @@ test "an extension frees late days for other work" {
   expect found.published.categories[0].treatments.map(each => each.late_days_spent) == [0, 0, 2]
   expect found.amended.categories[0].treatments.map(each => each.late_days_spent) == [0, 2, 0]
   expect story(ann, [extension]) == ["extend: 82 B to 85 B"]
+}
+
+fn waived(student: Student, corrections: [Amendment]) -> List<Text> {
+  outcome(student, corrections).amended.categories.flat_map(part => {
+    part.treatments.flat_map(treatment => treatment.marks.waived)
+  })
+}
+
+test "a harmless amendment is waived only for those whom it would hurt" {
+  promise = [harmless(void("final", "q3"))]
+  expect story(sitting_final(20, 10, 20), promise).is_empty()
+  expect waived(sitting_final(20, 10, 20), promise) == ["void q3"]
+  expect story(sitting_final(20, 20, 0), promise) == ["void q3: 76 F to 80 B"]
+  expect waived(sitting_final(20, 20, 0), promise).is_empty()
+  expect waived(perfect("Ann"), promise).is_empty()
+}
+
+test "a promise outlasts the amendments that follow it" {
+  cut = amendment(
+    "cut",
+    "final",
+    `{"type": "correct_mark", "student": "Ann", "question": "q1", "points": 35}`,
+  )
+  expect story(sitting_final(40, 20, 20), [harmless(void("final", "q3")), cut])
+    == ["cut: 92 A to 90 B"]
+}
+
+test "a harmless amendment doesn't cancel the good that a later one does" {
+  expect story(sitting_final(40, 20, 0), [harmless(void("final", "q3")), accept_b()])
+    == ["void q3: 84 B to 90 B", "accept: 90 B to 92 A"]
+}
+
+test "one harmless void can be waived while another applies" {
+  promises = [harmless(void("final", "q1")), harmless(void("final", "q3"))]
+  expect story(sitting_final(40, 20, 0), promises) == ["void q3: 84 B to 90 B"]
+  expect waived(sitting_final(40, 20, 0), promises) == ["void q1"]
+}
+
+test "the check on a promise notices a lower total, and a lower letter" {
+  grade = outcome(sitting_final(40, 20, 0), []).published
+  expect not falls(grade, grade)
+  expect falls(grade, Grade { ..grade, total: fraction.whole(83) })
+  expect falls(grade, Grade { ..grade, rank: 2 })
 }
 
 test "each of the three inputs is checked" {

@@ -56,5 +56,7 @@ pub fn handing_in(take student: Student, assignment: Str, submission: Str) -> St
 // Makes an amendment to an assignment from the JSON of its change.
 pub fn amendment(name: Str, assignment: Str, change: Str) -> Amendment {
   decoded = json.decode_strict<Change>(change) catch _ { panic("that's a change") }
-  Amendment { name, assignment, change: decoded }
+  Amendment { name, assignment, change: decoded, harmless: false }
 }
+
+pub fn harmless(take binding: Amendment) -> Amendment { Amendment { ..binding, harmless: true } }

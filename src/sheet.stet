@@ -1,6 +1,7 @@
 // One student's marks, laid out in the syllabus's order, as amended so far.
 import ./amendments { Amendment, Change }
 import ./fraction { Fraction, whole }
+import ./knapsack { Limits, Offer, Tally }
 import ./marks { Student, Submission }
 import ./syllabus { Assignment, Syllabus }
 
@@ -8,12 +9,15 @@ pub data Sheet { student: Text, categories: List<List<Work>> }
 
 pub data Work { is_handed_in: Bool, days_late: Size, questions: List<Question> }
 
-pub data Question {
-  name: Text,
-  points: Fraction,
-  answer: Text?,
+// A question has several readings once harmless amendments have changed it, since each of those
+// may be applied or waived. The first reading has none waived.
+pub data Question { name: Text, answer: Text?, readings: List<Marks> }
+
+// Points before any late penalty, for a question or a whole assignment. A void question has 0 of 0.
+pub data Marks {
   earned: Fraction,
-  is_void: Bool = false,
+  possible: Fraction,
+  waived: List<Text> = [],  // the harmless amendments that these marks leave out
 }
 
 // The student's marks have to have passed their check.
@@ -32,7 +36,8 @@ fn Work.of(submission: read Submission?, assignment: Assignment) -> Work {
       none => whole(0)
     }
 
-    Question { name, points, answer: submission?.answers.get(name), earned }
+    readings: List<Marks> = [Marks { earned, possible: points }]
+    Question { name, answer: submission?.answers.get(name), readings }
   })
 
   Work { is_handed_in: submission is not none, days_late: submission?.days_late else 0, questions }
@@ -44,23 +49,89 @@ pub fn Sheet.amend(edit self, amendment: Amendment, rules: Syllabus) -> Bool {
   place = amendment.place(rules)
   edit work = @categories[place.category][place.assignment]
   before = copy work
-  work.amend(amendment.change)
+  work.amend(amendment)
   work != before
 }
 
-fn Work.amend(edit self, change: Change) {
-  if change is :extend_deadline(extension) { @days_late = max(@days_late - extension.days, 0) }
+fn Work.amend(edit self, amendment: Amendment) {
+  // An extension can't hurt anyone, so it's never waived.
+  if amendment.change is :extend_deadline(extension) {
+    @days_late = max(@days_late - extension.days, 0)
+  }
+
   for edit question in @questions {
-    if change.question() == question.name { question.amend(change, @is_handed_in) }
+    if amendment.change.question() == question.name { question.amend(amendment, @is_handed_in) }
   }
 }
 
-fn Question.amend(edit self, change: Change, is_handed_in: Bool) {
+fn Question.amend(edit self, amendment: Amendment, is_handed_in: Bool) {
+  // A harmless amendment takes away no marks that the student could have had before it.
+  claim if amendment.harmless {
+    every before in old @readings {
+      any after in @readings { after.has_points_of(before) }
+    }
+  }
+
+  var readings = List<Marks>()
+  for marks in @readings {
+    add_reading(edit readings, marks.amended(amendment.change, @answer, is_handed_in))
+  }
+
+  if amendment.harmless {
+    for marks in @readings {
+      add_reading(edit readings, Marks { ..marks, waived: marks.waived + [amendment.name] })
+    }
+  }
+
+  @readings = readings
+}
+
+// Of two readings with the same points, keeps the one that waives fewer amendments.
+fn add_reading(edit readings: List<Marks>, take marks: Marks) {
+  at = readings.find_where(other => other.has_points_of(marks)) else return readings.push(marks)
+  if marks.waived.size < readings[at].waived.size { readings[at] = marks }
+}
+
+fn Marks.has_points_of(self, other: Marks) -> Bool {
+  @earned == other.earned and @possible == other.possible
+}
+
+fn Marks.amended(self, change: Change, answer: Text?, is_handed_in: Bool) -> Marks {
+  var marks = copy self
   match change {
-    :void_question(_) => @is_void = true
-    :full_credit(_) => if is_handed_in { @earned = @points }
-    :accept_answer(second) => if @answer == second.answer { @earned = @points }
-    :correct_mark(mark) => @earned = mark.points
+    :void_question(_) => {
+      marks.earned = whole(0)
+      marks.possible = whole(0)
+    }
+    :full_credit(_) => if is_handed_in { marks.earned = @possible }
+    :accept_answer(second) => if answer == second.answer { marks.earned = @possible }
+    :correct_mark(mark) => if not @possible.is_zero() { marks.earned = mark.points }
     :extend_deadline(_) => {}
+  }
+
+  marks
+}
+
+// Returns the assignment's marks with every amendment applied.
+pub fn Work.fully_amended(self) -> Marks {
+  add_up(@questions.map(question => question.readings[0]))
+}
+
+// Lists the assignment's best marks for each number of points possible that waivers could leave.
+pub fn Work.versions(self) -> List<Marks> {
+  menus = @questions.map(question => question.readings.map(marks => {
+    tally = Tally { size: marks.possible, gain: marks.earned, waivers: marks.waived.size }
+    Frozen.of(Offer { item: marks, tally })
+  }))
+
+  selections = knapsack.selections(menus, Limits {})
+  selections.map(selection => add_up(selection.offers.map(offer => offer.item)))
+}
+
+fn add_up(parts: [Marks]) -> Marks {
+  Marks {
+    earned: fraction.sum(parts.map(part => part.earned)),
+    possible: fraction.sum(parts.map(part => part.possible)),
+    waived: parts.flat_map(part => part.waived),
   }
 }

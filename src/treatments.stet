@@ -1,7 +1,7 @@
 // The ways in which one assignment may count toward a student's grade.
 import ./fraction { Fraction, whole }
 import ./knapsack { Menu, Offer, Tally }
-import ./sheet { Work }
+import ./sheet { Marks, Work }
 import ./syllabus { Assignment, Category, Syllabus }
 
 pub data Treatment {
@@ -11,9 +11,6 @@ pub data Treatment {
   late_days_spent: Size = 0,
   is_dropped: Bool = false,
 }
-
-// An assignment's points, before any late penalty.
-pub data Marks { earned: Fraction, possible: Fraction }
 
 // The treatment follows the syllabus, and the search is charged what it really costs.
 pub spec fn is_proper(offer: Offer<Treatment>, assignment: Assignment) -> Bool {
@@ -33,17 +30,19 @@ pub fn menu(
 ) -> Menu<Treatment> {
   claim every offer in result { is_proper(offer, assignment) }
 
-  counted = work.questions.filter(question => not question.is_void)
-  marks = Marks {
-    earned: fraction.sum(counted.map(question => question.earned)),
-    possible: fraction.sum(counted.map(question => question.points)),
+  spendable = if category.takes_late_days { min(allowance, work.days_late) } else { 0 }
+  late_days = useful_late_days(work.days_late, spendable, rules)
+  plain = Treatment {
+    assignment: assignment.name,
+    marks: work.fully_amended(),
+    days_late: work.days_late,
   }
 
-  plain = Treatment { assignment: assignment.name, marks, days_late: work.days_late }
-  spendable = if category.takes_late_days { min(allowance, work.days_late) } else { 0 }
   var offers: Menu<Treatment> = []
-  for late_days_spent in useful_late_days(work.days_late, spendable, rules) {
-    offers.push(offer_of(Treatment { ..plain, late_days_spent }, category, rules))
+  for marks in work.versions() {
+    for late_days_spent in late_days {
+      offers.push(offer_of(Treatment { ..plain, marks, late_days_spent }, category, rules))
+    }
   }
 
   if not assignment.required {
@@ -81,7 +80,13 @@ fn offer_of(
   category: Category,
   rules: Syllabus,
 ) -> Frozen<Offer<Treatment>> {
-  var tally = Tally { size: whole(0), gain: whole(0), late_days: treatment.late_days_spent }
+  var tally = Tally {
+    size: whole(0),
+    gain: whole(0),
+    late_days: treatment.late_days_spent,
+    waivers: treatment.marks.waived.size,
+  }
+
   if treatment.is_dropped {
     tally.drops = 1
   } else if treatment.percent(rules) is some(percent) {
