@@ -16,6 +16,11 @@ pub data CategoryGrade { score: Fraction, treatments: List<Treatment> }
 
 pub fn Grade.letter(self, rules: Syllabus) -> Str { rules.letters[@rank].name }
 
+// Names the harmless amendments that this grade leaves out, since they would have hurt.
+pub fn Grade.waived(self) -> List<Text> {
+  @categories.flat_map(part => part.treatments.flat_map(treatment => treatment.marks.waived))
+}
+
 // What holds of every grade that a student is given.
 pub spec fn keeps_the_rules(grade: Grade, rules: Syllabus, allowance: Int) -> Bool {
   grade.categories.size == rules.categories.size

@@ -72,9 +72,7 @@ test "an extension frees late days for other work" {
 }
 
 fn waived(student: Student, corrections: [Amendment]) -> List<Text> {
-  outcome(student, corrections).amended.categories.flat_map(part => {
-    part.treatments.flat_map(treatment => treatment.marks.waived)
-  })
+  outcome(student, corrections).amended.waived()
 }
 
 test "a harmless amendment is waived only for those whom it would hurt" {

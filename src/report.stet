@@ -1,0 +1,67 @@
+// The report for an instructor: whose grades changed, and what each amendment did.
+import printf
+import ./amendments { Amendment }
+import ./regrade { Outcome, Standing }
+import ./syllabus { Syllabus }
+
+// Students whom no amendment changed, and for whom none was waived, are left out.
+pub fn summary(outcomes: [Outcome], rules: Syllabus, corrections: [Amendment]) -> Text {
+  var lines = List<Text>()
+  for outcome in outcomes {
+    if not outcome.steps().is_empty() or not outcome.amended.waived().is_empty() {
+      lines.append(student_lines(outcome, rules, corrections))
+      lines.push("")
+    }
+  }
+
+  for at, amendment in corrections {
+    totals = outcomes.count(outcome => outcome.history[at].total != outcome.history[at + 1].total)
+    letters = outcomes.count(outcome => outcome.history[at].rank != outcome.history[at + 1].rank)
+    waivers = outcomes.count(outcome => outcome.amended.waived().has(amendment.name))
+    waived = if waivers == 0 { "" } else { ", and was waived for {students(waivers)}" }
+    lines.push("{amendment.name} changed {changes(totals, letters)}{waived}.")
+  }
+
+  totals = outcomes.count(outcome => outcome.published.total != outcome.amended.total)
+  letters = outcomes.count(outcome => outcome.published.rank != outcome.amended.rank)
+  lines.push("In all, {changes(totals, letters)} changed among {students(outcomes.size)}.")
+  printable(lines)
+}
+
+fn changes(totals: Int, letters: Int) -> Text {
+  "{totals.with_noun("total", "totals")} and {letters.with_noun("letter", "letters")}"
+}
+
+fn students(count: Int) -> Text { count.with_noun("student", "students") }
+
+pub fn student_lines(outcome: Outcome, rules: Syllabus, corrections: [Amendment]) -> List<Text> {
+  overall = movement(Standing.of(outcome.published), Standing.of(outcome.amended), rules)
+  var lines: List<Text> = ["{outcome.student}: {overall}"]
+  for step in outcome.steps() {
+    lines.push("  {corrections[step.amendment].name}: {movement(step.before, step.after, rules)}")
+  }
+
+  for name in outcome.amended.waived() { lines.push("  {name}: waived, since it would have hurt") }
+  lines
+}
+
+// Shows two decimal places, or as many as it takes for different totals to look different.
+fn movement(before: Standing, after: Standing, rules: Syllabus) -> Text {
+  if before == after { return "stays at {describe(before, rules)}" }
+  var places: Size = 2
+  while before.total != after.total
+      and before.total.to_decimal(places) == after.total.to_decimal(places) {
+    places += 1
+  }
+
+  "{describe(before, rules, places)} -> {describe(after, rules, places)}"
+}
+
+pub fn describe(standing: Standing, rules: Syllabus, places: Size = 2) -> Text {
+  "{standing.total.to_decimal(places)} {rules.letters[standing.rank].name}"
+}
+
+// Names come from files, so they mustn't be able to start a line or control the terminal.
+pub fn printable(lines: [Text]) -> Text {
+  lines.map(line => "{printf.replace_control_chars(line)}\n").join("")
+}
