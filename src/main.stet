@@ -1,4 +1,4 @@
-// regrade SYLLABUS MARKS AMENDMENTS
+// regrade SYLLABUS MARKS AMENDMENTS [--explain STUDENT]
 //
 // Reads the three JSON files, passes them to the library, and prints its report.
 import cli
@@ -6,6 +6,7 @@ import io
 import json { Json }
 import system
 import ./amendments { Amendment }
+import ./explanation
 import ./marks { Student }
 import ./refusal { Input, Refusal }
 import ./regrade { regrade }
@@ -17,10 +18,14 @@ data Options {
   syllabus: cli.File,    // the rules of the course
   marks: cli.File,       // each student's marks, as they were published
   amendments: cli.File,  // the corrections, in the order that they were made
+  explain: Text?,        // show how one student's grade is worked out
 }
 
 Options is cli.Cli {
-  syllabus as "SYLLABUS", marks as "MARKS", amendments as "AMENDMENTS"
+  syllabus as "SYLLABUS",
+  marks as "MARKS",
+  amendments as "AMENDMENTS",
+  explain as "--explain STUDENT"
 }
 
 // Decoding is strict, since a misspelled rule that was skipped would give wrong grades.
@@ -34,7 +39,14 @@ fn run(options: Options) -> Text {
   rules = load<Syllabus>(options.syllabus, :syllabus)
   students = load<List<Student>>(options.marks, :marks)
   corrections = load<List<Amendment>>(options.amendments, :amendments)
-  report.summary(regrade(rules, students, corrections), rules, corrections)
+  outcomes = regrade(rules, students, corrections)
+  if options.explain is some(name) {
+    outcome = outcomes.first_where(each => each.student == name)
+      else fail Refusal { input: :marks, reason: "there's no student named {name}" }
+    return explanation.explain(outcome, rules, corrections)
+  }
+
+  report.summary(outcomes, rules, corrections)
 }
 
 fn complain(exit_code: u8, message: Str) -> u8 {

@@ -21,6 +21,15 @@ test "the example's report" with scenarios {
   })
 }
 
+test "--explain shows one student's working" with scenarios {
+  with_example(() => {
+    working = run_command("s m a --explain Ann").stdout
+    expect working.starts_with("Ann: 77.10 D -> 79.36 C\n")
+    expect working.count("C or better needs 55 in exams.") == 1
+    expect run_command("s m a --explain Al") == refused("marks: there's no student named Al")
+  })
+}
+
 test "a mistake in a file is refused, with where it is" with scenarios {
   with_example(() => {
     write_file("typo", example_syllabus.replace("drop_lowest", "drop"))
