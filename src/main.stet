@@ -1,4 +1,4 @@
-// regrade SYLLABUS MARKS AMENDMENTS [--explain STUDENT]
+// regrade SYLLABUS MARKS AMENDMENTS [--explain STUDENT | --json]
 //
 // Reads the three JSON files, passes them to the library, and prints its report.
 import cli
@@ -7,6 +7,7 @@ import json { Json }
 import system
 import ./amendments { Amendment }
 import ./explanation
+import ./json_report
 import ./marks { Student }
 import ./refusal { Input, Refusal }
 import ./regrade { regrade }
@@ -19,13 +20,16 @@ data Options {
   marks: cli.File,       // each student's marks, as they were published
   amendments: cli.File,  // the corrections, in the order that they were made
   explain: Text?,        // show how one student's grade is worked out
-}
+  as_json: Bool,         // list every student's exact grades as JSON
+} where explain is none or not as_json, "choose --explain or --json"
 
 Options is cli.Cli {
   syllabus as "SYLLABUS",
   marks as "MARKS",
   amendments as "AMENDMENTS",
   explain as "--explain STUDENT"
+
+  as_json as "--json"
 }
 
 // Decoding is strict, since a misspelled rule that was skipped would give wrong grades.
@@ -46,6 +50,7 @@ fn run(options: Options) -> Text {
     return explanation.explain(outcome, rules, corrections)
   }
 
+  if options.as_json { return json_report.encode(outcomes, rules, corrections) }
   report.summary(outcomes, rules, corrections)
 }
 

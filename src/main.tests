@@ -1,4 +1,5 @@
 // These tests run the real main on a simulated machine that has the files in example/.
+import json
 import server/scenarios { CommandResult, run_command, write_file }
 
 const example_syllabus: Str = embed "../example/syllabus.json"
@@ -27,6 +28,21 @@ test "--explain shows one student's working" with scenarios {
     expect working.starts_with("Ann: 77.10 D -> 79.36 C\n")
     expect working.count("C or better needs 55 in exams.") == 1
     expect run_command("s m a --explain Al") == refused("marks: there's no student named Al")
+  })
+}
+
+test "--json lists every student, with exact totals" with scenarios {
+  with_example(() => {
+    entries = json.decode<List<json.RawJson>>(run_command("s m a --json").stdout)
+    published = `{"total":"771/10","letter":"D"}`
+    amended = `{"total":"2381/30","letter":"C"}`
+    change = `{"amendment":"void-q3","before":` + published + `,"after":` + amended + `}`
+    grades = `"published":` + published + `,"amended":` + amended
+    expect entries.size == 4
+    expect json.encode(entries[0])
+      == `{"student":"Ann",` + grades + `,"changes":[` + change + `],"waived":[]}`
+    expect json.encode(entries[1]).ends_with(`"changes":[],"waived":["void-q3"]}`)
+    expect run_command("s m a --json --explain Ann").exit_code == 2
   })
 }
 

@@ -1,0 +1,43 @@
+// The report for another program. It lists every student, and its totals are exact.
+import json { Json }
+import ./amendments { Amendment }
+import ./fraction { Fraction }
+import ./regrade { Outcome, Standing }
+import ./syllabus { Syllabus }
+
+data Entry {
+  student: Text,
+  published: Result,
+  amended: Result,
+  changes: List<Cause>,
+  waived: List<Text>,
+}
+
+data Result { total: Fraction, letter: Text }
+data Cause { amendment: Text, before: Result, after: Result }
+
+Entry is Json
+
+pub fn encode(outcomes: [Outcome], rules: Syllabus, corrections: [Amendment]) -> Text {
+  "{json.encode(outcomes.map(outcome => Entry.of(outcome, rules, corrections)))}\n"
+}
+
+fn Entry.of(outcome: Outcome, rules: Syllabus, corrections: [Amendment]) -> Entry {
+  changes = outcome.steps().map(step => Cause {
+    amendment: corrections[step.amendment].name,
+    before: Result.of(step.before, rules),
+    after: Result.of(step.after, rules),
+  })
+
+  Entry {
+    student: outcome.student,
+    published: Result.of(Standing.of(outcome.published), rules),
+    amended: Result.of(Standing.of(outcome.amended), rules),
+    changes,
+    waived: outcome.amended.waived(),
+  }
+}
+
+fn Result.of(standing: Standing, rules: Syllabus) -> Result {
+  Result { total: standing.total, letter: rules.letters[standing.rank].name }
+}
