@@ -1,7 +1,9 @@
 // Finds a student's best grade, choosing the drops, the late days and the waivers together.
+import ./amendments { Amendment }
 import ./fraction { Fraction }
 import ./knapsack { Limits, Menu, Offer, Selection, Tally }
 import ./letters
+import ./marks { Student }
 import ./sheet { Sheet, Work }
 import ./syllabus { Category, Syllabus }
 import ./treatments { Treatment, is_proper }
@@ -47,21 +49,56 @@ spec fn late_days_spent(part: CategoryGrade) -> Int {
   part.treatments.sum(treatment => treatment.late_days_spent)
 }
 
-// The best total also has the best letter, since a category with a minimum takes no late days, and
-// so never competes with the others.
-pub fn grade(sheet: Sheet, rules: Syllabus, allowance: Size) -> Grade {
-  claim keeps_the_rules(result, rules, allowance)
+// Grades one student again and again as amendments arrive. Each amendment is to one category, so
+// the search of every other category is kept.
+pub type Grader {
+  pub readonly rules: read Syllabus,
+  pub readonly allowance: Size,
+  sheet: Sheet,
+  menus: List<Menu<CategoryGrade>>,
+}
+  claim @menus.size == @rules.categories.size
+  claim every at, category in @rules.categories { is_proper_menu(@menus[at], category) }
 
+// The syllabus and the student's marks have to have passed their checks.
+pub fn Grader.new(student: Student, rules: Syllabus) -> Grader {
+  claim identical(result.rules, rules)
+  claim result.allowance == (student.free_late_days else rules.free_late_days)
+
+  allowance = student.allowance(rules)
+  sheet = Sheet.of(student, rules)
   menus = List.filled_by(rules.categories.size, at => {
     category_menu(sheet.categories[at], rules.categories[at], rules, allowance)
   })
 
-  best = knapsack.best(menus, Limits { late_days: allowance })
+  Grader { rules, allowance, sheet, menus }
+}
+
+// The amendment has to have passed its check. Returns whether it changed the student's marks.
+pub fn Grader.amend(edit self, amendment: Amendment) -> Bool {
+  if not @sheet.amend(amendment, @rules) { return false }
+  at = amendment.place(@rules).category
+  @menus[at] = category_menu(@sheet.categories[at], @rules.categories[at], @rules, @allowance)
+  true
+}
+
+// The best total also has the best letter, since a category with a minimum takes no late days, and
+// so never competes with the others.
+pub fn Grader.grade(self) -> Grade {
+  claim keeps_the_rules(result, @rules, @allowance)
+
+  best = knapsack.best(@menus, Limits { late_days: @allowance })
     else panic("every category has points to earn, and some category has a weight")
   categories = best.offers.map(offer => offer.item)
   total = best.tally.score()
-  rank = letters.best_rank(rules, total, categories.map(part => part.score))
+  rank = letters.best_rank(@rules, total, categories.map(part => part.score))
   Grade { total, rank, categories }
+}
+
+spec fn is_proper_menu(menu: Menu<CategoryGrade>, category: Category) -> Bool {
+  every offer in menu {
+    drops_properly(offer.item, category) and offer.tally.late_days == late_days_spent(offer.item)
+  }
 }
 
 // Lists the category's best grade for each number of late days that could be spent on it.
@@ -71,9 +108,7 @@ fn category_menu(
   rules: Syllabus,
   allowance: Size,
 ) -> Menu<CategoryGrade> {
-  claim every offer in result {
-    drops_properly(offer.item, category) and offer.tally.late_days == late_days_spent(offer.item)
-  }
+  claim is_proper_menu(result, category)
 
   menus = List.filled_by(category.assignments.size, at => {
     treatments.menu(works[at], category.assignments[at], category, rules, allowance)

@@ -28,10 +28,11 @@ fn plan(tasks: [Task], drops: Size = 0, allowance: Size = 0, scoring: Scoring = 
   rules = Syllabus {
     categories: [category],
     letters: [Letter { name: "P", from: whole(0) }],
+    free_late_days: allowance,
     late_penalty_per_day: whole(10),
   }
 
-  found = grade(Sheet.of(student, rules), rules, allowance)
+  found = Grader.new(student, rules).grade()
   uses = found.categories[0].treatments.map(each => {
     if each.is_dropped { Text("x") } else { "{each.late_days_spent}" }
   })
@@ -85,6 +86,6 @@ test "missing work scores 0, and late days don't cover an exam" {
   final = `{"marks": {"q1": 40, "q2": 40, "q3": 20}, "days_late": 1}`
   var student = handing_in(perfect("Ann"), "final", final)
   _ = student.work.swap_remove("project")
-  found = grade(Sheet.of(student, rules), rules, 2)
+  found = Grader.new(student, rules).grade()
   expect found.total == whole(76) and found.letter(rules) == "C"
 }

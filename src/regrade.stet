@@ -1,10 +1,9 @@
 // The library's entry point: regrades a class, and says which amendment made each change.
 import ./amendments { Amendment }
 import ./fraction { Fraction }
-import ./grading { Grade, keeps_the_rules }
+import ./grading { Grade, Grader, keeps_the_rules }
 import ./marks { Student }
 import ./refusal { Refusal }
-import ./sheet { Sheet }
 import ./syllabus { Syllabus }
 
 pub data Standing { total: Fraction, rank: Size }
@@ -65,14 +64,13 @@ spec fn is_standing_of(standing: Standing, grade: Grade) -> Bool {
 fn regrade_student(student: Student, rules: Syllabus, corrections: [Amendment]) -> Outcome {
   claim is_fair(result, student, rules, corrections)
 
-  allowance = student.allowance(rules)
-  var sheet = Sheet.of(student, rules)
-  published = grading.grade(sheet, rules, allowance)
+  var grader = Grader.new(student, rules)
+  published = grader.grade()
   var amended = copy published
   var history: List<Standing> = [Standing.of(published)]
   for amendment in corrections {
-    if sheet.amend(amendment, rules) {
-      fresh = grading.grade(sheet, rules, allowance)
+    if grader.amend(amendment) {
+      fresh = grader.grade()
       if amendment.harmless and falls(amended, fresh) {
         panic("a harmless amendment only adds choices, so the best grade can't fall")
       }

@@ -1,4 +1,4 @@
-import ./grading
+import ./grading { Grader }
 import ./samples { amendment, handing_in, number, perfect, sample_syllabus }
 
 const final = `{"marks": {"q1": 40, "q2": 20, "q3": 0}, "answers": {"q3": "B"}, "days_late": 2}`
@@ -6,9 +6,9 @@ const final = `{"marks": {"q1": 40, "q2": 20, "q3": 0}, "answers": {"q3": "B"}, 
 // Returns the student's exam score after these changes to the final.
 fn exam_score(student: Student, changes: [Str]) -> Fraction {
   rules = sample_syllabus()
-  var sheet = Sheet.of(student, rules)
-  for change in changes { _ = sheet.amend(amendment("x", "final", change), rules) }
-  grading.grade(sheet, rules, 0).categories[1].score
+  var grader = Grader.new(student, rules)
+  for change in changes { _ = grader.amend(amendment("x", "final", change)) }
+  grader.grade().categories[1].score
 }
 
 fn anns_score(changes: [Str]) -> Fraction {
