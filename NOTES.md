@@ -12,3 +12,18 @@
 4. My required work is never dropped, and no more of my scores are dropped than the syllabus allows.
 5. No other choice of drops and late days would give me a better grade.
 6. Every change to my total or letter is reported, with the amendment that made it.
+
+## Other rules
+- Each harmless amendment is waived or applied on its own, for each student, and that's decided again after every later amendment. So with several harmless voids, a student keeps whichever questions help them.
+- An amendment that isn't marked harmless applies to everyone that it names, even if it lowers their grade.
+- An amendment answers for the difference that it makes on top of the ones before it. If two together cross a boundary, the later one is named for the letter.
+- Each late day that isn't covered takes the penalty's share of the score that was earned, down to 0. Free late days are whole days, and any number may go to one assignment.
+- A drop goes to whichever score helps most, and isn't used if it wouldn't help. Each category keeps at least one score.
+- A minimum is measured on the category's score after drops and late penalties.
+- Among plans with the same total, the one with the fewest waivers is chosen, then the fewest late days, then the fewest drops.
+- An assignment whose questions are all void doesn't count, and doesn't use a drop. Amendments that would void a whole category are refused, even harmless ones, since nothing says where its weight would go.
+- A void question stays void, whatever later amendments say about it.
+- A corrected mark counts even if the work wasn't listed as handed in.
+- There's no extra credit: a mark above its question's points is refused. The weights have to add up to exactly 100.
+- Printed totals are rounded down, so one that's just under a boundary never looks as if it had reached it.
+- The text report leaves out students whom no amendment changed and for whom none was waived.
