@@ -53,8 +53,6 @@ pub fn selections<T: Owned>(menus: [Menu<T>], limits: Limits) -> List<Selection<
       invariant every _, longer in best { is_allowed(longer, menus[..at + 1], limits) }
 
       for offer in menu {
-        invariant every _, longer in best { is_allowed(longer, menus[..at + 1], limits) }
-
         tally = selection.tally.plus(offer.tally, limits) else continue
         key = (tally.late_days, tally.drops, tally.size)
         if best.get(key) is some(rival) and not tally.gains_more_than(rival.tally) { continue }
@@ -94,8 +92,6 @@ pub fn best_by_late_days<T: Owned>(menus: [Menu<T>], limits: Limits) -> List<Sel
 
   var best = Map<Size, Selection<T>>()
   for selection in selections(menus, limits) {
-    invariant every _, kept in best { is_allowed(kept, menus, limits) }
-
     tally = selection.tally
     if tally.size.is_zero() { continue }
     if best.get(tally.late_days) is some(rival) and not tally.beats(rival.tally) { continue }

@@ -76,11 +76,4 @@ pub proof fn more_never_earns_less(
   claim earns(rules, rank, new_total, new_scores)
 
   reaching_is_transitive(new_total, total, rules.letters[rank].from)
-  prove every at, score in scores {
-    every minimum: Fraction {
-      if score.reaches(minimum) { new_scores[at].reaches(minimum) }
-    }
-  } by {
-    reaching_is_transitive(new_scores[at], score, minimum)
-  }
 }
