@@ -129,7 +129,7 @@ fn random_fix(edit rng: random.Rng, name: Str, pupils: [Pupil], step: Size) -> F
   Fix { name, kind, task, item, amount, only_for, harmless: rng.below(3) > 0 }
 }
 
-fn sixths(count: Size) -> Fraction { number("{count}/6") }
+pub fn sixths(count: Size) -> Fraction { number("{count}/6") }
 
 fn by_question(task: Task, value: fn(Item) -> Size) -> Map<Text, Fraction> {
   var values = Map<Text, Fraction>()

@@ -1,6 +1,6 @@
 // Compares the library with a slow model, on small random courses. The model tries every set of
 // waivers, drops and late days, and has its own arithmetic, so that it shares no mistakes.
-import ./courses { Course, Fix, Pupil, Task, hundred_percent, random_course }
+import ./courses { Course, Fix, Pupil, Task, hundred_percent, random_course, sixths }
 import ./fraction { Fraction }
 import ./grading { Grade }
 import ./regrade { Outcome, regrade }
@@ -31,6 +31,14 @@ fn apply(edit tasks: List<Task>, fix: Fix, student: Str) {
   }
 }
 
+fn possible_in(task: Task) -> Size {
+  task.items.sum(item => if item.is_void { 0 } else { item.points })
+}
+
+fn earned_in(task: Task) -> Size {
+  task.items.sum(item => if item.is_void { 0 } else { item.earned })
+}
+
 // Returns none if the plan isn't allowed.
 fn group_score(course: Course, group: Size, tasks: [Task], plan: [Use]) -> Ratio? {
   rules = course.groups[group]
@@ -44,11 +52,10 @@ fn group_score(course: Course, group: Size, tasks: [Task], plan: [Use]) -> Ratio
       continue
     }
 
-    possible = task.items.sum(item => if item.is_void { 0 } else { item.points })
-    earned = task.items.sum(item => if item.is_void { 0 } else { item.earned })
+    possible = possible_in(task)
     if possible == 0 { continue }
     kept = max(hundred_percent - course.penalty * (task.days_late - plan[at].late_days), 0)
-    sum = sum.add(earned * kept, if rules.by_points { 1 } else { possible })
+    sum = sum.add(earned_in(task) * kept, if rules.by_points { 1 } else { possible })
     size += if rules.by_points { possible } else { 1 }
   }
 
@@ -104,27 +111,46 @@ fn best_result(course: Course, pupil: Pupil, fixes: [Fix]) -> Result {
   best
 }
 
-// Works the grade out again from the drops, late days and waivers that it reports.
-fn replay(course: Course, pupil: Pupil, grade: Grade) -> Result? {
-  treatments = grade.categories.flat_map(part => part.treatments)
-  waived = treatments.flat_map(treatment => treatment.marks.waived)
+fn amended_tasks(pupil: Pupil, fixes: [Fix], waived: [Text]) -> List<Task> {
   var tasks = copy pupil.tasks
-  for fix in course.fixes {
-    if not (fix.harmless and waived.has(fix.name)) { apply(edit tasks, fix, pupil.name) }
+  for fix in fixes {
+    if not waived.has(fix.name) { apply(edit tasks, fix, pupil.name) }
   }
 
-  plan =
-    treatments.map(each => Use { is_dropped: each.is_dropped, late_days: each.late_days_spent })
-  result_of(course, pupil, tasks, plan)
+  tasks
+}
+
+fn plan_of(grade: Grade) -> List<Use> {
+  treatments = grade.categories.flat_map(part => part.treatments)
+  treatments.map(each => Use { is_dropped: each.is_dropped, late_days: each.late_days_spent })
+}
+
+// Works out each number in the grade again, from the drops, late days and waivers that it lists.
+fn replay(course: Course, pupil: Pupil, fixes: [Fix], grade: Grade) {
+  tasks = amended_tasks(pupil, fixes, grade.waived())
+  for at, treatment in grade.categories.flat_map(part => part.treatments) {
+    expect treatment.marks.earned == sixths(earned_in(tasks[at]))
+    expect treatment.marks.possible == sixths(possible_in(tasks[at]))
+    expect treatment.late_days_spent <= treatment.days_late
+    expect treatment.days_late == tasks[at].days_late
+    for name in treatment.marks.waived {
+      expect fixes.any(fix => fix.name == name and fix.harmless and fix.task == at)
+    }
+  }
+
+  plan = plan_of(grade)
+  for at, part in grade.categories {
+    expect group_score(course, at, tasks, plan) is some(score) and score.matches(part.score)
+  }
+
+  found = result_of(course, pupil, tasks, plan) else panic("the reported plan isn't allowed")
+  expect found.total.matches(grade.total) and found.rank == grade.rank
 }
 
 fn voids_a_whole_group(course: Course) -> Bool {
-  var tasks = copy course.pupils[0].tasks
-  for fix in course.fixes { apply(edit tasks, fix, course.pupils[0].name) }
+  tasks = amended_tasks(course.pupils[0], course.fixes, waived: [])
   any group in 0..course.groups.size {
-    tasks.all(
-      task => task.group != group or task.items.all(item => item.is_void or item.points == 0)
-    )
+    tasks.all(task => task.group != group or possible_in(task) == 0)
   }
 }
 
@@ -144,8 +170,8 @@ fn compare_outcome(course: Course, pupil: Pupil, outcome: Outcome) {
     expect best.total.matches(standing.total) and best.rank == standing.rank
   }
 
-  replayed = replay(course, pupil, outcome.amended) else panic("the reported plan isn't allowed")
-  expect replayed.total.matches(outcome.amended.total) and replayed.rank == outcome.amended.rank
+  replay(course, pupil, [], outcome.published)
+  replay(course, pupil, course.fixes, outcome.amended)
 }
 
 test "every grade is the best that any plan gives, and follows from its own plan" (seed: u64) {
