@@ -105,6 +105,12 @@ test "one harmless void can be waived while another applies" {
   expect waived(sitting_final(40, 20, 0), promises) == ["void q1"]
 }
 
+test "nothing is waived on work that the late penalty takes all of" {
+  ann = handing_in(perfect("Ann"), "project", `{"marks": {"a": 50}, "days_late": 12}`)
+  cut = `{"type": "correct_mark", "student": "Ann", "question": "a", "points": 35}`
+  expect waived(ann, [harmless(amendment("cut", "project", cut))]).is_empty()
+}
+
 test "the check on a promise notices a lower total, and a lower letter" {
   grade = outcome(sitting_final(40, 20, 0), []).published
   expect not falls(grade, grade)

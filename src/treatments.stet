@@ -45,6 +45,8 @@ pub fn menu(
     }
   }
 
+  // A version may waive an amendment to earn more, which is no use if the penalty takes it all.
+  if percent_kept(work.days_late, rules).is_zero() { offers.push(offer_of(plain, category, rules)) }
   if not assignment.required {
     offers.push(offer_of(Treatment { ..plain, is_dropped: true }, category, rules))
   }
