@@ -20,7 +20,7 @@
 - Each late day that isn't covered takes the penalty's share of the score that was earned, down to 0. Free late days are whole days, and any number may go to one assignment.
 - A drop goes to whichever score helps most, and isn't used if it wouldn't help. Each category keeps at least one score.
 - A minimum is measured on the category's score after drops and late penalties.
-- Among plans with the same total, the one with the fewest waivers is chosen, and then the fewest late days.
+- Among plans with the same total and letter, the one with the fewest waivers is chosen, and then the fewest late days. So a category with no weight waives only what its minimum needs.
 - An assignment whose questions are all void doesn't count, and doesn't use a drop. Amendments that would void a whole category are refused, even harmless ones, since nothing says where its weight would go.
 - A void question stays void, whatever later amendments say about it.
 - A corrected mark counts even if the work wasn't listed as handed in.

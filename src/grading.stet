@@ -19,8 +19,10 @@ pub data CategoryGrade { score: Fraction, treatments: List<Treatment> }
 pub fn Grade.letter(self, rules: Syllabus) -> Str { rules.letters[@rank].name }
 
 // Names the harmless amendments that this grade leaves out, since they would have hurt.
-pub fn Grade.waived(self) -> List<Text> {
-  @categories.flat_map(part => part.treatments.flat_map(treatment => treatment.marks.waived))
+pub fn Grade.waived(self) -> List<Text> { @categories.flat_map(part => part.waived()) }
+
+fn CategoryGrade.waived(self) -> List<Text> {
+  @treatments.flat_map(treatment => treatment.marks.waived)
 }
 
 // What holds of every grade that a student is given.
@@ -57,8 +59,7 @@ pub type Grader {
   sheet: Sheet,
   menus: List<Menu<CategoryGrade>>,
 }
-  claim @menus.size == @rules.categories.size
-  claim every at, category in @rules.categories { is_proper_menu(@menus[at], category) }
+  claim are_proper_menus(@menus, @rules)
 
 // The syllabus and the student's marks have to have passed their checks.
 pub fn Grader.new(student: Student, rules: Syllabus) -> Grader {
@@ -87,12 +88,50 @@ pub fn Grader.amend(edit self, amendment: Amendment) -> Bool {
 pub fn Grader.grade(self) -> Grade {
   claim keeps_the_rules(result, @rules, @allowance)
 
-  best = knapsack.best(@menus, Limits { late_days: @allowance })
+  best_grade(@menus, @rules, @allowance)
+}
+
+// Returns a grade with the same total and letter as `best`, which waives nothing in vain. The
+// search gives every category its best score, but one with no weight only needs enough for its
+// minimum.
+pub fn Grader.without_idle_waivers(self, best: Grade) -> Grade {
+  proved require keeps_the_rules(best, @rules, @allowance)
+  claim keeps_the_rules(result, @rules, @allowance)
+  claim result.total == best.total and result.rank == best.rank
+
+  var grade = copy best, menus = copy @menus
+  for at, category in @rules.categories {
+    invariant are_proper_menus(menus, @rules)
+
+    if not category.weight.is_zero() { continue }
+    for most_waivers in 0..=best.categories[at].waived().size {
+      menus[at] = category_menu(@sheet.categories[at], category, @rules, @allowance, most_waivers)
+      simpler = best_grade(menus, @rules, @allowance)
+      if simpler.total == best.total and simpler.rank == best.rank {
+        grade = simpler
+        break
+      }
+    }
+  }
+
+  grade
+}
+
+fn best_grade(menus: [Menu<CategoryGrade>], rules: Syllabus, allowance: Size) -> Grade {
+  proved require are_proper_menus(menus, rules)
+  claim keeps_the_rules(result, rules, allowance)
+
+  best = knapsack.best(menus, Limits { late_days: allowance })
     else panic("every category has points to earn, and some category has a weight")
   categories = best.offers.map(offer => offer.item)
   total = best.tally.score()
-  rank = letters.best_rank(@rules, total, categories.map(part => part.score))
+  rank = letters.best_rank(rules, total, categories.map(part => part.score))
   Grade { total, rank, categories }
+}
+
+spec fn are_proper_menus(menus: [Menu<CategoryGrade>], rules: Syllabus) -> Bool {
+  menus.size == rules.categories.size
+    and every at, category in rules.categories { is_proper_menu(menus[at], category) }
 }
 
 spec fn is_proper_menu(menu: Menu<CategoryGrade>, category: Category) -> Bool {
@@ -107,14 +146,15 @@ fn category_menu(
   category: Category,
   rules: Syllabus,
   allowance: Size,
+  most_waivers: Size? = none,
 ) -> Menu<CategoryGrade> {
   claim is_proper_menu(result, category)
 
+  limits = Limits { late_days: allowance, drops: category.drop_lowest, waivers: most_waivers }
   menus = List.filled_by(category.assignments.size, at => {
-    treatments.menu(works[at], category.assignments[at], category, rules, allowance)
+    treatments.menu(works[at], category.assignments[at], category, rules, limits)
   })
 
-  limits = Limits { late_days: allowance, drops: category.drop_lowest }
   knapsack.best_by_late_days(menus, limits).map(selection => category_offer(selection, category))
 }
 

@@ -11,7 +11,7 @@ pub data Tally {
   gain: Fraction,
   late_days: Size = 0,
   drops: Size = 0,
-  waivers: Size = 0,  // These have no limit, and only break ties.
+  waivers: Size = 0,
 }
 
 pub data Offer<T: Owned> { item: T, tally: Tally }
@@ -21,7 +21,11 @@ pub type Menu<T: Owned> = List<Frozen<Offer<T>>>
 
 pub data Selection<T: Owned> { offers: List<Frozen<Offer<T>>>, tally: Tally }
 
-pub data Limits { late_days: Size = 0, drops: Size = 0 }
+pub data Limits {
+  late_days: Size = 0,
+  drops: Size = 0,
+  waivers: Size? = none,  // With no limit, they only break ties, and the search is smaller.
+}
 
 // The selection has one offer from each menu, and stays within the limits.
 pub spec fn is_allowed<T: Owned>(
@@ -39,7 +43,15 @@ pub spec fn is_allowed<T: Owned>(
     and selection.tally.drops <= limits.drops
 }
 
-// Returns the selection with the most gain for each number of late days, number of drops and size.
+// Tallies of one kind can be added to in the same ways, so only the one with the most gain matters.
+data Kind { late_days: Size, drops: Size, waivers: Size, size: Fraction }
+
+fn Tally.kind(self, limits: Limits) -> Kind {
+  waivers = if limits.waivers is none { 0 } else { @waivers }
+  Kind { late_days: @late_days, drops: @drops, waivers, size: @size }
+}
+
+// Returns the selection with the most gain of each kind.
 pub fn selections<T: Owned>(menus: [Menu<T>], limits: Limits) -> List<Selection<T>> {
   claim every selection in result { is_allowed(selection, menus, limits) }
 
@@ -48,13 +60,13 @@ pub fn selections<T: Owned>(menus: [Menu<T>], limits: Limits) -> List<Selection<
   for at, menu in menus {
     invariant every selection in found { is_allowed(selection, menus[..at], limits) }
 
-    var best = Map<(Size, Size, Fraction), Selection<T>>()
+    var best = Map<Kind, Selection<T>>()
     for selection in found {
       invariant every _, longer in best { is_allowed(longer, menus[..at + 1], limits) }
 
       for offer in menu {
         tally = selection.tally.plus(offer.tally, limits) else continue
-        key = (tally.late_days, tally.drops, tally.size)
+        key = tally.kind(limits)
         if best.get(key) is some(rival) and not tally.gains_more_than(rival.tally) { continue }
         best[key] = Selection { offers: selection.offers + [offer], tally }
       }
@@ -70,14 +82,10 @@ pub fn selections<T: Owned>(menus: [Menu<T>], limits: Limits) -> List<Selection<
 fn Tally.plus(self, other: Tally, limits: Limits) -> Tally? {
   late_days = @late_days + other.late_days
   drops = @drops + other.drops
+  waivers = @waivers + other.waivers
   if late_days > limits.late_days or drops > limits.drops { return none }
-  Tally {
-    size: @size.plus(other.size),
-    gain: @gain.plus(other.gain),
-    late_days,
-    drops,
-    waivers: @waivers + other.waivers,
-  }
+  if limits.waivers is some(most) and waivers > most { return none }
+  Tally { size: @size.plus(other.size), gain: @gain.plus(other.gain), late_days, drops, waivers }
 }
 
 fn Tally.gains_more_than(self, other: Tally) -> Bool {

@@ -81,7 +81,12 @@ fn regrade_student(student: Student, rules: Syllabus, corrections: [Amendment]) 
     history.push(Standing.of(amended))
   }
 
-  Outcome { student: student.name, published, amended, history }
+  Outcome {
+    student: student.name,
+    published,
+    amended: grader.without_idle_waivers(amended),
+    history,
+  }
 }
 
 fn falls(before: Grade, after: Grade) -> Bool {

@@ -111,6 +111,32 @@ test "nothing is waived on work that the late penalty takes all of" {
   expect waived(ann, [harmless(amendment("cut", "project", cut))]).is_empty()
 }
 
+// Regrades the student in the sample course, with all of its weight on one category.
+fn weighing_only(name: Str, student: Student, corrections: [Amendment]) -> Grade {
+  var rules = sample_syllabus()
+  for edit category in rules.categories {
+    category.weight = fraction.whole(if category.name == name { 100 } else { 0 })
+  }
+
+  regrade(rules, [student], corrections)[0].amended
+}
+
+test "nothing is waived in a category with no weight and no minimum" {
+  var ann = handing_in(perfect("Ann"), "hw1", `{"marks": {"a": 5, "b": 3}}`)
+  ann = handing_in(ann, "hw2", `{"marks": {"a": 0}}`)
+  promise = [harmless(void("hw1", "a"))]
+  expect weighing_only("homework", ann, promise).waived() == ["void a"]
+  expect weighing_only("exams", ann, promise).waived().is_empty()
+}
+
+test "a category with no weight waives just what its minimum needs" {
+  promises = [harmless(void("final", "q1")), harmless(void("final", "q3"))]
+  for (q2, waivers, rank) in [(32, 0, 0), (24, 1, 0), (20, 2, 0), (19, 1, 1)] {
+    grade = weighing_only("homework", sitting_final(40, q2, 20), promises)
+    expect grade.waived().size == waivers and grade.rank == rank
+  }
+}
+
 test "the check on a promise notices a lower total, and a lower letter" {
   grade = outcome(sitting_final(40, 20, 0), []).published
   expect not falls(grade, grade)

@@ -118,13 +118,13 @@ pub fn Work.fully_amended(self) -> Marks {
 }
 
 // Lists the assignment's best marks for each number of points possible that waivers could leave.
-pub fn Work.versions(self) -> List<Marks> {
+pub fn Work.versions(self, most_waivers: Size?) -> List<Marks> {
   menus = @questions.map(question => question.readings.map(marks => {
     tally = Tally { size: marks.possible, gain: marks.earned, waivers: marks.waived.size }
     Frozen.of(Offer { item: marks, tally })
   }))
 
-  selections = knapsack.selections(menus, Limits {})
+  selections = knapsack.selections(menus, Limits { waivers: most_waivers })
   selections.map(selection => add_up(selection.offers.map(offer => offer.item)))
 }
 

@@ -1,6 +1,6 @@
 // The ways in which one assignment may count toward a student's grade.
 import ./fraction { Fraction, whole }
-import ./knapsack { Menu, Offer, Tally }
+import ./knapsack { Limits, Menu, Offer, Tally }
 import ./sheet { Marks, Work }
 import ./syllabus { Assignment, Category, Syllabus }
 
@@ -26,11 +26,11 @@ pub fn menu(
   assignment: Assignment,
   category: Category,
   rules: Syllabus,
-  allowance: Size,
+  limits: Limits,
 ) -> Menu<Treatment> {
   claim every offer in result { is_proper(offer, assignment) }
 
-  spendable = if category.takes_late_days { min(allowance, work.days_late) } else { 0 }
+  spendable = if category.takes_late_days { min(limits.late_days, work.days_late) } else { 0 }
   late_days = useful_late_days(work.days_late, spendable, rules)
   plain = Treatment {
     assignment: assignment.name,
@@ -39,7 +39,7 @@ pub fn menu(
   }
 
   var offers: Menu<Treatment> = []
-  for marks in work.versions() {
+  for marks in work.versions(limits.waivers) {
     for late_days_spent in late_days {
       offers.push(offer_of(Treatment { ..plain, marks, late_days_spent }, category, rules))
     }
