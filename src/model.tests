@@ -16,6 +16,8 @@ fn Ratio.add(self, top: i128, bottom: i128) -> Ratio {
   Ratio { top: @top * bottom + top * @bottom, bottom: @bottom * bottom }
 }
 
+fn Ratio.exceeds(self, other: Ratio) -> Bool { @top * other.bottom > other.top * @bottom }
+
 fn Ratio.matches(self, value: Fraction) -> Bool { Fraction.read("{@top}/{@bottom * 6}") == value }
 
 fn apply(edit tasks: List<Task>, fix: Fix, student: Str) {
@@ -86,29 +88,63 @@ fn every_plan(tasks: [Task]) -> List<List<Use>> {
   every_plan(tasks[..tasks.size - 1]).flat_map(plan => uses.map(use => plan + [use]))
 }
 
-fn every_waiving(tasks: List<Task>, fixes: [Fix], student: Str) -> List<List<Task>> {
-  first = fixes.first() else return [tasks]
-  var fixed = copy tasks
-  apply(edit fixed, first, student)
-  applied = every_waiving(fixed, fixes[1..], student)
-  if first.harmless { applied + every_waiving(tasks, fixes[1..], student) } else { applied }
+fn every_waiving(fixes: [Fix]) -> List<List<Text>> {
+  first = fixes.first() else return [[]]
+  rests = every_waiving(fixes[1..])
+  if first.harmless { rests + rests.map(rest => rest + [first.name]) } else { rests }
 }
 
-// The best total of any plan, and the best letter of any plan.
-fn best_result(course: Course, pupil: Pupil, fixes: [Fix]) -> Result {
-  var best = Result { total: Ratio { top: 0, bottom: 1 }, rank: course.boundaries.size - 1 }
-  for tasks in every_waiving(pupil.tasks, fixes, pupil.name) {
-    for plan in every_plan(tasks) {
-      found = result_of(course, pupil, tasks, plan) else continue
-      if found.total.top * best.total.bottom > best.total.top * found.total.bottom {
-        best.total = found.total
-      }
+// A plan that's allowed: what it uses, and what it gives.
+data Option { waived: List<Text>, late_days: Size, gives: Result }
 
-      best.rank = min(best.rank, found.rank)
+fn every_option(course: Course, pupil: Pupil, fixes: [Fix]) -> List<Option> {
+  var options = List<Option>()
+  for waived in every_waiving(fixes) {
+    tasks = amended_tasks(pupil, fixes, waived)
+    for plan in every_plan(tasks) {
+      gives = result_of(course, pupil, tasks, plan) else continue
+      options.push(Option { waived, late_days: plan.sum(use => use.late_days), gives })
     }
   }
 
+  options
+}
+
+// The best total of any plan, and the best letter of any plan.
+fn best_result(options: [Option]) -> Result {
+  var best = options[0].gives
+  for option in options {
+    if option.gives.total.exceeds(best.total) { best.total = option.gives.total }
+    best.rank = min(best.rank, option.gives.rank)
+  }
+
   best
+}
+
+// Nothing is waived, spent or dropped without a reason.
+fn check_ties(course: Course, pupil: Pupil, fixes: [Fix], grade: Grade) {
+  options = every_option(course, pupil, fixes)
+  best = best_result(options)
+  (waived, plan) = (grade.waived(), plan_of(grade))
+  for option in options {
+    if best.total.exceeds(option.gives.total) or option.gives.rank > best.rank { continue }
+    expect (waived.size, plan.sum(use => use.late_days)) <= (option.waived.size, option.late_days)
+
+    // No drops or late days would make up for applying an amendment that's reported as waived.
+    for name in waived {
+      expect option.waived != waived.filter(other => other != name)
+    }
+  }
+
+  tasks = amended_tasks(pupil, fixes, waived)
+  for at, task in tasks {
+    if not plan[at].is_dropped { continue }
+    var undropped = copy plan
+    undropped[at].is_dropped = false
+    expect group_score(course, task.group, tasks, plan) is some(score)
+      and group_score(course, task.group, tasks, undropped) is some(lower)
+      and score.exceeds(lower)
+  }
 }
 
 fn amended_tasks(pupil: Pupil, fixes: [Fix], waived: [Text]) -> List<Task> {
@@ -166,12 +202,14 @@ fn compare_with_model(course: Course) {
 
 fn compare_outcome(course: Course, pupil: Pupil, outcome: Outcome) {
   for count, standing in outcome.history {
-    best = best_result(course, pupil, course.fixes[..count])
+    best = best_result(every_option(course, pupil, course.fixes[..count]))
     expect best.total.matches(standing.total) and best.rank == standing.rank
   }
 
   replay(course, pupil, [], outcome.published)
   replay(course, pupil, course.fixes, outcome.amended)
+  check_ties(course, pupil, [], outcome.published)
+  check_ties(course, pupil, course.fixes, outcome.amended)
 }
 
 test "every grade is the best that any plan gives, and follows from its own plan" (seed: u64) {
