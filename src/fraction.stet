@@ -1,10 +1,12 @@
 // Exact fractions that are 0 or more. They have no size limit, since the denominator of a course
 // total grows with each assignment that has a different number of points.
 import big { Nat }
+import ./divisors { common_divisor, gcd }
 
 // A Fraction is kept in lowest terms, so `==` compares values and it can be a Map's key.
 pub type Fraction { pub readonly numerator: Nat, pub readonly denominator: Nat }
   claim @denominator.value() > 0
+  claim gcd(@numerator.value(), @denominator.value()) == 1
 
 pub spec fn Fraction.top(self) -> Int { @numerator.value() }
 pub spec fn Fraction.bottom(self) -> Int { @denominator.value() }
@@ -22,6 +24,15 @@ pub proof fn reaching_is_transitive(high: Fraction, middle: Fraction, low: Fract
   claim if high.reaches(middle) and middle.reaches(low) { high.reaches(low) }
 }
 
+// Two fractions are `==` exactly when they're the same number.
+pub proof fn equality_is_by_value(a: Fraction, b: Fraction) {
+  claim (a == b) == a.equals(b.top(), b.bottom())
+
+  divisors.lowest_terms_are_unique(a.top(), a.bottom(), b.top(), b.bottom())
+  a.numerator.equals_by_value(b.numerator)
+  a.denominator.equals_by_value(b.denominator)
+}
+
 pub fn whole(number: Size) -> Fraction {
   claim result.top() == number and result.bottom() == 1
 
@@ -32,7 +43,8 @@ fn in_lowest_terms(take numerator: Nat, take denominator: Nat) -> Fraction {
   proved require denominator.value() > 0
   claim result.equals((old numerator).value(), (old denominator).value())
 
-  divisor = numerator.gcd(denominator)
+  proof divisors.cancelling_is_complete(numerator.value(), denominator.value())
+  divisor = common_divisor(numerator, denominator)
   if divisor.to_u64() == 1 { return Fraction { numerator, denominator } }
   Fraction {
     numerator: divide_evenly(numerator, divisor),
