@@ -2,46 +2,44 @@
 // total grows with each assignment that has a different number of points.
 import big { Nat }
 import ./divisors { common_divisor, gcd }
+import ./ratios { Ratio, exactly, ratio, sum_of }
 
 // A Fraction is kept in lowest terms, so `==` compares values and it can be a Map's key.
 pub type Fraction { pub readonly numerator: Nat, pub readonly denominator: Nat }
   claim @denominator.value() > 0
   claim gcd(@numerator.value(), @denominator.value()) == 1
 
-pub spec fn Fraction.top(self) -> Int { @numerator.value() }
-pub spec fn Fraction.bottom(self) -> Int { @denominator.value() }
+pub spec fn Fraction.value(self) -> Ratio {
+  opaque
 
-// Says whether this has the value top / bottom.
-pub spec fn Fraction.equals(self, top: Int, bottom: Int) -> Bool {
-  @top() * bottom == top * @bottom()
+  claim result.top == @numerator.value() and result.bottom == @denominator.value()
+
+  ratio(@numerator.value(), @denominator.value())
 }
 
-pub spec fn Fraction.reaches(self, other: Fraction) -> Bool {
-  @top() * other.bottom() >= other.top() * @bottom()
-}
-
-pub proof fn reaching_is_transitive(high: Fraction, middle: Fraction, low: Fraction) {
-  claim if high.reaches(middle) and middle.reaches(low) { high.reaches(low) }
-}
+pub spec fn Fraction.reaches(self, other: Fraction) -> Bool { @value().reaches(other.value()) }
 
 // Two fractions are `==` exactly when they're the same number.
 pub proof fn equality_is_by_value(a: Fraction, b: Fraction) {
-  claim (a == b) == a.equals(b.top(), b.bottom())
+  claim (a == b) == (a.value() == b.value())
+  claim (a == b) == (a.reaches(b) and b.reaches(a))
 
-  divisors.lowest_terms_are_unique(a.top(), a.bottom(), b.top(), b.bottom())
+  ratios.reaching_is_an_order(a.value(), b.value())
   a.numerator.equals_by_value(b.numerator)
   a.denominator.equals_by_value(b.denominator)
 }
 
 pub fn whole(number: Size) -> Fraction {
-  claim result.top() == number and result.bottom() == 1
+  claim result.value() == exactly(number)
 
   Fraction { numerator: Nat.from_u64(u64(number)), denominator: Nat.from_u64(1) }
 }
 
 fn in_lowest_terms(take numerator: Nat, take denominator: Nat) -> Fraction {
   proved require denominator.value() > 0
-  claim result.equals((old numerator).value(), (old denominator).value())
+  claim result.value() == ratio(numerator.value(), denominator.value()) by {
+    ratios.is_unique(result.value(), numerator.value(), denominator.value())
+  }
 
   proof divisors.cancelling_is_complete(numerator.value(), denominator.value())
   divisor = common_divisor(numerator, denominator)
@@ -61,7 +59,7 @@ fn divide_evenly(number: Nat, divisor: Nat) -> Nat {
 }
 
 pub fn Fraction.is_zero(self) -> Bool {
-  claim result == (@top() == 0)
+  claim result == (@value() == exactly(0))
 
   @numerator.is_zero()
 }
@@ -81,7 +79,7 @@ pub fn Fraction.is_at_least(self, other: Fraction) -> Bool {
 }
 
 pub fn Fraction.plus(self, other: Fraction) -> Fraction {
-  claim result.equals(@top() * other.bottom() + other.top() * @bottom(), @bottom() * other.bottom())
+  claim result.value() == @value().plus(other.value())
 
   sum = @numerator.mul(other.denominator).add(other.numerator.mul(@denominator))
   in_lowest_terms(sum, @denominator.mul(other.denominator))
@@ -90,34 +88,37 @@ pub fn Fraction.plus(self, other: Fraction) -> Fraction {
 // Returns none if `other` is larger.
 pub fn Fraction.minus(self, other: Fraction) -> Fraction? {
   claim (result is not none) == @reaches(other)
-  claim if result is some(rest) {
-    rest.equals(@top() * other.bottom() - other.top() * @bottom(), @bottom() * other.bottom())
-  }
+  claim (result?.value() else exactly(0)) == @value().minus(other.value())
 
   rest = try @numerator.mul(other.denominator).checked_sub(other.numerator.mul(@denominator))
   in_lowest_terms(rest, @denominator.mul(other.denominator))
 }
 
 pub fn Fraction.times(self, other: Fraction) -> Fraction {
-  claim result.equals(@top() * other.top(), @bottom() * other.bottom())
+  claim result.value() == @value().times(other.value())
 
   in_lowest_terms(@numerator.mul(other.numerator), @denominator.mul(other.denominator))
 }
 
 // Returns none if `other` is 0.
 pub fn Fraction.divided_by(self, other: Fraction) -> Fraction? {
-  claim (result is none) == (other.top() == 0)
-  claim if result is some(quotient) {
-    quotient.equals(@top() * other.bottom(), @bottom() * other.top())
-  }
+  claim (result is none) == (other.value() == exactly(0))
+  claim if result is some(quotient) { quotient.value() == @value().over(other.value()) }
 
   if other.is_zero() { return none }
   in_lowest_terms(@numerator.mul(other.denominator), @denominator.mul(other.numerator))
 }
 
 pub fn sum(parts: [Fraction]) -> Fraction {
+  claim result.value() == sum_of(parts.map(part => part.value()))
+
   var total = whole(0)
-  for part in parts { total = total.plus(part) }
+  for at, part in parts {
+    invariant total.value() == sum_of(parts.map(each => each.value())[..at])
+
+    total = total.plus(part)
+  }
+
   total
 }
 

@@ -1,6 +1,6 @@
 // Turns a total into a letter. A letter's rank is its place in the syllabus, so 0 is the best.
 // `scores` has the student's percentage in each category.
-import ./fraction { Fraction, reaching_is_transitive }
+import ./fraction { Fraction }
 import ./syllabus { Syllabus }
 
 pub spec fn earns(rules: Syllabus, rank: Int, total: Fraction, scores: [Fraction]) -> Bool {
@@ -74,6 +74,4 @@ pub proof fn more_never_earns_less(
   require earns(rules, rank, total, scores), new_scores.size == scores.size
   require new_total.reaches(total), every at, score in scores { new_scores[at].reaches(score) }
   claim earns(rules, rank, new_total, new_scores)
-
-  reaching_is_transitive(new_total, total, rules.letters[rank].from)
 }

@@ -1,0 +1,76 @@
+// Rational numbers that are 0 or more, for stating how a grade is worked out. They're only for
+// claims, where they're to a Fraction what an unbounded Int is to a Nat.
+import ./divisors { gcd }
+
+pub spec type Ratio { pub readonly top: Int, pub readonly bottom: Int }
+  claim @top >= 0 and @bottom > 0 and gcd(@top, @bottom) == 1
+
+// Says whether this has the value top / bottom.
+pub spec fn Ratio.equals(self, top: Int, bottom: Int) -> Bool { @top * bottom == top * @bottom }
+
+// It's 0 if `top` is negative or `bottom` is 0.
+pub spec fn ratio(top: Int, bottom: Int) -> Ratio {
+  opaque
+
+  claim if top >= 0 and bottom > 0 { result.equals(top, bottom) } else { result == exactly(0) }
+
+  if top < 0 or bottom <= 0 { return exactly(0) }
+  divisors.cancelling_is_complete(top, bottom)
+  Ratio { top: top / gcd(top, bottom), bottom: bottom / gcd(top, bottom) }
+}
+
+pub spec fn exactly(number: Int) -> Ratio { Ratio { top: max(number, 0), bottom: 1 } }
+
+pub spec fn Ratio.reaches(self, other: Ratio) -> Bool {
+  opaque
+  @top * other.bottom >= other.top * @bottom
+}
+
+pub spec fn Ratio.plus(self, other: Ratio) -> Ratio {
+  opaque
+  ratio(@top * other.bottom + other.top * @bottom, @bottom * other.bottom)
+}
+
+// It's 0 if `other` is larger.
+pub spec fn Ratio.minus(self, other: Ratio) -> Ratio {
+  opaque
+  ratio(@top * other.bottom - other.top * @bottom, @bottom * other.bottom)
+}
+
+pub spec fn Ratio.times(self, other: Ratio) -> Ratio {
+  opaque
+  ratio(@top * other.top, @bottom * other.bottom)
+}
+
+// It's 0 if `other` is 0.
+pub spec fn Ratio.over(self, other: Ratio) -> Ratio {
+  opaque
+  ratio(@top * other.bottom, @bottom * other.top)
+}
+
+pub spec fn sum_of(parts: [Ratio]) -> Ratio {
+  if parts.is_empty() { return exactly(0) }
+  sum_of(parts[..parts.size - 1]).plus(parts[parts.size - 1])
+}
+
+// Only one Ratio has each value.
+pub proof fn is_unique(number: Ratio, top: Int, bottom: Int) {
+  require top >= 0, bottom > 0, number.equals(top, bottom)
+  claim number == ratio(top, bottom)
+
+  other = ratio(top, bottom)
+  prove number.equals(other.top, other.bottom)
+  divisors.lowest_terms_are_unique(number.top, number.bottom, other.top, other.bottom)
+}
+
+pub proof fn reaching_is_an_order(a: Ratio, b: Ratio) {
+  claim a.reaches(b) or b.reaches(a)
+  claim (a.reaches(b) and b.reaches(a)) == (a == b)
+
+  divisors.lowest_terms_are_unique(a.top, a.bottom, b.top, b.bottom)
+}
+
+pub proof fn reaching_is_transitive(high: Ratio, middle: Ratio, low: Ratio) {
+  about high.reaches(middle), middle.reaches(low)
+  claim if high.reaches(middle) and middle.reaches(low) { high.reaches(low) }
+}
