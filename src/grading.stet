@@ -4,9 +4,10 @@ import ./fraction { Fraction }
 import ./knapsack { Limits, Menu, Offer, Selection, Tally }
 import ./letters
 import ./marks { Student }
+import ./scores { category_score, course_total, gain_of, size_of }
 import ./sheet { Sheet, Work }
 import ./syllabus { Category, Syllabus }
-import ./treatments { Treatment, is_proper }
+import ./treatments { Treatment, is_honest }
 
 pub data Grade {
   total: Fraction,
@@ -25,26 +26,27 @@ fn CategoryGrade.waived(self) -> List<Text> {
   @treatments.flat_map(treatment => treatment.marks.waived)
 }
 
+pub spec fn Grade.scores(self) -> [Fraction] { @categories.map(part => part.score) }
+
 // What holds of every grade that a student is given.
 pub spec fn keeps_the_rules(grade: Grade, rules: Syllabus, allowance: Int) -> Bool {
+  opaque
   grade.categories.size == rules.categories.size
-    and (every at, category in rules.categories { drops_properly(grade.categories[at], category) })
+    and (every at, category in rules.categories {
+      is_proper(grade.categories[at], category, rules)
+    })
     and grade.categories.sum(part => late_days_spent(part)) <= allowance
-    and letters.is_best_earned(
-      rules,
-      grade.rank,
-      grade.total,
-      grade.categories.map(part => part.score),
-    )
+    and grade.total.value() == course_total(grade.scores(), rules)
+    and letters.is_best_earned(rules, grade.rank, grade.total, grade.scores())
 }
 
-spec fn drops_properly(part: CategoryGrade, category: Category) -> Bool {
+spec fn is_proper(part: CategoryGrade, category: Category, rules: Syllabus) -> Bool {
   part.treatments.size == category.assignments.size
+    and (every at, assignment in category.assignments {
+      part.treatments[at].is_allowed(assignment, category)
+    })
     and part.treatments.count(treatment => treatment.is_dropped) <= category.drop_lowest
-    and every at, assignment in category.assignments {
-      part.treatments[at].assignment == assignment.name
-        and not (assignment.required and part.treatments[at].is_dropped)
-    }
+    and part.score.value() == category_score(part.treatments, category, rules)
 }
 
 spec fn late_days_spent(part: CategoryGrade) -> Int {
@@ -125,19 +127,30 @@ fn best_grade(menus: [Menu<CategoryGrade>], rules: Syllabus, allowance: Size) ->
     else panic("every category has points to earn, and some category has a weight")
   categories = best.offers.map(offer => offer.item)
   total = best.tally.score()
+  prove best.offers.map(offer => offer.tally.size.value())
+    == rules.categories.map(category => category.weight.value())
+  prove best.offers.map(offer => offer.tally.gain.value())
+    == scores.weighted(categories.map(part => part.score), rules)
   rank = letters.best_rank(rules, total, categories.map(part => part.score))
   Grade { total, rank, categories }
 }
 
 spec fn are_proper_menus(menus: [Menu<CategoryGrade>], rules: Syllabus) -> Bool {
   menus.size == rules.categories.size
-    and every at, category in rules.categories { is_proper_menu(menus[at], category) }
+    and every at, category in rules.categories { is_proper_menu(menus[at], category, rules) }
 }
 
-spec fn is_proper_menu(menu: Menu<CategoryGrade>, category: Category) -> Bool {
+spec fn is_proper_menu(menu: Menu<CategoryGrade>, category: Category, rules: Syllabus) -> Bool {
   every offer in menu {
-    drops_properly(offer.item, category) and offer.tally.late_days == late_days_spent(offer.item)
+    is_proper(offer.item, category, rules) and is_weighted(offer, category)
   }
+}
+
+spec fn is_weighted(offer: Offer<CategoryGrade>, category: Category) -> Bool {
+  offer.tally.late_days == late_days_spent(offer.item)
+    and offer.tally.drops == 0
+    and offer.tally.size == category.weight
+    and offer.tally.gain.value() == offer.item.score.value().times(category.weight.value())
 }
 
 // Lists the category's best grade for each number of late days that could be spent on it.
@@ -148,33 +161,45 @@ fn category_menu(
   allowance: Size,
   most_waivers: Size? = none,
 ) -> Menu<CategoryGrade> {
-  claim is_proper_menu(result, category)
+  claim is_proper_menu(result, category, rules)
 
   limits = Limits { late_days: allowance, drops: category.drop_lowest, waivers: most_waivers }
   menus = List.filled_by(category.assignments.size, at => {
     treatments.menu(works[at], category.assignments[at], category, rules, limits)
   })
 
-  knapsack.best_by_late_days(menus, limits).map(selection => category_offer(selection, category))
+  knapsack.best_by_late_days(menus, limits)
+    .map(selection => category_offer(selection, category, rules))
 }
 
-spec fn is_proper_selection(selection: Selection<Treatment>, category: Category) -> Bool {
+spec fn is_proper_selection(
+  selection: Selection<Treatment>,
+  category: Category,
+  rules: Syllabus,
+) -> Bool {
   selection.offers.size == category.assignments.size
-    and (every at, offer in selection.offers { is_proper(offer, category.assignments[at]) })
-    and selection.offers.sum(offer => offer.tally.late_days) == selection.tally.late_days
-    and selection.offers.sum(offer => offer.tally.drops) <= category.drop_lowest
+    and (every at, offer in selection.offers {
+      offer.item.is_allowed(category.assignments[at], category)
+        and is_honest(offer, category, rules)
+    })
+    and knapsack.adds_up(selection)
+    and selection.tally.drops <= category.drop_lowest
 }
 
 fn category_offer(
   selection: Selection<Treatment>,
   category: Category,
+  rules: Syllabus,
 ) -> Frozen<Offer<CategoryGrade>> {
-  proved require is_proper_selection(selection, category)
-  claim drops_properly(result.item, category)
-  claim result.tally.late_days == late_days_spent(result.item)
+  proved require is_proper_selection(selection, category, rules)
+  claim is_proper(result.item, category, rules) and is_weighted(result, category)
 
   score = selection.tally.score()
   item = CategoryGrade { score, treatments: selection.offers.map(offer => offer.item) }
+  prove selection.offers.map(offer => offer.tally.size.value())
+    == item.treatments.map(treatment => size_of(treatment, category))
+  prove selection.offers.map(offer => offer.tally.gain.value())
+    == item.treatments.map(treatment => gain_of(treatment, category, rules))
   tally = Tally {
     size: category.weight,
     gain: score.times(category.weight),

@@ -4,6 +4,7 @@
 // day is wasted on work that's then dropped, and very late work gains nothing from its first day.
 // So this keeps the best selection so far for each combination of late days, drops and size.
 import ./fraction { Fraction, whole }
+import ./ratios { sum_of }
 
 // What an offer costs and brings, or several together. A score is `gain / size`.
 pub data Tally {
@@ -37,10 +38,18 @@ pub spec fn is_allowed<T: Owned>(
     and (every at, menu in menus {
       any offer in menu { identical(offer, selection.offers[at]) }
     })
-    and selection.offers.sum(offer => offer.tally.late_days) == selection.tally.late_days
-    and selection.offers.sum(offer => offer.tally.drops) == selection.tally.drops
+    and adds_up(selection)
     and selection.tally.late_days <= limits.late_days
     and selection.tally.drops <= limits.drops
+}
+
+pub spec fn adds_up<T: Owned>(selection: Selection<T>) -> Bool {
+  opaque
+  (offers, tally) = (selection.offers, selection.tally)
+  offers.sum(offer => offer.tally.late_days) == tally.late_days
+    and offers.sum(offer => offer.tally.drops) == tally.drops
+    and sum_of(offers.map(offer => offer.tally.size.value())) == tally.size.value()
+    and sum_of(offers.map(offer => offer.tally.gain.value())) == tally.gain.value()
 }
 
 // Tallies of one kind can be added to in the same ways, so only the one with the most gain matters.
@@ -68,7 +77,7 @@ pub fn selections<T: Owned>(menus: [Menu<T>], limits: Limits) -> List<Selection<
         tally = selection.tally.plus(offer.tally, limits) else continue
         key = tally.kind(limits)
         if best.get(key) is some(rival) and not tally.gains_more_than(rival.tally) { continue }
-        best[key] = Selection { offers: selection.offers + [offer], tally }
+        best[key] = selection.with_offer(offer, tally)
       }
     }
 
@@ -78,8 +87,31 @@ pub fn selections<T: Owned>(menus: [Menu<T>], limits: Limits) -> List<Selection<
   found
 }
 
+fn Selection.with_offer(self, offer: Frozen<Offer<T>>, take sum: Tally) -> Selection<T> {
+  proved require adds_up(self), sum.is_sum_of(@tally, offer.tally)
+  claim identical(result.offers, @offers + [offer]) and result.tally == sum and adds_up(result)
+
+  offers = @offers + [offer]
+  prove offers.map(each => each.tally.size.value())[..@offers.size]
+    == @offers.map(each => each.tally.size.value())
+  prove offers.map(each => each.tally.gain.value())[..@offers.size]
+    == @offers.map(each => each.tally.gain.value())
+  Selection { offers, tally: sum }
+}
+
+spec fn Tally.is_sum_of(self, first: Tally, second: Tally) -> Bool {
+  @size.value() == first.size.value().plus(second.size.value())
+    and @gain.value() == first.gain.value().plus(second.gain.value())
+    and @late_days == first.late_days + second.late_days
+    and @drops == first.drops + second.drops
+}
+
 // Returns none if the sum is over a limit.
 fn Tally.plus(self, other: Tally, limits: Limits) -> Tally? {
+  claim if result is some(sum) {
+    sum.is_sum_of(self, other) and sum.late_days <= limits.late_days and sum.drops <= limits.drops
+  }
+
   late_days = @late_days + other.late_days
   drops = @drops + other.drops
   waivers = @waivers + other.waivers
@@ -123,6 +155,8 @@ pub fn best<T: Owned>(menus: [Menu<T>], limits: Limits) -> Selection<T>? {
 }
 
 pub fn Tally.score(self) -> Fraction {
+  claim result.value() == @gain.value().over(@size.value())
+
   @gain.divided_by(@size) else panic("only a tally with a size is asked for its score")
 }
 

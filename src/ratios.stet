@@ -74,3 +74,16 @@ pub proof fn reaching_is_transitive(high: Ratio, middle: Ratio, low: Ratio) {
   about high.reaches(middle), middle.reaches(low)
   claim if high.reaches(middle) and middle.reaches(low) { high.reaches(low) }
 }
+
+pub proof fn dividing_is_undone(a: Ratio, b: Ratio) {
+  require b != exactly(0)
+  claim a.over(b).times(b) == a
+
+  is_unique(a, a.over(b).top * b.top, a.over(b).bottom * b.bottom)
+}
+
+pub proof fn times_one(a: Ratio) {
+  claim a.times(exactly(1)) == a
+
+  is_unique(a, a.top, a.bottom)
+}

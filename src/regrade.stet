@@ -3,6 +3,7 @@ import ./amendments { Amendment }
 import ./fraction { Fraction }
 import ./grading { Grade, Grader, keeps_the_rules }
 import ./marks { Student }
+import ./ratios { exactly }
 import ./refusal { Refusal }
 import ./syllabus { Syllabus }
 
@@ -24,6 +25,7 @@ pub fn regrade(rules: Syllabus, students: [Student], corrections: [Amendment]) -
     fails Refusal {
   claim if succeeds {
     result.size == students.size
+      and rules.total_weight() == exactly(100)
       and every at, student in students { is_fair(result[at], student, rules, corrections) }
   }
 
@@ -68,7 +70,10 @@ fn regrade_student(student: Student, rules: Syllabus, corrections: [Amendment]) 
   published = grader.grade()
   var amended = copy published
   var history: List<Standing> = [Standing.of(published)]
-  for amendment in corrections {
+  for at, amendment in corrections {
+    invariant keeps_the_rules(amended, rules, grader.allowance)
+    invariant keeps_promises(history, corrections[..at]) and is_standing_of(history[at], amended)
+
     if grader.amend(amendment) {
       fresh = grader.grade()
       if amendment.harmless and falls(amended, fresh) {

@@ -1,6 +1,7 @@
 // The rules of a course. Weights, boundaries, minimums and penalties are all percentages.
 import json { Json }
 import ./fraction { Fraction, whole }
+import ./ratios { Ratio, exactly, sum_of }
 import ./refusal { Refusal, first_repeat }
 
 pub data Syllabus {
@@ -57,8 +58,14 @@ pub fn Category.has_points(self) -> Bool {
   @assignments.any(each => each.questions.any((_, points) => not points.is_zero()))
 }
 
+pub spec fn Syllabus.total_weight(self) -> Ratio {
+  sum_of(@categories.map(category => category.weight.value()))
+}
+
 // Fails unless every student can be given a grade by these rules.
 pub fn Syllabus.check(self) fails Refusal {
+  claim if succeeds { @total_weight() == exactly(100) }
+
   @check_letters()
   for category in @categories { category.check(@letters) }
 

@@ -1,6 +1,8 @@
 // The ways in which one assignment may count toward a student's grade.
 import ./fraction { Fraction, whole }
 import ./knapsack { Limits, Menu, Offer, Tally }
+import ./ratios
+import ./scores { after_penalty, gain_of, size_of }
 import ./sheet { Marks, Work }
 import ./syllabus { Assignment, Category, Syllabus }
 
@@ -12,12 +14,19 @@ pub data Treatment {
   is_dropped: Bool = false,
 }
 
-// The treatment follows the syllabus, and the search is charged what it really costs.
-pub spec fn is_proper(offer: Offer<Treatment>, assignment: Assignment) -> Bool {
-  offer.item.assignment == assignment.name
-    and not (assignment.required and offer.item.is_dropped)
-    and offer.tally.late_days == offer.item.late_days_spent
-    and offer.tally.drops == if offer.item.is_dropped { 1 } else { 0 }
+// Required work isn't dropped, and late days only cover lateness, in a category that takes them.
+pub spec fn Treatment.is_allowed(self, assignment: Assignment, category: Category) -> Bool {
+  @assignment == assignment.name
+    and not (assignment.required and @is_dropped)
+    and @late_days_spent <= if category.takes_late_days { @days_late } else { 0 }
+}
+
+// The search is told what the treatment really costs and brings.
+pub spec fn is_honest(offer: Offer<Treatment>, category: Category, rules: Syllabus) -> Bool {
+  offer.tally.late_days == offer.item.late_days_spent
+    and offer.tally.drops == (if offer.item.is_dropped { 1 } else { 0 })
+    and offer.tally.size.value() == size_of(offer.item, category)
+    and offer.tally.gain.value() == gain_of(offer.item, category, rules)
 }
 
 // Lists every treatment of this work that could be the best one.
@@ -28,7 +37,9 @@ pub fn menu(
   rules: Syllabus,
   limits: Limits,
 ) -> Menu<Treatment> {
-  claim every offer in result { is_proper(offer, assignment) }
+  claim every offer in result {
+    offer.item.is_allowed(assignment, category) and is_honest(offer, category, rules)
+  }
 
   spendable = if category.takes_late_days { min(limits.late_days, work.days_late) } else { 0 }
   late_days = useful_late_days(work.days_late, spendable, rules)
@@ -56,6 +67,8 @@ pub fn menu(
 
 // Returns 0, and each number of late days up to `spendable` that would save part of the score.
 fn useful_late_days(days_late: Size, spendable: Size, rules: Syllabus) -> List<Size> {
+  claim every spent in result { spent <= spendable }
+
   var useful: List<Size> = [0]
   if rules.late_penalty_per_day.is_zero() { return useful }
   for spent in reverse 1..=spendable {
@@ -68,6 +81,8 @@ fn useful_late_days(days_late: Size, spendable: Size, rules: Syllabus) -> List<S
 
 // The penalty can take the whole score, but no more.
 fn percent_kept(uncovered_days: Size, rules: Syllabus) -> Fraction {
+  claim result.value() == after_penalty(uncovered_days, rules)
+
   whole(100).minus(rules.late_penalty_per_day.times(whole(uncovered_days))) else whole(0)
 }
 
@@ -82,6 +97,8 @@ fn offer_of(
   category: Category,
   rules: Syllabus,
 ) -> Frozen<Offer<Treatment>> {
+  claim result.item == treatment and is_honest(result, category, rules)
+
   var tally = Tally {
     size: whole(0),
     gain: whole(0),
@@ -98,6 +115,14 @@ fn offer_of(
     }
 
     tally.gain = percent.times(tally.size)
+    proof {
+      kept = after_penalty(treatment.days_late - treatment.late_days_spent, rules)
+      ratios.dividing_is_undone(
+        treatment.marks.earned.value().times(kept),
+        treatment.marks.possible.value(),
+      )
+      ratios.times_one(percent.value())
+    }
   }
 
   Frozen.of(Offer { item: treatment, tally })
