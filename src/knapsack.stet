@@ -4,7 +4,8 @@
 // day is wasted on work that's then dropped, and very late work gains nothing from its first day.
 // So this keeps the best selection so far for each combination of late days, drops and size.
 import ./fraction { Fraction, whole }
-import ./ratios { sum_of }
+import ./ratios { Ratio, exactly, sum_of }
+import ./rivals { Pick, Rival, competes, extends_all, matches_all }
 
 // What an offer costs and brings, or several together. A score is `gain / size`.
 pub data Tally {
@@ -63,32 +64,123 @@ fn Tally.kind(self, limits: Limits) -> Kind {
 // Returns the selection with the most gain of each kind.
 pub fn selections<T: Owned>(menus: [Menu<T>], limits: Limits) -> List<Selection<T>> {
   claim every selection in result { is_allowed(selection, menus, limits) }
+  claim matches_all(result, menus, limits)
 
   nothing = Selection<T> { offers: [], tally: Tally { size: whole(0), gain: whole(0) } }
   var found: List<Selection<T>> = [nothing]
   for at, menu in menus {
     invariant every selection in found { is_allowed(selection, menus[..at], limits) }
+    invariant matches_all(found, menus[..at], limits)
 
-    var best = Map<Kind, Selection<T>>()
-    for selection in found {
-      invariant every _, longer in best { is_allowed(longer, menus[..at + 1], limits) }
-
-      for offer in menu {
-        tally = selection.tally.plus(offer.tally, limits) else continue
-        key = tally.kind(limits)
-        if best.get(key) is some(rival) and not tally.gains_more_than(rival.tally) { continue }
-        best[key] = selection.with_offer(offer, tally)
-      }
-    }
-
-    found = best.values()
+    longer = extend(found, menu, limits)
+    proof rivals.one_more_menu(longer, found, menus, at, limits)
+    found = longer
   }
 
   found
 }
 
+// Adds each of the menu's offers to each selection, and keeps the best of each kind.
+fn extend<T: Owned>(found: [Selection<T>], menu: Menu<T>, limits: Limits) -> List<Selection<T>> {
+  proved require every selection in found { adds_up(selection) }
+  claim every longer in result { is_extension(longer, found, menu, limits) }
+  claim extends_all(result, found, menu, limits)
+
+  var best = Map<Kind, Selection<T>>()
+  for at, selection in found {
+    invariant every key, longer in best {
+      key == longer.tally.kind(limits) and is_extension(longer, found, menu, limits)
+    }
+
+    invariant every done in 0..at {
+      every offer in menu { has_tried(best, found[done].tally, offer.tally, limits) }
+    }
+
+    for place, offer in menu {
+      invariant every key, longer in best {
+        key == longer.tally.kind(limits) and is_extension(longer, found, menu, limits)
+      }
+
+      invariant every done in 0..at {
+        every other in menu { has_tried(best, found[done].tally, other.tally, limits) }
+      }
+
+      invariant every done in 0..place {
+        has_tried(best, selection.tally, menu[done].tally, limits)
+      }
+
+      try_offer(edit best, selection, offer, limits)
+    }
+  }
+
+  best.values()
+}
+
+spec fn is_extension<T: Owned>(
+  longer: Selection<T>,
+  found: [Selection<T>],
+  menu: Menu<T>,
+  limits: Limits,
+) -> Bool {
+  any selection in found {
+    any offer in menu { adds_offer(longer, selection, offer, limits) }
+  }
+}
+
+spec fn adds_offer<T: Owned>(
+  longer: Selection<T>,
+  selection: Selection<T>,
+  offer: Frozen<Offer<T>>,
+  limits: Limits,
+) -> Bool {
+  identical(longer.offers, selection.offers + [offer])
+    and adds_up(longer)
+    and longer.tally.late_days <= limits.late_days
+    and longer.tally.drops <= limits.drops
+}
+
+spec fn has_tried<T: Owned>(
+  best: Map<Kind, Selection<T>>,
+  start: Tally,
+  last: Tally,
+  limits: Limits,
+) -> Bool {
+  sum = Pick.of(start).plus(Pick.of(last))
+  if sum.fits(limits) { has_match(best, sum) }
+}
+
+spec fn has_match<T: Owned>(best: Map<Kind, Selection<T>>, pick: Pick) -> Bool {
+  any _, selection in best { rivals.matches(selection.tally, pick) }
+}
+
+fn try_offer<T: Owned>(
+  edit best: Map<Kind, Selection<T>>,
+  selection: Selection<T>,
+  offer: Frozen<Offer<T>>,
+  limits: Limits,
+) {
+  proved require adds_up(selection)
+  proved require every key, longer in best { key == longer.tally.kind(limits) }
+  claim every key, longer in best { key == longer.tally.kind(limits) }
+  claim every key, longer in best {
+    adds_offer(longer, selection, offer, limits)
+      or ((old best).get(key) is some(before) and identical(before, longer))
+  }
+
+  claim every pick: Pick {
+    if has_match(old best, pick) { has_match(best, pick) }
+  }
+
+  claim has_tried(best, selection.tally, offer.tally, limits)
+
+  tally = selection.tally.plus(offer.tally, limits) else return
+  key = tally.kind(limits)
+  if best.get(key) is some(rival) and not tally.gains_more_than(rival.tally) { return }
+  best[key] = selection.with_offer(offer, tally)
+}
+
 fn Selection.with_offer(self, offer: Frozen<Offer<T>>, take sum: Tally) -> Selection<T> {
-  proved require adds_up(self), sum.is_sum_of(@tally, offer.tally)
+  proved require adds_up(self), Pick.of(sum) == Pick.of(@tally).plus(Pick.of(offer.tally))
   claim identical(result.offers, @offers + [offer]) and result.tally == sum and adds_up(result)
 
   offers = @offers + [offer]
@@ -99,17 +191,13 @@ fn Selection.with_offer(self, offer: Frozen<Offer<T>>, take sum: Tally) -> Selec
   Selection { offers, tally: sum }
 }
 
-spec fn Tally.is_sum_of(self, first: Tally, second: Tally) -> Bool {
-  @size.value() == first.size.value().plus(second.size.value())
-    and @gain.value() == first.gain.value().plus(second.gain.value())
-    and @late_days == first.late_days + second.late_days
-    and @drops == first.drops + second.drops
-}
-
 // Returns none if the sum is over a limit.
 fn Tally.plus(self, other: Tally, limits: Limits) -> Tally? {
+  spec exact = Pick.of(self).plus(Pick.of(other))
+
+  claim if exact.fits(limits) { result is not none }
   claim if result is some(sum) {
-    sum.is_sum_of(self, other) and sum.late_days <= limits.late_days and sum.drops <= limits.drops
+    Pick.of(sum) == exact and sum.late_days <= limits.late_days and sum.drops <= limits.drops
   }
 
   late_days = @late_days + other.late_days
@@ -121,6 +209,8 @@ fn Tally.plus(self, other: Tally, limits: Limits) -> Tally? {
 }
 
 fn Tally.gains_more_than(self, other: Tally) -> Bool {
+  claim if result { @gain.reaches(other.gain) } else { other.gain.reaches(@gain) }
+
   order = @gain.compare(other.gain)
   if order != 0 { order > 0 } else { @waivers < other.waivers }
 }
@@ -129,9 +219,34 @@ fn Tally.gains_more_than(self, other: Tally) -> Bool {
 // has no score, so it's never chosen.
 pub fn best_by_late_days<T: Owned>(menus: [Menu<T>], limits: Limits) -> List<Selection<T>> {
   claim every selection in result { is_allowed(selection, menus, limits) }
+  claim every selection in result { selection.tally.size.value() != exactly(0) }
+  claim every one in result {
+    every other in result {
+      if one.tally.late_days == other.tally.late_days { one.tally == other.tally }
+    }
+  }
+
+  claim every rival: Rival {
+    if competes(rival, menus, limits) {
+      any selection in result { outscores(selection.tally, rival.sum()) }
+    }
+  }
 
   var best = Map<Size, Selection<T>>()
-  for selection in selections(menus, limits) {
+  found = selections(menus, limits)
+  for at, selection in found {
+    invariant every days, kept in best {
+      is_allowed(kept, menus, limits)
+        and kept.tally.late_days == days
+        and kept.tally.size.value() != exactly(0)
+    }
+
+    invariant every done in 0..at {
+      pick = Pick.of(found[done].tally)
+      pick.size == exactly(0)
+        or (best.get(pick.late_days) is some(kept) and outscores(kept.tally, pick))
+    }
+
     tally = selection.tally
     if tally.size.is_zero() { continue }
     if best.get(tally.late_days) is some(rival) and not tally.beats(rival.tally) { continue }
@@ -141,12 +256,27 @@ pub fn best_by_late_days<T: Owned>(menus: [Menu<T>], limits: Limits) -> List<Sel
   best.values()
 }
 
+// The tally scores at least as much, with no more late days.
+pub spec fn outscores(tally: Tally, pick: Pick) -> Bool {
+  score_of(tally).reaches(pick.score()) and tally.late_days <= pick.late_days
+}
+
 // Returns the selection with the highest score, or none if none has a score.
 pub fn best<T: Owned>(menus: [Menu<T>], limits: Limits) -> Selection<T>? {
   claim if result is some(selection) { is_allowed(selection, menus, limits) }
+  claim every rival: Rival {
+    if competes(rival, menus, limits) {
+      result is some(selection) and score_of(selection.tally).reaches(rival.sum().score())
+    }
+  }
 
   var winner: Selection<T>? = none
-  for selection in best_by_late_days(menus, limits) {
+  found = best_by_late_days(menus, limits)
+  for at, selection in found {
+    invariant every done in 0..at {
+      winner is some(kept) and score_of(kept.tally).reaches(score_of(found[done].tally))
+    }
+
     if winner is some(rival) and not selection.tally.beats(rival.tally) { continue }
     winner = selection
   }
@@ -154,14 +284,22 @@ pub fn best<T: Owned>(menus: [Menu<T>], limits: Limits) -> Selection<T>? {
   winner
 }
 
+pub spec fn score_of(tally: Tally) -> Ratio { tally.gain.value().over(tally.size.value()) }
+
 pub fn Tally.score(self) -> Fraction {
-  claim result.value() == @gain.value().over(@size.value())
+  claim result.value() == score_of(self)
 
   @gain.divided_by(@size) else panic("only a tally with a size is asked for its score")
 }
 
 // Of two equal scores, the cheaper one wins, so that nothing is spent without a reason.
 fn Tally.beats(self, other: Tally) -> Bool {
+  claim if result {
+    score_of(self).reaches(score_of(other))
+  } else {
+    score_of(other).reaches(score_of(self))
+  }
+
   order = @score().compare(other.score())
   if order != 0 { return order > 0 }
   (@waivers, @late_days, @drops) < (other.waivers, other.late_days, other.drops)

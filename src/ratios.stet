@@ -23,6 +23,9 @@ pub spec fn exactly(number: Int) -> Ratio { Ratio { top: max(number, 0), bottom:
 
 pub spec fn Ratio.reaches(self, other: Ratio) -> Bool {
   opaque
+
+  claim if self == other { result }
+
   @top * other.bottom >= other.top * @bottom
 }
 
@@ -86,4 +89,47 @@ pub proof fn times_one(a: Ratio) {
   claim a.times(exactly(1)) == a
 
   is_unique(a, a.top, a.bottom)
+}
+
+// Two ratios can be compared before they're put in lowest terms.
+proof fn compare_terms(a: Int, b: Int, c: Int, d: Int) {
+  require b > 0, d > 0, a * d >= c * b
+  claim ratio(a, b).reaches(ratio(c, d))
+
+  if c >= 0 {
+    high = ratio(a, b)
+    low = ratio(c, d)
+    prove a >= 0
+    prove high.top * d >= c * high.bottom
+    prove high.top * low.bottom >= low.top * high.bottom
+  }
+}
+
+pub proof fn plus_grows(a: Ratio, b: Ratio, c: Ratio, d: Ratio) {
+  require a.reaches(c), b.reaches(d)
+  claim a.plus(b).reaches(c.plus(d))
+
+  mul_monotonic(c.top * a.bottom, a.top * c.bottom, b.bottom * d.bottom)
+  mul_monotonic(d.top * b.bottom, b.top * d.bottom, a.bottom * c.bottom)
+  compare_terms(
+    a.top * b.bottom + b.top * a.bottom,
+    a.bottom * b.bottom,
+    c.top * d.bottom + d.top * c.bottom,
+    c.bottom * d.bottom,
+  )
+}
+
+pub proof fn over_grows(high: Ratio, low: Ratio, divisor: Ratio) {
+  about high.over(divisor), low.over(divisor)
+  claim if high.reaches(low) { high.over(divisor).reaches(low.over(divisor)) }
+
+  if high.reaches(low) and divisor.top > 0 {
+    mul_monotonic(low.top * high.bottom, high.top * low.bottom, divisor.top * divisor.bottom)
+    compare_terms(
+      high.top * divisor.bottom,
+      high.bottom * divisor.top,
+      low.top * divisor.bottom,
+      low.bottom * divisor.top,
+    )
+  }
 }
