@@ -200,6 +200,13 @@ fn category_offer(
     == item.treatments.map(treatment => size_of(treatment, category))
   prove selection.offers.map(offer => offer.tally.gain.value())
     == item.treatments.map(treatment => gain_of(treatment, category, rules))
+  prove every offer in selection.offers {
+    offer.tally.late_days == offer.item.late_days_spent
+      and offer.tally.drops == if offer.item.is_dropped { 1 } else { 0 }
+  }
+
+  prove late_days_spent(item) == selection.tally.late_days
+  prove item.treatments.count(treatment => treatment.is_dropped) == selection.tally.drops
   tally = Tally {
     size: category.weight,
     gain: score.times(category.weight),

@@ -133,3 +133,24 @@ pub proof fn over_grows(high: Ratio, low: Ratio, divisor: Ratio) {
     )
   }
 }
+
+pub proof fn times_grows(a: Ratio, b: Ratio, c: Ratio, d: Ratio) {
+  require a.reaches(c), b.reaches(d)
+  claim a.times(b).reaches(c.times(d))
+
+  product_grows(c.top * a.bottom, d.top * b.bottom, a.top * c.bottom, b.top * d.bottom)
+  compare_terms(a.top * b.top, a.bottom * b.bottom, c.top * d.top, c.bottom * d.bottom)
+}
+
+pub proof fn minus_shrinks(start: Ratio, high: Ratio, low: Ratio) {
+  require high.reaches(low)
+  claim start.minus(low).reaches(start.minus(high))
+
+  mul_monotonic(low.top * high.bottom, high.top * low.bottom, start.bottom * start.bottom)
+  compare_terms(
+    start.top * low.bottom - low.top * start.bottom,
+    start.bottom * low.bottom,
+    start.top * high.bottom - high.top * start.bottom,
+    start.bottom * high.bottom,
+  )
+}

@@ -1,8 +1,10 @@
 // One student's marks, laid out in the syllabus's order, as amended so far.
 import ./amendments { Amendment, Change }
 import ./fraction { Fraction, whole }
-import ./knapsack { Limits, Offer, Tally }
+import ./knapsack { Limits, Menu, Offer, Tally }
 import ./marks { Student, Submission }
+import ./ratios { sum_of }
+import ./rivals { Pick, Rival }
 import ./syllabus { Assignment, Syllabus }
 
 pub data Sheet { student: Text, categories: List<List<Work>> }
@@ -18,6 +20,25 @@ pub data Marks {
   earned: Fraction,
   possible: Fraction,
   waived: List<Text> = [],  // the harmless amendments that these marks leave out
+}
+
+pub spec fn Marks.points(self) -> Pick {
+  Pick { size: @possible.value(), gain: @earned.value(), late_days: 0, drops: 0 }
+}
+
+// Some reading of each question adds up to these points.
+pub spec fn Work.can_have(self, points: Pick) -> Bool {
+  opaque
+  any rival: Rival { @can_read_as(rival) and rival.sum() == points }
+}
+
+spec fn Work.can_read_as(self, rival: Rival) -> Bool {
+  rival.picks.size == @questions.size
+    and every at, question in @questions { question.can_have(rival.picks[at]) }
+}
+
+spec fn Question.can_have(self, points: Pick) -> Bool {
+  any marks in @readings { marks.points() == points }
 }
 
 // The student's marks have to have passed their check.
@@ -114,21 +135,84 @@ fn Marks.amended(self, change: Change, answer: Text?, is_handed_in: Bool) -> Mar
 
 // Returns the assignment's marks with every amendment applied.
 pub fn Work.fully_amended(self) -> Marks {
-  add_up(@questions.map(question => question.readings[0]))
+  claim @can_have(result.points())
+
+  @add_up(@questions.map(question => question.readings[0]))
 }
 
 // Lists the assignment's best marks for each number of points possible that waivers could leave.
 pub fn Work.versions(self, most_waivers: Size?) -> List<Marks> {
-  menus = @questions.map(question => question.readings.map(marks => {
-    tally = Tally { size: marks.possible, gain: marks.earned, waivers: marks.waived.size }
-    Frozen.of(Offer { item: marks, tally })
-  }))
+  claim every marks in result { @can_have(marks.points()) }
+  claim every points: Pick {
+    if most_waivers is none and @can_have(points) {
+      any marks in result { marks.matches(points) }
+    }
+  }
 
-  selections = knapsack.selections(menus, Limits { waivers: most_waivers })
-  selections.map(selection => add_up(selection.offers.map(offer => offer.item)))
+  menus = @questions.map(question => question.menu())
+  limits = Limits { waivers: most_waivers }
+  selections = knapsack.selections(menus, limits)
+  versions = selections.map(selection => @version(selection))
+  prove every rival: Rival {
+    if most_waivers is none and @can_read_as(rival) {
+      any marks in versions { marks.matches(rival.sum()) }
+    }
+  } by {
+    prove every pick in rival.picks { pick.late_days == 0 and pick.drops == 0 }
+    prove rivals.is_possible(rival, menus, limits)
+    prove rivals.is_matched(rival.sum(), selections)
+  }
+
+  versions
 }
 
-fn add_up(parts: [Marks]) -> Marks {
+// These marks earn at least as much, out of the same points.
+pub spec fn Marks.matches(self, points: Pick) -> Bool {
+  @possible.value() == points.size and @earned.value().reaches(points.gain)
+}
+
+fn Question.menu(self) -> Menu<Marks> {
+  claim every offer in result {
+    @can_have(offer.item.points()) and Pick.of(offer.tally) == offer.item.points()
+  }
+
+  claim every points: Pick {
+    if @can_have(points) { rivals.is_offered(points, result) }
+  }
+
+  @readings.map(marks => {
+    tally = Tally { size: marks.possible, gain: marks.earned, waivers: marks.waived.size }
+    Frozen.of(Offer { item: marks, tally })
+  })
+}
+
+fn Work.version(self, selection: knapsack.Selection<Marks>) -> Marks {
+  proved require knapsack.adds_up(selection), selection.offers.size == @questions.size
+  proved require every at, offer in selection.offers {
+    @questions[at].can_have(offer.item.points()) and Pick.of(offer.tally) == offer.item.points()
+  }
+
+  claim @can_have(result.points())
+  claim result.possible.value() == selection.tally.size.value()
+    and result.earned.value() == selection.tally.gain.value()
+
+  parts = selection.offers.map(offer => offer.item)
+  prove parts.map(part => part.possible.value())
+    == selection.offers.map(offer => offer.tally.size.value())
+  prove parts.map(part => part.earned.value())
+    == selection.offers.map(offer => offer.tally.gain.value())
+  @add_up(parts)
+}
+
+// Adds up one reading of each question.
+fn Work.add_up(self, parts: [Marks]) -> Marks {
+  spec rival = Rival { picks: parts.map(part => part.points()) }
+
+  proved require @can_read_as(rival)
+  claim result.possible.value() == sum_of(parts.map(part => part.possible.value()))
+  claim result.earned.value() == sum_of(parts.map(part => part.earned.value()))
+  claim @can_have(result.points()) by { prove rival.sum() == result.points() }
+
   Marks {
     earned: fraction.sum(parts.map(part => part.earned)),
     possible: fraction.sum(parts.map(part => part.possible)),

@@ -2,7 +2,8 @@
 import ./fraction { Fraction, whole }
 import ./knapsack { Limits, Menu, Offer, Tally }
 import ./ratios
-import ./scores { after_penalty, gain_of, size_of }
+import ./rivals { Pick, is_offered }
+import ./scores { after_penalty, kept_by, pick_of }
 import ./sheet { Marks, Work }
 import ./syllabus { Assignment, Category, Syllabus }
 
@@ -23,10 +24,12 @@ pub spec fn Treatment.is_allowed(self, assignment: Assignment, category: Categor
 
 // The search is told what the treatment really costs and brings.
 pub spec fn is_honest(offer: Offer<Treatment>, category: Category, rules: Syllabus) -> Bool {
-  offer.tally.late_days == offer.item.late_days_spent
-    and offer.tally.drops == (if offer.item.is_dropped { 1 } else { 0 })
-    and offer.tally.size.value() == size_of(offer.item, category)
-    and offer.tally.gain.value() == gain_of(offer.item, category, rules)
+  Pick.of(offer.tally) == pick_of(offer.item, category, rules)
+}
+
+// The treatment has marks that the work can have, and doesn't understate how late it was.
+pub spec fn Treatment.fits(self, work: Work) -> Bool {
+  work.can_have(@marks.points()) and @days_late >= work.days_late
 }
 
 // Lists every treatment of this work that could be the best one.
@@ -38,7 +41,18 @@ pub fn menu(
   limits: Limits,
 ) -> Menu<Treatment> {
   claim every offer in result {
-    offer.item.is_allowed(assignment, category) and is_honest(offer, category, rules)
+    offer.item.is_allowed(assignment, category)
+      and offer.item.fits(work)
+      and is_honest(offer, category, rules)
+  }
+
+  claim every other: Treatment {
+    if other.is_allowed(assignment, category)
+        and other.fits(work)
+        and other.late_days_spent <= limits.late_days
+        and limits.waivers is none {
+      is_offered(pick_of(other, category, rules), result)
+    }
   }
 
   spendable = if category.takes_late_days { min(limits.late_days, work.days_late) } else { 0 }
@@ -49,11 +63,25 @@ pub fn menu(
     days_late: work.days_late,
   }
 
-  var offers: Menu<Treatment> = []
-  for marks in work.versions(limits.waivers) {
-    for late_days_spent in late_days {
-      offers.push(offer_of(Treatment { ..plain, marks, late_days_spent }, category, rules))
+  versions = work.versions(limits.waivers)
+  var offers = every_pairing(plain, versions, late_days, category, rules)
+  prove every other: Treatment {
+    if other.is_allowed(assignment, category)
+        and other.fits(work)
+        and other.late_days_spent <= limits.late_days
+        and limits.waivers is none
+        and not other.is_dropped {
+      is_offered(pick_of(other, category, rules), offers)
     }
+  } by {
+    spent = min(other.late_days_spent, work.days_late)
+    scores.later_never_keeps_more(
+      work.days_late - spent,
+      other.days_late - other.late_days_spent,
+      rules,
+    )
+    prove saves_as_much(late_days, spent, work.days_late, rules)
+    a_pairing_matches(other, offers, plain, versions, late_days, category, rules)
   }
 
   // A version may waive an amendment to earn more, which is no use if the penalty takes it all.
@@ -65,14 +93,103 @@ pub fn menu(
   offers
 }
 
+fn every_pairing(
+  plain: Treatment,
+  versions: [Marks],
+  late_days: [Size],
+  category: Category,
+  rules: Syllabus,
+) -> Menu<Treatment> {
+  claim every offer in result {
+    is_honest(offer, category, rules)
+      and versions.has(offer.item.marks)
+      and late_days.has(offer.item.late_days_spent)
+      and is_pairing(offer.item, plain, offer.item.marks, offer.item.late_days_spent)
+  }
+
+  claim every marks in versions { has_pairings(result, plain, marks, late_days) }
+
+  var offers: Menu<Treatment> = []
+  for marks in versions {
+    for late_days_spent in late_days {
+      offers.push(offer_of(Treatment { ..plain, marks, late_days_spent }, category, rules))
+    }
+  }
+
+  offers
+}
+
+spec fn is_pairing(treatment: Treatment, plain: Treatment, marks: Marks, spent: Size) -> Bool {
+  treatment == Treatment { ..plain, marks, late_days_spent: spent }
+}
+
+spec fn has_pairings(
+  offers: Menu<Treatment>,
+  plain: Treatment,
+  marks: Marks,
+  late_days: [Size],
+) -> Bool {
+  every spent in late_days {
+    any offer in offers { is_pairing(offer.item, plain, marks, spent) }
+  }
+}
+
+proof fn a_pairing_matches(
+  other: Treatment,
+  offers: Menu<Treatment>,
+  plain: Treatment,
+  versions: [Marks],
+  late_days: [Size],
+  category: Category,
+  rules: Syllabus,
+) {
+  require not other.is_dropped, not plain.is_dropped
+  require every offer in offers { is_honest(offer, category, rules) }
+  require every marks in versions { has_pairings(offers, plain, marks, late_days) }
+  require any marks in versions { marks.matches(other.marks.points()) }
+  require any spent in late_days {
+    spent <= other.late_days_spent
+      and after_penalty(plain.days_late - spent, rules).reaches(kept_by(other, rules))
+  }
+
+  claim is_offered(pick_of(other, category, rules), offers)
+
+  prove any offer in offers { scores.is_as_good(offer.item, other, rules) }
+
+  if offers.first_where(each => scores.is_as_good(each.item, other, rules)) is some(offer) {
+    scores.better_work_gains_more(offer.item, other, category, rules)
+  }
+}
+
+// One of these numbers of late days is no more than `spent`, and saves as much of the score.
+spec fn saves_as_much(choices: [Size], spent: Int, days_late: Int, rules: Syllabus) -> Bool {
+  any fewer in choices {
+    fewer <= spent
+      and after_penalty(days_late - fewer, rules).reaches(after_penalty(days_late - spent, rules))
+  }
+}
+
 // Returns 0, and each number of late days up to `spendable` that would save part of the score.
 fn useful_late_days(days_late: Size, spendable: Size, rules: Syllabus) -> List<Size> {
   claim every spent in result { spent <= spendable }
+  claim every spent in 0..=spendable { saves_as_much(result, spent, days_late, rules) }
 
   var useful: List<Size> = [0]
   if rules.late_penalty_per_day.is_zero() { return useful }
-  for spent in reverse 1..=spendable {
-    if percent_kept(days_late - spent, rules).is_zero() { break }
+  for spent in reverse 1..spendable + 1 {
+    invariant useful.first() == 0
+    invariant every done in spent..=spendable { saves_as_much(useful, done, days_late, rules) }
+
+    if percent_kept(days_late - spent, rules).is_zero() {
+      // Fewer days would save nothing either.
+      prove every fewer in 0..=spent { saves_as_much(useful, fewer, days_late, rules) } by {
+        scores.later_never_keeps_more(days_late - spent, days_late - fewer, rules)
+        prove after_penalty(days_late - useful[0], rules).reaches(ratios.exactly(0))
+      }
+
+      break
+    }
+
     useful.push(spent)
   }
 
@@ -116,7 +233,7 @@ fn offer_of(
 
     tally.gain = percent.times(tally.size)
     proof {
-      kept = after_penalty(treatment.days_late - treatment.late_days_spent, rules)
+      kept = kept_by(treatment, rules)
       ratios.dividing_is_undone(
         treatment.marks.earned.value().times(kept),
         treatment.marks.possible.value(),
