@@ -1,10 +1,14 @@
 // Finds a student's best grade, choosing the drops, the late days and the waivers together.
+part best_grades
+
 import ./amendments { Amendment }
 import ./fraction { Fraction }
 import ./knapsack { Limits, Menu, Offer, Selection, Tally }
 import ./letters
 import ./marks { Student }
-import ./scores { category_score, course_total, gain_of, size_of }
+import ./ratios { exactly, sum_of }
+import ./rivals { Pick, Rival, competes, is_offered, is_possible }
+import ./scores { category_score, course_total, gain_of, pick_of, size_of }
 import ./sheet { Sheet, Work }
 import ./syllabus { Category, Syllabus }
 import ./treatments { Treatment, is_honest }
@@ -28,6 +32,10 @@ fn CategoryGrade.waived(self) -> List<Text> {
 
 pub spec fn Grade.scores(self) -> [Fraction] { @categories.map(part => part.score) }
 
+pub spec fn Grade.is_at_least(self, other: Grade) -> Bool {
+  @total.reaches(other.total) and @rank <= other.rank
+}
+
 // What holds of every grade that a student is given.
 pub spec fn keeps_the_rules(grade: Grade, rules: Syllabus, allowance: Int) -> Bool {
   opaque
@@ -40,12 +48,38 @@ pub spec fn keeps_the_rules(grade: Grade, rules: Syllabus, allowance: Int) -> Bo
     and letters.is_best_earned(rules, grade.rank, grade.total, grade.scores())
 }
 
+// With the same marks, no other drops or late days give a higher total or a better letter.
+pub spec fn has_the_best_plan(grade: Grade, rules: Syllabus, allowance: Int) -> Bool {
+  opaque
+  every other: Grade {
+    if keeps_the_rules(other, rules, allowance) and other.has_marks_of(grade) {
+      grade.is_at_least(other)
+    }
+  }
+}
+
+spec fn Grade.has_marks_of(self, other: Grade) -> Bool {
+  every at, part in @categories {
+    other.categories.get(at) is some(theirs) and part.has_marks_of(theirs)
+  }
+}
+
+spec fn CategoryGrade.has_marks_of(self, other: CategoryGrade) -> Bool {
+  every at, treatment in @treatments {
+    other.treatments.get(at) is some(theirs)
+      and theirs.marks == treatment.marks
+      and theirs.days_late == treatment.days_late
+  }
+}
+
 spec fn is_proper(part: CategoryGrade, category: Category, rules: Syllabus) -> Bool {
+  opaque
   part.treatments.size == category.assignments.size
     and (every at, assignment in category.assignments {
       part.treatments[at].is_allowed(assignment, category)
     })
     and part.treatments.count(treatment => treatment.is_dropped) <= category.drop_lowest
+    and sum_of(part.treatments.map(treatment => size_of(treatment, category))) != exactly(0)
     and part.score.value() == category_score(part.treatments, category, rules)
 }
 
@@ -61,10 +95,28 @@ pub type Grader {
   sheet: Sheet,
   menus: List<Menu<CategoryGrade>>,
 }
-  claim are_proper_menus(@menus, @rules)
+  claim are_proper_menus(@menus, @rules) and @rules.minimums_take_no_late_days()
+  // No menu is out of date.
+  claim menus_fit(@menus, @sheet)
+  claim every at, category in @rules.categories {
+    is_full_menu(@menus[at], @sheet.categories[at], category, @rules, @allowance)
+  }
+
+// Some choice of drops, late days and waivers gives the student this grade.
+pub spec fn Grader.allows(self, grade: Grade) -> Bool {
+  keeps_the_rules(grade, @rules, @allowance) and grade.fits(@sheet)
+}
+
+// No other choice gives a higher total, or a better letter.
+pub spec fn Grader.is_best(self, grade: Grade) -> Bool {
+  @allows(grade) and every other: Grade {
+    if @allows(other) { grade.is_at_least(other) }
+  }
+}
 
 // The syllabus and the student's marks have to have passed their checks.
 pub fn Grader.new(student: Student, rules: Syllabus) -> Grader {
+  proved require rules.minimums_take_no_late_days()
   claim identical(result.rules, rules)
   claim result.allowance == (student.free_late_days else rules.free_late_days)
 
@@ -79,16 +131,23 @@ pub fn Grader.new(student: Student, rules: Syllabus) -> Grader {
 
 // The amendment has to have passed its check. Returns whether it changed the student's marks.
 pub fn Grader.amend(edit self, amendment: Amendment) -> Bool {
+  claim result or identical(self, old self)
+  claim identical(@rules, old @rules) and @allowance == old @allowance
+
   if not @sheet.amend(amendment, @rules) { return false }
   at = amendment.place(@rules).category
   @menus[at] = category_menu(@sheet.categories[at], @rules.categories[at], @rules, @allowance)
   true
 }
 
-// The best total also has the best letter, since a category with a minimum takes no late days, and
-// so never competes with the others.
 pub fn Grader.grade(self) -> Grade {
-  claim keeps_the_rules(result, @rules, @allowance)
+  claim @is_best(result)
+
+  prove every other: Grade {
+    if @allows(other) { is_outscored_throughout(other, @menus, @rules) }
+  } by {
+    full_menus_outscore(other, @menus, @sheet, @rules, @allowance)
+  }
 
   best_grade(@menus, @rules, @allowance)
 }
@@ -97,16 +156,18 @@ pub fn Grader.grade(self) -> Grade {
 // search gives every category its best score, but one with no weight only needs enough for its
 // minimum.
 pub fn Grader.without_idle_waivers(self, best: Grade) -> Grade {
-  proved require keeps_the_rules(best, @rules, @allowance)
-  claim keeps_the_rules(result, @rules, @allowance)
+  proved require @is_best(best)
+  claim @is_best(result)
   claim result.total == best.total and result.rank == best.rank
 
   var grade = copy best, menus = copy @menus
   for at, category in @rules.categories {
-    invariant are_proper_menus(menus, @rules)
+    invariant are_proper_menus(menus, @rules) and menus_fit(menus, @sheet) and @allows(grade)
 
     if not category.weight.is_zero() { continue }
     for most_waivers in 0..=best.categories[at].waived().size {
+      invariant are_proper_menus(menus, @rules) and menus_fit(menus, @sheet) and @allows(grade)
+
       menus[at] = category_menu(@sheet.categories[at], category, @rules, @allowance, most_waivers)
       simpler = best_grade(menus, @rules, @allowance)
       if simpler.total == best.total and simpler.rank == best.rank {
@@ -120,8 +181,17 @@ pub fn Grader.without_idle_waivers(self, best: Grade) -> Grade {
 }
 
 fn best_grade(menus: [Menu<CategoryGrade>], rules: Syllabus, allowance: Size) -> Grade {
-  proved require are_proper_menus(menus, rules)
-  claim keeps_the_rules(result, rules, allowance)
+  proved require are_proper_menus(menus, rules), rules.minimums_take_no_late_days()
+  claim keeps_the_rules(result, rules, allowance) and is_chosen_from(result, menus)
+  claim every other: Grade {
+    if keeps_the_rules(other, rules, allowance) and is_outscored_throughout(other, menus, rules) {
+      result.is_at_least(other)
+    }
+  } by {
+    grade_competes(other, menus, rules, allowance)
+    prove competes(other.as_rival(rules), menus, Limits { late_days: allowance })
+    best_total_has_best_letter(result, other, menus, rules, allowance)
+  }
 
   best = knapsack.best(menus, Limits { late_days: allowance })
     else panic("every category has points to earn, and some category has a weight")
@@ -162,14 +232,35 @@ fn category_menu(
   most_waivers: Size? = none,
 ) -> Menu<CategoryGrade> {
   claim is_proper_menu(result, category, rules)
+  claim every offer in result { offer.item.fits(works) }
+  claim if most_waivers is none { is_full_menu(result, works, category, rules, allowance) }
 
   limits = Limits { late_days: allowance, drops: category.drop_lowest, waivers: most_waivers }
   menus = List.filled_by(category.assignments.size, at => {
     treatments.menu(works[at], category.assignments[at], category, rules, limits)
   })
 
-  knapsack.best_by_late_days(menus, limits)
-    .map(selection => category_offer(selection, category, rules))
+  selections = knapsack.best_by_late_days(menus, limits)
+  menu = selections.map(selection => category_offer(selection, category, rules))
+  prove if not category.takes_late_days {
+    every selection in selections { selection.tally.late_days == 0 }
+  }
+
+  prove every other: CategoryGrade {
+    if most_waivers is none
+        and is_proper(other, category, rules)
+        and other.fits(works)
+        and late_days_spent(other) <= allowance {
+      is_outscored(other, menu, category)
+    }
+  } by {
+    plan_competes(other, menus, limits, category, rules)
+    prove any selection in selections {
+      knapsack.outscores(selection.tally, other.as_rival(category, rules).sum())
+    }
+  }
+
+  menu
 }
 
 spec fn is_proper_selection(
@@ -183,6 +274,7 @@ spec fn is_proper_selection(
         and is_honest(offer, category, rules)
     })
     and knapsack.adds_up(selection)
+    and selection.tally.size.value() != exactly(0)
     and selection.tally.drops <= category.drop_lowest
 }
 
@@ -193,6 +285,10 @@ fn category_offer(
 ) -> Frozen<Offer<CategoryGrade>> {
   proved require is_proper_selection(selection, category, rules)
   claim is_proper(result.item, category, rules) and is_weighted(result, category)
+  claim result.item.treatments == selection.offers.map(offer => offer.item)
+  claim result.item.score.value() == knapsack.score_of(selection.tally)
+  claim result.tally.late_days == selection.tally.late_days
+  claim category.takes_late_days or result.tally.late_days == 0
 
   score = selection.tally.score()
   item = CategoryGrade { score, treatments: selection.offers.map(offer => offer.item) }

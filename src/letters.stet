@@ -62,7 +62,7 @@ pub fn missed_minimum(rules: Syllabus, rank: Size, scores: [Fraction]) -> Missed
   none
 }
 
-// Better results never lose a letter.
+// A higher total never loses a letter, unless a score that has a minimum is lower.
 pub proof fn more_never_earns_less(
   rules: Syllabus,
   rank: Int,
@@ -72,6 +72,10 @@ pub proof fn more_never_earns_less(
   new_scores: [Fraction],
 ) {
   require earns(rules, rank, total, scores), new_scores.size == scores.size
-  require new_total.reaches(total), every at, score in scores { new_scores[at].reaches(score) }
+  require new_total.reaches(total)
+  require every at, category in rules.categories {
+    category.minimums.is_empty() or new_scores[at].reaches(scores[at])
+  }
+
   claim earns(rules, rank, new_total, new_scores)
 }

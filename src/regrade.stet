@@ -1,7 +1,7 @@
 // The library's entry point: regrades a class, and says which amendment made each change.
 import ./amendments { Amendment }
 import ./fraction { Fraction }
-import ./grading { Grade, Grader, keeps_the_rules }
+import ./grading { Grade, Grader, has_the_best_plan, keeps_the_rules }
 import ./marks { Student }
 import ./ratios { exactly }
 import ./refusal { Refusal }
@@ -45,6 +45,8 @@ spec fn is_fair(
   outcome.student == student.name
     and keeps_the_rules(outcome.published, rules, allowance)
     and keeps_the_rules(outcome.amended, rules, allowance)
+    and has_the_best_plan(outcome.published, rules, allowance)
+    and has_the_best_plan(outcome.amended, rules, allowance)
     and outcome.history.size == corrections.size + 1
     and is_standing_of(outcome.history[0], outcome.published)
     and is_standing_of(outcome.history[corrections.size], outcome.amended)
@@ -64,14 +66,16 @@ spec fn is_standing_of(standing: Standing, grade: Grade) -> Bool {
 }
 
 fn regrade_student(student: Student, rules: Syllabus, corrections: [Amendment]) -> Outcome {
+  proved require rules.minimums_take_no_late_days()
   claim is_fair(result, student, rules, corrections)
 
   var grader = Grader.new(student, rules)
   published = grader.grade()
+  proof grading.best_has_the_best_plan(grader, published)
   var amended = copy published
   var history: List<Standing> = [Standing.of(published)]
   for at, amendment in corrections {
-    invariant keeps_the_rules(amended, rules, grader.allowance)
+    invariant grader.is_best(amended)
     invariant keeps_promises(history, corrections[..at]) and is_standing_of(history[at], amended)
 
     if grader.amend(amendment) {
@@ -86,12 +90,9 @@ fn regrade_student(student: Student, rules: Syllabus, corrections: [Amendment]) 
     history.push(Standing.of(amended))
   }
 
-  Outcome {
-    student: student.name,
-    published,
-    amended: grader.without_idle_waivers(amended),
-    history,
-  }
+  amended = grader.without_idle_waivers(amended)
+  proof grading.best_has_the_best_plan(grader, amended)
+  Outcome { student: student.name, published, amended, history }
 }
 
 fn falls(before: Grade, after: Grade) -> Bool {

@@ -62,12 +62,19 @@ pub spec fn Syllabus.total_weight(self) -> Ratio {
   sum_of(@categories.map(category => category.weight.value()))
 }
 
+pub spec fn Syllabus.minimums_take_no_late_days(self) -> Bool {
+  every category in @categories { category.minimums.is_empty() or not category.takes_late_days }
+}
+
 // Fails unless every student can be given a grade by these rules.
 pub fn Syllabus.check(self) fails Refusal {
-  claim if succeeds { @total_weight() == exactly(100) }
+  claim if succeeds {
+    @total_weight() == exactly(100) and @minimums_take_no_late_days()
+  }
 
   @check_letters()
   for category in @categories { category.check(@letters) }
+  prove @minimums_take_no_late_days()
 
   if first_repeat(@categories.map(category => category.name)) is some(name) {
     fail refuse("two categories are named {name}")
@@ -97,6 +104,8 @@ fn Syllabus.check_letters(self) {
 }
 
 fn Category.check(self, letters: [Letter]) {
+  claim if succeeds { @minimums.is_empty() or not @takes_late_days }
+
   if not @has_points() { fail refuse("{@name} has no points to earn") }
 
   // Otherwise the best letter and the best total could need different uses of the late days, and a
