@@ -213,3 +213,8 @@ pub proof fn best_has_the_best_plan(grader: Grader, grade: Grade) {
     if other.has_marks_of(grade) { other.fits(grader.sheet) }
   }
 }
+
+proof fn grade_still_fits(grade: Grade, before: Sheet, after: Sheet) {
+  require grade.fits(before), after.keeps_choices_of(before)
+  claim grade.fits(after)
+}

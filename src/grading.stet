@@ -134,6 +134,13 @@ pub fn Grader.amend(edit self, amendment: Amendment) -> Bool {
   claim result or identical(self, old self)
   claim identical(@rules, old @rules) and @allowance == old @allowance
 
+  // A harmless amendment only adds choices, so the best grade can't fall.
+  claim every grade: Grade {
+    if amendment.harmless and (old self).allows(grade) { @allows(grade) }
+  } by {
+    grade_still_fits(grade, old @sheet, @sheet)
+  }
+
   if not @sheet.amend(amendment, @rules) { return false }
   at = amendment.place(@rules).category
   @menus[at] = category_menu(@sheet.categories[at], @rules.categories[at], @rules, @allowance)

@@ -51,6 +51,9 @@ spec fn is_fair(
     and is_standing_of(outcome.history[0], outcome.published)
     and is_standing_of(outcome.history[corrections.size], outcome.amended)
     and keeps_promises(outcome.history, corrections)
+    and if corrections.all(amendment => amendment.harmless) {
+      outcome.amended.is_at_least(outcome.published)
+    }
 }
 
 spec fn keeps_promises(history: [Standing], corrections: [Amendment]) -> Bool {
@@ -77,26 +80,15 @@ fn regrade_student(student: Student, rules: Syllabus, corrections: [Amendment]) 
   for at, amendment in corrections {
     invariant grader.is_best(amended)
     invariant keeps_promises(history, corrections[..at]) and is_standing_of(history[at], amended)
+    invariant if corrections.all(each => each.harmless) { amended.is_at_least(published) }
 
-    if grader.amend(amendment) {
-      fresh = grader.grade()
-      if amendment.harmless and falls(amended, fresh) {
-        panic("a harmless amendment only adds choices, so the best grade can't fall")
-      }
-
-      amended = fresh
-    }
-
+    if grader.amend(amendment) { amended = grader.grade() }
     history.push(Standing.of(amended))
   }
 
   amended = grader.without_idle_waivers(amended)
   proof grading.best_has_the_best_plan(grader, amended)
   Outcome { student: student.name, published, amended, history }
-}
-
-fn falls(before: Grade, after: Grade) -> Bool {
-  not after.total.is_at_least(before.total) or after.rank > before.rank
 }
 
 pub fn Standing.of(grade: Grade) -> Standing { Standing { total: grade.total, rank: grade.rank } }

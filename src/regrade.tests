@@ -137,13 +137,6 @@ test "a category with no weight waives just what its minimum needs" {
   }
 }
 
-test "the check on a promise notices a lower total, and a lower letter" {
-  grade = outcome(sitting_final(40, 20, 0), []).published
-  expect not falls(grade, grade)
-  expect falls(grade, Grade { ..grade, total: fraction.whole(83) })
-  expect falls(grade, Grade { ..grade, rank: 2 })
-}
-
 test "each of the three inputs is checked" {
   rules = sample_syllabus()
   expect regrade(Syllabus { ..rules, categories: [] }, [], []) fails Refusal {

@@ -41,6 +41,23 @@ spec fn Question.can_have(self, points: Pick) -> Bool {
   any marks in @readings { marks.points() == points }
 }
 
+// The work is no later than it was, and can still have any marks that it could before.
+pub spec fn Work.keeps_choices_of(self, before: Work) -> Bool {
+  opaque
+  @days_late <= before.days_late and every points: Pick {
+    if before.can_have(points) { @can_have(points) }
+  }
+}
+
+pub spec fn Sheet.keeps_choices_of(self, before: Sheet) -> Bool {
+  @categories.size == before.categories.size
+    and every at, works in before.categories { keep_choices(@categories[at], works) }
+}
+
+pub spec fn keep_choices(works: [Work], before: [Work]) -> Bool {
+  works.size == before.size and every at, work in works { work.keeps_choices_of(before[at]) }
+}
+
 // The student's marks have to have passed their check.
 pub fn Sheet.of(student: Student, rules: Syllabus) -> Sheet {
   categories = rules.categories.map(category => category.assignments.map(assignment => {
@@ -66,6 +83,8 @@ fn Work.of(submission: read Submission?, assignment: Assignment) -> Work {
 
 // The amendment has to have passed its check. Returns whether it changed the sheet.
 pub fn Sheet.amend(edit self, amendment: Amendment, rules: Syllabus) -> Bool {
+  claim if amendment.harmless { @keeps_choices_of(old self) }
+
   if amendment.change.student() is some(name) and name != @student { return false }
   place = amendment.place(rules)
   edit work = @categories[place.category][place.assignment]
@@ -75,6 +94,12 @@ pub fn Sheet.amend(edit self, amendment: Amendment, rules: Syllabus) -> Bool {
 }
 
 fn Work.amend(edit self, amendment: Amendment) {
+  claim if amendment.harmless { @keeps_choices_of(old self) } by {
+    prove every rival: Rival {
+      if (old self).can_read_as(rival) { @can_read_as(rival) }
+    }
+  }
+
   // An extension can't hurt anyone, so it's never waived.
   if amendment.change is :extend_deadline(extension) {
     @days_late = max(@days_late - extension.days, 0)
