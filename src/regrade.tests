@@ -137,6 +137,16 @@ test "a category with no weight waives just what its minimum needs" {
   }
 }
 
+test "a small waiver doesn't crowd out the one that a minimum needs" {
+  cut = `{"type": "correct_mark", "student": "Ann", "question": "q1", "points": 39}`
+  promises = [
+    harmless(amendment("small", "final", cut)),
+    harmless(amendment("large", "final", cut.replace("q1", "q2").replace("39", "10"))),
+  ]
+
+  expect weighing_only("homework", perfect("Ann"), promises).waived() == ["large"]
+}
+
 test "each of the three inputs is checked" {
   rules = sample_syllabus()
   expect regrade(Syllabus { ..rules, categories: [] }, [], []) fails Refusal {
