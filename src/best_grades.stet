@@ -75,7 +75,6 @@ proof fn plan_competes(
     == other.treatments.map(each => gain_of(each, category, rules))
   prove rival.sum().late_days == late_days_spent(other)
   prove rival.sum().drops == other.treatments.count(each => each.is_dropped)
-  prove every treatment in other.treatments { treatment.late_days_spent <= late_days_spent(other) }
 }
 
 spec fn Grade.as_rival(self, rules: Syllabus) -> Rival {
@@ -109,8 +108,6 @@ proof fn grade_competes(
   rival = other.as_rival(rules)
   prove rival.picks.map(pick => pick.size) == rules.categories.map(each => each.weight.value())
   prove rival.picks.map(pick => pick.gain) == scores.weighted(other.scores(), rules)
-  prove rival.sum().late_days == other.categories.sum(part => late_days_spent(part))
-  prove rival.sum().drops == 0
   prove every at, menu in menus { is_offered(rival.picks[at], menu) } by {
     weighing_keeps_order(other.categories[at].score, menu, rules.categories[at], rules)
   }
@@ -160,6 +157,7 @@ proof fn best_total_has_best_letter(
   require rules.minimums_take_no_late_days(), grade.total.reaches(other.total)
   claim grade.rank <= other.rank
 
+  // The other grade can only be ahead in a category that takes late days.
   prove every at, category in rules.categories {
     category.takes_late_days or grade.categories[at].score.reaches(other.categories[at].score)
   }
@@ -177,31 +175,6 @@ proof fn best_total_has_best_letter(
 spec fn is_chosen_from(grade: Grade, menus: [Menu<CategoryGrade>]) -> Bool {
   grade.categories.size == menus.size and every at, menu in menus {
     any offer in menu { offer.item == grade.categories[at] }
-  }
-}
-
-proof fn full_menus_outscore(
-  other: Grade,
-  menus: [Menu<CategoryGrade>],
-  sheet: Sheet,
-  rules: Syllabus,
-  allowance: Size,
-) {
-  require keeps_the_rules(other, rules, allowance), other.fits(sheet)
-  require menus.size == rules.categories.size, sheet.categories.size == menus.size
-  require every at, category in rules.categories {
-    is_full_menu(menus[at], sheet.categories[at], category, rules, allowance)
-  }
-
-  claim is_outscored_throughout(other, menus, rules)
-
-  unfold keeps_the_rules(other, rules, allowance)
-  prove every part in other.categories { late_days_spent(part) >= 0 }
-  prove every part in other.categories { late_days_spent(part) <= allowance }
-  prove every at, category in rules.categories {
-    is_outscored(other.categories[at], menus[at], category)
-  } by {
-    unfold is_full_menu(menus[at], sheet.categories[at], category, rules, allowance)
   }
 }
 

@@ -36,11 +36,7 @@ fn small_common_divisor(first: u64, second: u64) -> u64 {
   claim result == gcd(first, second)
 
   var a = first, b = second
-  while b != 0 {
-    invariant gcd(a, b) == gcd(first, second)
-
-    (a, b) = (b, a % b)
-  }
+  while b != 0 { (a, b) = (b, a % b) }
 
   a
 }
@@ -69,11 +65,7 @@ proof fn gcd_divides(a: Int, b: Int) {
   decreases b
   claim a % gcd(a, b) == 0 and b % gcd(a, b) == 0
 
-  if b > 0 {
-    gcd_divides(b, a % b)
-    divisor = gcd(a, b)
-    division_is_unique(a, divisor, a / b * (b / divisor) + a % b / divisor, 0)
-  }
+  if b > 0 { gcd_divides(b, a % b) }
 }
 
 proof fn gcd_scales(a: Int, b: Int, factor: Int) {
@@ -81,8 +73,5 @@ proof fn gcd_scales(a: Int, b: Int, factor: Int) {
   decreases b
   claim gcd(a * factor, b * factor) == gcd(a, b) * factor
 
-  if b > 0 {
-    division_is_unique(a * factor, b * factor, a / b, a % b * factor)
-    gcd_scales(b, a % b, factor)
-  }
+  if b > 0 { gcd_scales(b, a % b, factor) }
 }

@@ -37,9 +37,7 @@ pub fn whole(number: Size) -> Fraction {
 
 fn in_lowest_terms(take numerator: Nat, take denominator: Nat) -> Fraction {
   proved require denominator.value() > 0
-  claim result.value() == ratio(numerator.value(), denominator.value()) by {
-    ratios.is_unique(result.value(), numerator.value(), denominator.value())
-  }
+  claim result.value() == ratio(numerator.value(), denominator.value())
 
   proof divisors.cancelling_is_complete(numerator.value(), denominator.value())
   divisor = common_divisor(numerator, denominator)

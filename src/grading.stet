@@ -152,8 +152,6 @@ pub fn Grader.grade(self) -> Grade {
 
   prove every other: Grade {
     if @allows(other) { is_outscored_throughout(other, @menus, @rules) }
-  } by {
-    full_menus_outscore(other, @menus, @sheet, @rules, @allowance)
   }
 
   best_grade(@menus, @rules, @allowance)
@@ -173,8 +171,6 @@ pub fn Grader.without_idle_waivers(self, best: Grade) -> Grade {
 
     if not category.weight.is_zero() { continue }
     for most_waivers in 0..=best.categories[at].waived().size {
-      invariant are_proper_menus(menus, @rules) and menus_fit(menus, @sheet) and @allows(grade)
-
       menus[at] = category_menu(@sheet.categories[at], category, @rules, @allowance, most_waivers)
       simpler = best_grade(menus, @rules, @allowance)
       if simpler.total == best.total and simpler.rank == best.rank {

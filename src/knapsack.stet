@@ -69,7 +69,6 @@ pub fn selections<T: Owned>(menus: [Menu<T>], limits: Limits) -> List<Selection<
   nothing = Selection<T> { offers: [], tally: Tally { size: whole(0), gain: whole(0) } }
   var found: List<Selection<T>> = [nothing]
   for at, menu in menus {
-    invariant every selection in found { is_allowed(selection, menus[..at], limits) }
     invariant matches_all(found, menus[..at], limits)
 
     longer = extend(found, menu, limits)
@@ -88,14 +87,6 @@ fn extend<T: Owned>(found: [Selection<T>], menu: Menu<T>, limits: Limits) -> Lis
 
   var best = Map<Kind, Selection<T>>()
   for at, selection in found {
-    invariant every key, longer in best {
-      key == longer.tally.kind(limits) and is_extension(longer, found, menu, limits)
-    }
-
-    invariant every done in 0..at {
-      every offer in menu { has_tried(best, found[done].tally, offer.tally, limits) }
-    }
-
     for place, offer in menu {
       invariant every key, longer in best {
         key == longer.tally.kind(limits) and is_extension(longer, found, menu, limits)

@@ -62,7 +62,6 @@ pub proof fn is_unique(number: Ratio, top: Int, bottom: Int) {
   claim number == ratio(top, bottom)
 
   other = ratio(top, bottom)
-  prove number.equals(other.top, other.bottom)
   divisors.lowest_terms_are_unique(number.top, number.bottom, other.top, other.bottom)
 }
 
@@ -85,32 +84,18 @@ pub proof fn dividing_is_undone(a: Ratio, b: Ratio) {
   is_unique(a, a.over(b).top * b.top, a.over(b).bottom * b.bottom)
 }
 
-pub proof fn times_one(a: Ratio) {
-  claim a.times(exactly(1)) == a
-
-  is_unique(a, a.top, a.bottom)
-}
+pub proof fn times_one(a: Ratio) { claim a.times(exactly(1)) == a }
 
 // Two ratios can be compared before they're put in lowest terms.
 proof fn compare_terms(a: Int, b: Int, c: Int, d: Int) {
   require b > 0, d > 0, a * d >= c * b
   claim ratio(a, b).reaches(ratio(c, d))
-
-  if c >= 0 {
-    high = ratio(a, b)
-    low = ratio(c, d)
-    prove a >= 0
-    prove high.top * d >= c * high.bottom
-    prove high.top * low.bottom >= low.top * high.bottom
-  }
 }
 
 pub proof fn plus_grows(a: Ratio, b: Ratio, c: Ratio, d: Ratio) {
   require a.reaches(c), b.reaches(d)
   claim a.plus(b).reaches(c.plus(d))
 
-  mul_monotonic(c.top * a.bottom, a.top * c.bottom, b.bottom * d.bottom)
-  mul_monotonic(d.top * b.bottom, b.top * d.bottom, a.bottom * c.bottom)
   compare_terms(
     a.top * b.bottom + b.top * a.bottom,
     a.bottom * b.bottom,
@@ -124,7 +109,6 @@ pub proof fn over_grows(high: Ratio, low: Ratio, divisor: Ratio) {
   claim if high.reaches(low) { high.over(divisor).reaches(low.over(divisor)) }
 
   if high.reaches(low) and divisor.top > 0 {
-    mul_monotonic(low.top * high.bottom, high.top * low.bottom, divisor.top * divisor.bottom)
     compare_terms(
       high.top * divisor.bottom,
       high.bottom * divisor.top,
@@ -138,7 +122,6 @@ pub proof fn times_grows(a: Ratio, b: Ratio, c: Ratio, d: Ratio) {
   require a.reaches(c), b.reaches(d)
   claim a.times(b).reaches(c.times(d))
 
-  product_grows(c.top * a.bottom, d.top * b.bottom, a.top * c.bottom, b.top * d.bottom)
   compare_terms(a.top * b.top, a.bottom * b.bottom, c.top * d.top, c.bottom * d.bottom)
 }
 
@@ -146,7 +129,6 @@ pub proof fn minus_shrinks(start: Ratio, high: Ratio, low: Ratio) {
   require high.reaches(low)
   claim start.minus(low).reaches(start.minus(high))
 
-  mul_monotonic(low.top * high.bottom, high.top * low.bottom, start.bottom * start.bottom)
   compare_terms(
     start.top * low.bottom - low.top * start.bottom,
     start.bottom * low.bottom,

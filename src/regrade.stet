@@ -87,6 +87,8 @@ fn regrade_student(student: Student, rules: Syllabus, corrections: [Amendment]) 
   }
 
   amended = grader.without_idle_waivers(amended)
+
+  // The best of all grades is also the best of those with the same marks.
   proof grading.best_has_the_best_plan(grader, amended)
   Outcome { student: student.name, published, amended, history }
 }

@@ -107,20 +107,11 @@ pub proof fn one_more_menu<T: Owned>(
   } by {
     start = Rival { picks: rival.picks[..at] }
     last = rival.picks[at]
-    sum_splits(rival, at)
-    prove is_offered(last, menus[at])
+
+    // Without its last pick, it's a rival for the earlier menus, so one of `found` matches it.
     prove is_possible(start, menus[..at], limits)
-    prove is_matched(start.sum(), found)
     sums_are_matched(longer, found, menus[at], limits, start.sum(), last)
   }
-}
-
-proof fn sum_splits(rival: Rival, last: Int) {
-  require last >= 0, rival.picks.size == last + 1
-  claim rival.sum() == Rival { picks: rival.picks[..last] }.sum().plus(rival.picks[last])
-
-  prove rival.picks.map(pick => pick.size)[..last] == rival.picks[..last].map(pick => pick.size)
-  prove rival.picks.map(pick => pick.gain)[..last] == rival.picks[..last].map(pick => pick.gain)
 }
 
 proof fn sums_are_matched<T: Owned>(

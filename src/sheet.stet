@@ -184,8 +184,6 @@ pub fn Work.versions(self, most_waivers: Size?) -> List<Marks> {
     }
   } by {
     prove every pick in rival.picks { pick.late_days == 0 and pick.drops == 0 }
-    prove rivals.is_possible(rival, menus, limits)
-    prove rivals.is_matched(rival.sum(), selections)
   }
 
   versions

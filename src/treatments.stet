@@ -177,7 +177,6 @@ fn useful_late_days(days_late: Size, spendable: Size, rules: Syllabus) -> List<S
   var useful: List<Size> = [0]
   if rules.late_penalty_per_day.is_zero() { return useful }
   for spent in reverse 1..spendable + 1 {
-    invariant useful.first() == 0
     invariant every done in spent..=spendable { saves_as_much(useful, done, days_late, rules) }
 
     if percent_kept(days_late - spent, rules).is_zero() {
