@@ -12,13 +12,15 @@
 4. My required work is never dropped, and no more of my scores are dropped than the syllabus allows.
 5. No other choice of drops and late days would give me a better grade.
 6. Every change to my total or letter is reported, with the amendment that made it.
+7. My total follows from the marks, drops and late days that my grade lists.
+8. An amendment is only reported as waived for me if applying it would have lowered my total or my letter.
 
 ## Other rules
 - Each harmless amendment is waived or applied on its own, for each student, and that's decided again after every later amendment. So with several harmless voids, a student keeps whichever questions help them.
 - An amendment that isn't marked harmless applies to everyone that it names, even if it lowers their grade.
 - An amendment answers for the difference that it makes on top of the ones before it. If two together cross a boundary, the later one is named for the letter.
 - Each late day that isn't covered takes the penalty's share of the score that was earned, down to 0. Free late days are whole days, and any number may go to one assignment.
-- A drop goes to whichever score helps most, and isn't used if it wouldn't help. Each category keeps at least one score.
+- A drop goes to whichever score helps most, and isn't used if it wouldn't raise its category's score. Each category keeps at least one score.
 - A minimum is measured on the category's score after drops and late penalties.
 - Among plans with the same total and letter, the one with the fewest waivers is chosen, and then the fewest late days. So a category with no weight waives only what its minimum needs.
 - An assignment whose questions are all void doesn't count, and doesn't use a drop. Amendments that would void a whole category are refused, even harmless ones, since nothing says where its weight would go.

@@ -79,21 +79,25 @@ A class of 1,000, with 33 assignments and 20 amendments, takes about 8 seconds. 
 
 ## What's proved
 
-Whenever `regrade` returns, each student's published and amended grades keep these rules:
-- The late days that the grade lists as spent add up to no more than the student has.
-- No required assignment is listed as dropped, and no category lists more drops than it allows.
+A grade lists each assignment's marks, how late it was, the late days spent on it and whether it was dropped. Whenever `regrade` returns, each student's published and amended grades keep these rules:
+- The total is exactly the weighted mean of the category scores, and the weights add up to 100.
+- Each score follows from what's listed. All work that has points to earn counts unless it's listed as dropped, and is penalized for each day late that no listed late day covers. src/scores.stet has the formulas.
+- The late days spent add up to no more than the student has. They only cover days that the work was late, in a category that takes them.
+- No required assignment is dropped, no category has more drops than it allows, and each keeps at least one score.
 - The letter is the best one whose boundary and minimums are reached by the grade's total and category scores, compared exactly.
+- With the marks and lateness that are listed, no other choice of drops and late days gives a higher total or a better letter.
 
-Adding, subtracting, multiplying, dividing and comparing two fractions is proved exact. `steps` is proved to list exactly the amendments at which the student's recorded total or letter changed.
+The total and letter recorded after a harmless amendment are no lower than those recorded before it. If every amendment is harmless, nobody's amended grade is below their published one. That's proved of the search itself, and no check at run time is involved.
 
-## What's checked on every call
-
-A harmless amendment lowers nobody's total or letter. The search should make a fall impossible, and the library panics if it ever finds one. It's proved that no result gets past that check.
+Adding, subtracting, multiplying, dividing and comparing fractions is proved exact. Every fraction is in lowest terms, so two are `==` just when they're the same number. `steps` is proved to list exactly the amendments at which the student's recorded total or letter changed.
 
 ## What's only tested
 
-These are compared with a model that tries every plan, on thousands of small random courses:
-- The total and the scores follow from the marks, the amendments, and the drops, late days and waivers that are listed.
-- No other choice gives a better total or letter, after any of the amendments.
+The proofs start from the marks that a grade lists, and end at the values that `regrade` returns. Much of the rest is compared with a model that tries every plan. Its 1,500 or more small random courses have up to three students, fractional numbers and every kind of amendment.
+- The marks and lateness that a grade lists are the student's own, with every amendment applied but those listed as waived.
+- The total and letter recorded after each amendment are the best that any waivers, drops and late days give at that point.
+- Ties go to the fewest waivers, and then the fewest late days. Each drop raises its category's score.
+- An amendment that's reported as waived would have lowered the total or the letter, with the other waivers as they are.
+- Valid input is accepted, and gets a result. The library still panics if an assumption about checked input fails, such as that each category has points to earn, and it isn't proved that none can.
 
-Random courses also test that nobody would be better off without a harmless amendment. Examples test which inputs are refused, how numbers are read, and the printed reports.
+Random courses also test that nobody would be better off without a harmless amendment, and that the text report lists and counts every change and waiver. Examples test which inputs are refused, how numbers are read and printed, `--explain` and `--json`.
