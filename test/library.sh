@@ -1,0 +1,42 @@
+#!/bin/sh
+# Adds the library to another project, and runs README.md's example there on the example course.
+set -eu
+
+library=$(cd "$(dirname "$0")/.." && pwd)
+folder=$(mktemp -d)
+trap 'rm -rf "$folder"' EXIT
+cd "$folder"
+
+stet new . tool empty > /dev/null
+stet add "$library" course/regrade
+cp "$library"/example/*.json src/
+{
+  echo 'import json'
+  awk '/^```/ { inside = !inside; next } inside' "$library/README.md"
+  cat << 'END'
+
+const syllabus: Str = embed "syllabus.json"
+const marks: Str = embed "marks.json"
+const amendments: Str = embed "amendments.json"
+
+fn main() {
+  print_causes(
+    json.decode<Syllabus>(syllabus),
+    json.decode<List<Student>>(marks),
+    json.decode<List<Amendment>>(amendments),
+  )
+}
+END
+} > src/main.stet
+
+stet run src/main.stet > out
+diff - out << 'END'
+Ann has C
+  void-q3 made the total 2381/30
+Bo has A
+Cy has A
+  void-q3 made the total 3025/36
+  accept-C made the total 345/4
+  cy-was-ill made the total 90
+Di has C
+END
