@@ -1,0 +1,68 @@
+// Sees the library as its users do, so this only compiles if they can write every input and name
+// every part of a result.
+import regrade {
+  Amendment, Assignment, Category, CategoryGrade, Change, Extension, Fraction, Grade, Input, Letter,
+  Marks, NewMark, Outcome, Refusal, Scoring, SecondAnswer, Standing, Step, Student, Submission,
+  Syllabus, Treatment, WholeQuestion, regrade,
+}
+
+fn number(text: Str) -> Fraction { Fraction.read(text) else panic("that's a number") }
+
+fn on_each_question(points: Str) -> Map<Text, Fraction> {
+  Map.of(["a", "b", "c", "d"], name => (Text(name), number(points)))
+}
+
+fn course() -> Syllabus {
+  final = Assignment { name: "final", questions: on_each_question("10") }
+  exams = Category {
+    name: "exams",
+    weight: number("100"),
+    assignments: [final],
+    scoring: Scoring.points,
+  }
+
+  Syllabus {
+    categories: [exams],
+    letters: [Letter { name: "P", from: number("50") }, Letter { name: "F", from: number("0") }],
+    late_penalty_per_day: number("50"),
+  }
+}
+
+fn ann() -> Student {
+  answers = Map.of_pairs([(Text("b"), Text("yes"))])
+  final = Submission { marks: on_each_question("2"), answers, days_late: 1 }
+  Student { name: "Ann", work: Map.of_pairs([(Text("final"), final)]) }
+}
+
+fn on_final(name: Str, take change: Change) -> Amendment {
+  Amendment { name, assignment: "final", change, harmless: true }
+}
+
+test "a user can make each kind of amendment, and read all of the outcome" {
+  corrections = [
+    on_final("credit", :full_credit(WholeQuestion { question: "a" })),
+    on_final("accept", :accept_answer(SecondAnswer { question: "b", answer: "yes" })),
+    on_final("mark", :correct_mark(NewMark { student: "Ann", question: "c", points: number("7") })),
+    on_final("void", :void_question(WholeQuestion { question: "d" })),
+    on_final("extend", :extend_deadline(Extension { days: 1 })),
+  ]
+
+  outcome: Outcome = regrade(course(), [ann()], corrections)[0]
+  steps: List<Step> = outcome.steps()
+  expect steps.map(step => step.after.total.to_decimal(2))
+    == ["20.00", "30.00", "36.25", "45.00", "90.00"]
+  expect outcome.history[0] == Standing { total: number("10"), rank: 1 }
+
+  grade: Grade = outcome.amended
+  exams: CategoryGrade = grade.categories[0]
+  final: Treatment = exams.treatments[0]
+  expect grade.letter(course()) == "P" and grade.waived().is_empty()
+  expect final.marks == Marks { earned: number("27"), possible: number("30") }
+}
+
+test "a user can tell which input was refused" {
+  expect regrade(course(), [ann(), ann()], []) fails Refusal {
+    input: Input.marks,
+    reason: "two students are named Ann",
+  }
+}
