@@ -4,9 +4,9 @@ A library and a command that apply corrections to published course grades. Given
 
 ## Run it
 
-    stet build
+    stet build src/regrade/main.stet -o tmp/regrade
     cd example
-    ../tmp/main syllabus.json marks.json amendments.json
+    ../tmp/regrade syllabus.json marks.json amendments.json
 
 That prints:
 
@@ -57,13 +57,10 @@ NOTES.md has the finer rules, and the questions that the brief leaves open.
 
 ## The library
 
-`regrade` in src/regrade.stet is the entry point. It reads no files, and fails with a `Refusal` that says which input is wrong and why. Its arguments are plain records, which can also be read from the JSON above.
+Add it to your project with `stet add DIR course/regrade`, where DIR is this folder. regrade.stet has all that you can import, and its function `regrade` is the entry point. It reads no files, and fails with a `Refusal` that says which input is wrong and why. Its arguments are plain records, which can also be read from the JSON above.
 
 ```
-import ./amendments { Amendment }
-import ./marks { Student }
-import ./regrade { regrade }
-import ./syllabus { Syllabus }
+import course/regrade { Amendment, Student, Syllabus, regrade }
 
 pub fn print_causes(rules: Syllabus, students: [Student], corrections: [Amendment]) {
   for outcome in regrade(rules, students, corrections) {

@@ -85,7 +85,7 @@ fn check_voids(amendments: [Amendment], rules: Syllabus) {
 }
 
 // The amendment has to have passed its check.
-pub fn Amendment.place(self, rules: Syllabus) -> Place {
+internal fn Amendment.place(self, rules: Syllabus) -> Place {
   rules.find(@assignment) else panic("a checked amendment names an assignment")
 }
 

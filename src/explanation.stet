@@ -4,7 +4,7 @@ import ./amendments { Amendment }
 import ./fraction { Fraction }
 import ./grading { Grade }
 import ./letters
-import ./regrade { Outcome, Standing }
+import ./regrading { Outcome, Standing }
 import ./report
 import ./syllabus { Syllabus }
 import ./treatments { Treatment }

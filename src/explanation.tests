@@ -1,4 +1,4 @@
-import ./regrade { regrade }
+import ./regrading { regrade }
 import ./samples { amendment, handing_in, harmless, number, perfect, sample_syllabus }
 
 test "the working shows drops, late days, voids, waivers and a missed minimum" {

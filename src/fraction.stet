@@ -9,7 +9,7 @@ pub type Fraction { pub readonly numerator: Nat, pub readonly denominator: Nat }
   claim @denominator.value() > 0
   claim gcd(@numerator.value(), @denominator.value()) == 1
 
-pub spec fn Fraction.value(self) -> Ratio {
+internal spec fn Fraction.value(self) -> Ratio {
   opaque
 
   claim result.top == @numerator.value() and result.bottom == @denominator.value()
@@ -17,7 +17,7 @@ pub spec fn Fraction.value(self) -> Ratio {
   ratio(@numerator.value(), @denominator.value())
 }
 
-pub spec fn Fraction.reaches(self, other: Fraction) -> Bool { @value().reaches(other.value()) }
+internal spec fn Fraction.reaches(self, other: Fraction) -> Bool { @value().reaches(other.value()) }
 
 // Two fractions are `==` exactly when they're the same number.
 pub proof fn equality_is_by_value(a: Fraction, b: Fraction) {

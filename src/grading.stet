@@ -30,9 +30,9 @@ fn CategoryGrade.waived(self) -> List<Text> {
   @treatments.flat_map(treatment => treatment.marks.waived)
 }
 
-pub spec fn Grade.scores(self) -> [Fraction] { @categories.map(part => part.score) }
+internal spec fn Grade.scores(self) -> [Fraction] { @categories.map(part => part.score) }
 
-pub spec fn Grade.is_at_least(self, other: Grade) -> Bool {
+internal spec fn Grade.is_at_least(self, other: Grade) -> Bool {
   @total.reaches(other.total) and @rank <= other.rank
 }
 

@@ -2,7 +2,7 @@
 import json { Json }
 import ./amendments { Amendment }
 import ./fraction { Fraction }
-import ./regrade { Outcome, Standing }
+import ./regrading { Outcome, Standing }
 import ./syllabus { Syllabus }
 
 data Entry {

@@ -3,7 +3,7 @@
 import ./courses { Course, Fix, Pupil, Task, hundred_percent, random_course, sixths }
 import ./fraction { Fraction }
 import ./grading { Grade }
-import ./regrade { Outcome, regrade }
+import ./regrading { Outcome, regrade }
 
 // What's done with a task.
 data Use { is_dropped: Bool, late_days: Size }

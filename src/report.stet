@@ -1,7 +1,7 @@
 // The report for an instructor: whose grades changed, and what each amendment did.
 import printf
 import ./amendments { Amendment }
-import ./regrade { Outcome, Standing }
+import ./regrading { Outcome, Standing }
 import ./syllabus { Syllabus }
 
 // Students whom no amendment changed, and for whom none was waived, are left out.

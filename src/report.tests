@@ -1,5 +1,5 @@
 import ./courses { random_course }
-import ./regrade { regrade }
+import ./regrading { regrade }
 import ./samples { amendment, handing_in, number, perfect, sample_syllabus }
 
 fn mark(name: Str, points: Str) -> Amendment {

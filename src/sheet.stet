@@ -22,7 +22,7 @@ pub data Marks {
   waived: List<Text> = [],  // the harmless amendments that these marks leave out
 }
 
-pub spec fn Marks.points(self) -> Pick {
+internal spec fn Marks.points(self) -> Pick {
   Pick { size: @possible.value(), gain: @earned.value(), late_days: 0, drops: 0 }
 }
 
@@ -190,7 +190,7 @@ pub fn Work.versions(self, most_waivers: Size?) -> List<Marks> {
 }
 
 // These marks earn at least as much, out of the same points.
-pub spec fn Marks.matches(self, points: Pick) -> Bool {
+internal spec fn Marks.matches(self, points: Pick) -> Bool {
   @possible.value() == points.size and @earned.value().reaches(points.gain)
 }
 

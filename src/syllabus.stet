@@ -40,7 +40,7 @@ pub Syllabus is Json
 // Where an assignment is in a syllabus.
 pub data Place { category: Size, assignment: Size }
 
-pub fn Syllabus.find(self, name: Str) -> Place? {
+internal fn Syllabus.find(self, name: Str) -> Place? {
   for at, category in @categories {
     if category.assignments.find_where(each => each.name == name) is some(assignment) {
       return Place { category: at, assignment }
@@ -50,7 +50,7 @@ pub fn Syllabus.find(self, name: Str) -> Place? {
   none
 }
 
-pub fn Syllabus.assignment(self, place: Place) -> read Assignment {
+internal fn Syllabus.assignment(self, place: Place) -> read Assignment {
   @categories[place.category].assignments[place.assignment]
 }
 
@@ -58,11 +58,11 @@ pub fn Category.has_points(self) -> Bool {
   @assignments.any(each => each.questions.any((_, points) => not points.is_zero()))
 }
 
-pub spec fn Syllabus.total_weight(self) -> Ratio {
+internal spec fn Syllabus.total_weight(self) -> Ratio {
   sum_of(@categories.map(category => category.weight.value()))
 }
 
-pub spec fn Syllabus.minimums_take_no_late_days(self) -> Bool {
+internal spec fn Syllabus.minimums_take_no_late_days(self) -> Bool {
   every category in @categories { category.minimums.is_empty() or not category.takes_late_days }
 }
 

@@ -16,7 +16,7 @@ pub data Treatment {
 }
 
 // Required work isn't dropped, and late days only cover lateness, in a category that takes them.
-pub spec fn Treatment.is_allowed(self, assignment: Assignment, category: Category) -> Bool {
+internal spec fn Treatment.is_allowed(self, assignment: Assignment, category: Category) -> Bool {
   @assignment == assignment.name
     and not (assignment.required and @is_dropped)
     and @late_days_spent <= if category.takes_late_days { @days_late } else { 0 }
@@ -28,7 +28,7 @@ pub spec fn is_honest(offer: Offer<Treatment>, category: Category, rules: Syllab
 }
 
 // The treatment has marks that the work can have, and doesn't understate how late it was.
-pub spec fn Treatment.fits(self, work: Work) -> Bool {
+internal spec fn Treatment.fits(self, work: Work) -> Bool {
   work.can_have(@marks.points()) and @days_late >= work.days_late
 }
 

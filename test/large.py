@@ -5,6 +5,7 @@ import os
 import random
 import subprocess
 import sys
+import tempfile
 from fractions import Fraction
 
 student_count = int(sys.argv[1]) if len(sys.argv) > 1 else 1000
@@ -65,11 +66,12 @@ amendments += [amendment(name, "void_question", question="q1") for name in ["hw3
 amendments += [amendment(name, "extend_deadline", days=2) for name in ["hw1", "lab2", "project3"]]
 
 files = {"syllabus.json": syllabus, "marks.json": students, "amendments.json": amendments}
-for path, contents in files.items():
-    with open(path, "w") as file:
-        json.dump(contents, file)
+with tempfile.TemporaryDirectory() as folder:
+    for name, contents in files.items():
+        with open(os.path.join(folder, name), "w") as file:
+            json.dump(contents, file)
+    report = json.loads(subprocess.check_output([os.environ["PROGRAM"], *files, "--json"], cwd=folder))
 
-report = json.loads(subprocess.check_output([os.environ["PROGRAM"], *files, "--json"]))
 assert [entry["student"] for entry in report] == [student["name"] for student in students]
 assert any(entry["waived"] for entry in report)
 assert any(entry["published"]["letter"] != entry["amended"]["letter"] for entry in report)

@@ -1,8 +1,11 @@
 #!/bin/sh
-# Tests the output and exit codes of the built program, $PROGRAM. It runs in an empty folder.
+# Tests the output and exit codes of the built program, $PROGRAM.
 set -eu
 
-cp "$(dirname "$0")"/../example/* .
+folder=$(mktemp -d)
+trap 'rm -rf "$folder"' EXIT
+cp "$(dirname "$0")"/../example/* "$folder"
+cd "$folder"
 
 # Runs a command, saves what it prints in the files out and err, and checks its exit code.
 expect_exit() {

@@ -5,14 +5,14 @@ import cli
 import io
 import json { Json }
 import system
-import ./amendments { Amendment }
-import ./explanation
-import ./json_report
-import ./marks { Student }
-import ./refusal { Input, Refusal }
-import ./regrade { regrade }
-import ./report
-import ./syllabus { Syllabus }
+import ../amendments { Amendment }
+import ../explanation
+import ../json_report
+import ../marks { Student }
+import ../refusal { Input, Refusal }
+import ../regrading { regrade }
+import ../report
+import ../syllabus { Syllabus }
 
 // Applies amendments to published grades, and reports each change with its cause.
 data Options {

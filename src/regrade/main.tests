@@ -2,10 +2,10 @@
 import json
 import server/scenarios { CommandResult, run_command, write_file }
 
-const example_syllabus: Str = embed "../example/syllabus.json"
-const example_marks: Str = embed "../example/marks.json"
-const example_amendments: Str = embed "../example/amendments.json"
-const example_report: Str = embed "../example/report.txt"
+const example_syllabus: Str = embed "../../example/syllabus.json"
+const example_marks: Str = embed "../../example/marks.json"
+const example_amendments: Str = embed "../../example/amendments.json"
+const example_report: Str = embed "../../example/report.txt"
 
 fn with_example(scene: fn()) {
   files = [("s", example_syllabus), ("m", example_marks), ("a", example_amendments)]

@@ -1,4 +1,4 @@
-// The library's entry point: regrades a class, and says which amendment made each change.
+// Regrades a class, and says which amendment made each change.
 import ./amendments { Amendment }
 import ./fraction { Fraction }
 import ./grading { Grade, Grader, has_the_best_plan, keeps_the_rules }
@@ -23,16 +23,23 @@ pub data Step { amendment: Size, before: Standing, after: Standing }
 // Applies the amendments in order. Returns an outcome for each student, in the same order.
 pub fn regrade(rules: Syllabus, students: [Student], corrections: [Amendment]) -> List<Outcome>
     fails Refusal {
-  claim if succeeds {
-    result.size == students.size
-      and rules.total_weight() == exactly(100)
-      and every at, student in students { is_fair(result[at], student, rules, corrections) }
-  }
+  claim if succeeds { are_fair(result, rules, students, corrections) }
 
   rules.check()
   marks.check(students, rules)
   amendments.check(corrections, rules, students)
   students.map(student => regrade_student(student, rules, corrections))
+}
+
+pub spec fn are_fair(
+  outcomes: [Outcome],
+  rules: Syllabus,
+  students: [Student],
+  corrections: [Amendment],
+) -> Bool {
+  outcomes.size == students.size
+    and rules.total_weight() == exactly(100)
+    and every at, student in students { is_fair(outcomes[at], student, rules, corrections) }
 }
 
 spec fn is_fair(

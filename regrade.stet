@@ -1,0 +1,56 @@
+// Applies corrections to published course grades. This is all that a user of the library imports.
+
+pub module
+
+import ./src/amendments
+import ./src/fraction
+import ./src/grading
+import ./src/marks
+import ./src/refusal
+import ./src/regrading
+import ./src/sheet
+import ./src/syllabus
+import ./src/treatments
+
+// Applies the amendments in order. Returns an outcome for each student, in the same order.
+pub fn regrade(rules: Syllabus, students: [Student], corrections: [Amendment]) -> List<Outcome>
+    fails Refusal {
+  claim if succeeds { regrading.are_fair(result, rules, students, corrections) }
+
+  regrading.regrade(rules, students, corrections)
+}
+
+// Every number is exact. Make one with `Fraction.read("89.5")`.
+pub type Fraction = fraction.Fraction
+
+// The rules of a course.
+pub type Syllabus = syllabus.Syllabus
+pub type Category = syllabus.Category
+pub type Scoring = syllabus.Scoring
+pub type Assignment = syllabus.Assignment
+pub type Letter = syllabus.Letter
+
+// The marks that were published.
+pub type Student = marks.Student
+pub type Submission = marks.Submission
+
+// The corrections.
+pub type Amendment = amendments.Amendment
+pub type Change = amendments.Change
+pub type WholeQuestion = amendments.WholeQuestion
+pub type SecondAnswer = amendments.SecondAnswer
+pub type NewMark = amendments.NewMark
+pub type Extension = amendments.Extension
+
+// What became of a student's grade.
+pub type Outcome = regrading.Outcome
+pub type Step = regrading.Step
+pub type Standing = regrading.Standing
+pub type Grade = grading.Grade
+pub type CategoryGrade = grading.CategoryGrade
+pub type Treatment = treatments.Treatment
+pub type Marks = sheet.Marks
+
+// Which input can't be graded, and why.
+pub type Refusal = refusal.Refusal
+pub type Input = refusal.Input
