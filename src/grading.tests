@@ -89,3 +89,14 @@ test "missing work scores 0, and late days don't cover an exam" {
   found = Grader.new(student, rules).grade()
   expect found.total == whole(76) and found.letter(rules) == "C"
 }
+
+test "drops are found quickly among labs that are all worth different points" {
+  // Points are in hundredths. Every fifth lab has half marks, and the others are perfect but late.
+  tasks = List.filled_by(50, at => {
+    points = 2 * (1_000 + at * at * at % 3_989)
+    if at % 5 == 0 { return Task { earned: points / 2, points } }
+    Task { earned: points, points, days_late: if at % 5 == 1 { 1 } else { 0 } }
+  })
+
+  expect plan(tasks, drops: 10, allowance: 10, scoring: :points) == "100:" + " x 1 0 0 0".repeat(10)
+}
