@@ -1,0 +1,67 @@
+// Courses that are far too long for the model. Each has to be regraded within a test's time limit,
+// however its points, drops, late days and voids combine.
+import random
+import ./amendments { Amendment, WholeQuestion }
+import ./fraction { Fraction, whole }
+import ./marks { Student, Submission }
+import ./regrading { regrade }
+import ./samples { number }
+import ./syllabus { Assignment, Category, Letter, Scoring, Syllabus }
+
+const assignment_count = 36
+const void_count = 18
+
+// No two sets of questions are likely to be worth the same.
+fn random_assignment(edit rng: random.Rng, at: Int) -> Assignment {
+  var questions = Map<Text, Fraction>()
+  for name in ["a", "b"] {
+    questions[name] = number("{10_000 + rng.below(90_000)}/3000")
+  }
+
+  Assignment { name: "t{at}", questions }
+}
+
+fn random_submission(edit rng: random.Rng, assignment: Assignment) -> Submission {
+  var marks = Map<Text, Fraction>()
+  for name, points in assignment.questions {
+    marks[name] = points.times(number("{rng.below(11)}/10"))
+  }
+
+  Submission { marks, days_late: if rng.below(4) == 0 { 1 + rng.below(3) } else { 0 } }
+}
+
+fn harmless_void(at: Int) -> Amendment {
+  change = WholeQuestion { question: "a" }
+  Amendment { name: "v{at}", assignment: "t{at}", change: :void_question(change), harmless: true }
+}
+
+test "a long course is regraded in time, and uses the drops and late days that help" {
+  var rng = random.new(u64(each(0..2)))
+  (drops, allowance, voids) = each((8, 0, 0), (6, 6, 2), (0, 0, void_count), (2, 2, void_count))
+  assignments = List.filled_by(assignment_count, at => random_assignment(edit rng, at))
+  var student = Student { name: "Ann", work: Map() }
+  for assignment in assignments {
+    student.work[assignment.name] = random_submission(edit rng, assignment)
+  }
+
+  category = Category {
+    name: "all",
+    weight: whole(100),
+    assignments,
+    scoring: each(Scoring.all),
+    drop_lowest: drops,
+    takes_late_days: true,
+  }
+
+  rules = Syllabus {
+    categories: [category],
+    letters: [Letter { name: "P", from: whole(0) }],
+    free_late_days: allowance,
+    late_penalty_per_day: whole(10),
+  }
+
+  grade = regrade(rules, [student], List.filled_by(voids, harmless_void))[0].amended
+  treatments = grade.categories[0].treatments
+  expect treatments.count(treatment => treatment.is_dropped) == drops
+  expect treatments.sum(treatment => treatment.late_days_spent) == allowance
+}
