@@ -72,7 +72,7 @@ pub fn print_causes(rules: Syllabus, students: [Student], corrections: [Amendmen
 }
 ```
 
-A class of 1,000, with 33 assignments and 20 amendments, takes about 8 seconds. Harmless voids cost the most: with 60 of them on the exams, a student takes 0.2 seconds.
+A class of 1,000, with 33 assignments and 20 amendments, takes 8 to 25 seconds, depending on the machine. Many drops by points cost more: with 40 labs, 5 drops and 10 late days, a student takes 0.15 seconds. Harmless voids cost the most: with 60 of them on the exams, a student takes up to 0.5 seconds. If one assignment's harmless voids are all worth different fractions of a point, each can double the time, and 16 of them take 1 to 20 seconds a student.
 
 ## What's proved
 
@@ -97,4 +97,4 @@ The proofs start from the marks that a grade lists, and end at the values that `
 - An amendment that's reported as waived would have lowered the total or the letter, with the other waivers as they are.
 - Valid input is accepted, and gets a result. The library still panics if an assumption about checked input fails, such as that each category has points to earn, and it isn't proved that none can.
 
-Random courses also test that nobody would be better off without a harmless amendment, and that the text report lists and counts every change and waiver. Examples test which inputs are refused, how numbers are read and printed, `--explain` and `--json`.
+Long courses test that drops, late days and voids are chosen in time. Random courses also test that nobody would be better off without a harmless amendment, and that the text report lists and counts every change and waiver. Examples test which inputs are refused, how numbers are read and printed, `--explain` and `--json`.

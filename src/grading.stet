@@ -6,6 +6,7 @@ import ./fraction { Fraction }
 import ./knapsack { Limits, Menu, Offer, Selection, Tally }
 import ./letters
 import ./marks { Student }
+import ./pars
 import ./ratios { exactly, sum_of }
 import ./rivals { Pick, Rival, competes, is_offered, is_possible }
 import ./scores { category_score, course_total, gain_of, pick_of, size_of }
@@ -243,7 +244,13 @@ fn category_menu(
     treatments.menu(works[at], category.assignments[at], category, rules, limits)
   })
 
-  selections = knapsack.best_by_late_days(menus, limits)
+  // By points, nearly every choice of drops and waivers can leave a different size.
+  selections = if category.scoring == :points and pars.is_quicker(menus, limits) {
+    pars.best_by_late_days(menus, limits)
+  } else {
+    knapsack.best_by_late_days(menus, limits)
+  }
+
   menu = selections.map(selection => category_offer(selection, category, rules))
   prove if not category.takes_late_days {
     every selection in selections { selection.tally.late_days == 0 }

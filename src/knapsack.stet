@@ -2,7 +2,8 @@
 //
 // Picking greedily goes wrong. The lowest percentage isn't always the best score to drop, a late
 // day is wasted on work that's then dropped, and very late work gains nothing from its first day.
-// So this keeps the best selection so far for each combination of late days, drops and size.
+// So this keeps the best selection so far for each combination of late days, drops and size. Where
+// there would be too many sizes, it measures selections against a par instead (see pars.stet).
 import ./fraction { Fraction, whole }
 import ./ratios { Ratio, exactly, sum_of }
 import ./rivals { Pick, Rival, competes, extends_all, matches_all }
@@ -27,6 +28,8 @@ pub data Limits {
   late_days: Size = 0,
   drops: Size = 0,
   waivers: Size? = none,  // With no limit, they only break ties, and the search is smaller.
+  // A score to aim at. With one, sizes aren't kept apart, and what counts is the gain above par.
+  par: Fraction? = none,
 }
 
 // The selection has one offer from each menu, and stays within the limits.
@@ -54,11 +57,13 @@ pub spec fn adds_up<T: Owned>(selection: Selection<T>) -> Bool {
 }
 
 // Tallies of one kind can be added to in the same ways, so only the one with the most gain matters.
-data Kind { late_days: Size, drops: Size, waivers: Size, size: Fraction }
+// An empty one has no score, so it can never stand in for one that has.
+data Kind { late_days: Size, drops: Size, waivers: Size, size: Fraction?, is_empty: Bool }
 
 fn Tally.kind(self, limits: Limits) -> Kind {
   waivers = if limits.waivers is none { 0 } else { @waivers }
-  Kind { late_days: @late_days, drops: @drops, waivers, size: @size }
+  size: Fraction? = if limits.par is none { @size } else { none }
+  Kind { late_days: @late_days, drops: @drops, waivers, size, is_empty: @size.is_zero() }
 }
 
 // Returns the selection with the most gain of each kind.
@@ -137,11 +142,11 @@ spec fn has_tried<T: Owned>(
   limits: Limits,
 ) -> Bool {
   sum = Pick.of(start).plus(Pick.of(last))
-  if sum.fits(limits) { has_match(best, sum) }
+  if sum.fits(limits) { has_match(best, sum, limits) }
 }
 
-spec fn has_match<T: Owned>(best: Map<Kind, Selection<T>>, pick: Pick) -> Bool {
-  any _, selection in best { rivals.matches(selection.tally, pick) }
+spec fn has_match<T: Owned>(best: Map<Kind, Selection<T>>, pick: Pick, limits: Limits) -> Bool {
+  any _, selection in best { rivals.stands_in(selection.tally, pick, limits) }
 }
 
 fn try_offer<T: Owned>(
@@ -159,14 +164,14 @@ fn try_offer<T: Owned>(
   }
 
   claim every pick: Pick {
-    if has_match(old best, pick) { has_match(best, pick) }
+    if has_match(old best, pick, limits) { has_match(best, pick, limits) }
   }
 
   claim has_tried(best, selection.tally, offer.tally, limits)
 
   tally = selection.tally.plus(offer.tally, limits) else return
   key = tally.kind(limits)
-  if best.get(key) is some(rival) and not tally.gains_more_than(rival.tally) { return }
+  if best.get(key) is some(rival) and not tally.gains_more_than(rival.tally, limits) { return }
   best[key] = selection.with_offer(offer, tally)
 }
 
@@ -199,16 +204,25 @@ fn Tally.plus(self, other: Tally, limits: Limits) -> Tally? {
   Tally { size: @size.plus(other.size), gain: @gain.plus(other.gain), late_days, drops, waivers }
 }
 
-fn Tally.gains_more_than(self, other: Tally) -> Bool {
-  claim if result { @gain.reaches(other.gain) } else { other.gain.reaches(@gain) }
+fn Tally.gains_more_than(self, other: Tally, limits: Limits) -> Bool {
+  spec mine = Pick.of(self)
+  spec theirs = Pick.of(other)
 
-  order = @gain.compare(other.gain)
+  claim if result { mine.gains_as_much(theirs, limits) } else { theirs.gains_as_much(mine, limits) }
+
+  order = match limits.par {
+    none => @gain.compare(other.gain)
+    // This compares `gain - par * size`, which could be below 0.
+    some(par) => @gain.plus(par.times(other.size)).compare(other.gain.plus(par.times(@size)))
+  }
+
   if order != 0 { order > 0 } else { @waivers < other.waivers }
 }
 
 // Returns the selection with the highest score for each number of late days. One whose size is 0
 // has no score, so it's never chosen.
 pub fn best_by_late_days<T: Owned>(menus: [Menu<T>], limits: Limits) -> List<Selection<T>> {
+  proved require limits.par is none
   claim every selection in result { is_allowed(selection, menus, limits) }
   claim every selection in result { selection.tally.size.value() != exactly(0) }
   claim every one in result {
@@ -254,6 +268,7 @@ pub spec fn outscores(tally: Tally, pick: Pick) -> Bool {
 
 // Returns the selection with the highest score, or none if none has a score.
 pub fn best<T: Owned>(menus: [Menu<T>], limits: Limits) -> Selection<T>? {
+  proved require limits.par is none
   claim if result is some(selection) { is_allowed(selection, menus, limits) }
   claim every rival: Rival {
     if competes(rival, menus, limits) {
@@ -284,7 +299,7 @@ pub fn Tally.score(self) -> Fraction {
 }
 
 // Of two equal scores, the cheaper one wins, so that nothing is spent without a reason.
-fn Tally.beats(self, other: Tally) -> Bool {
+pub fn Tally.beats(self, other: Tally) -> Bool {
   claim if result {
     score_of(self).reaches(score_of(other))
   } else {

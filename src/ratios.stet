@@ -136,3 +136,92 @@ pub proof fn minus_shrinks(start: Ratio, high: Ratio, low: Ratio) {
     start.bottom * high.bottom,
   )
 }
+
+proof fn order_of_terms(a: Int, b: Int, c: Int, d: Int) {
+  require a >= 0, b > 0, c >= 0, d > 0
+  claim ratio(a, b).reaches(ratio(c, d)) == (a * d >= c * b)
+
+  if a * d >= c * b { compare_terms(a, b, c, d) }
+}
+
+// Two ratios can be added before they're put in lowest terms.
+proof fn add_terms(x: Ratio, a: Int, b: Int, y: Ratio, c: Int, d: Int) {
+  require a >= 0, b > 0, c >= 0, d > 0, x.equals(a, b), y.equals(c, d)
+  claim x.plus(y) == ratio(a * d + c * b, b * d)
+
+  (top, bottom) = (x.top * y.bottom + y.top * x.bottom, x.bottom * y.bottom)
+  prove top * (b * d) == (a * d + c * b) * bottom
+  same_terms(top, bottom, a * d + c * b, b * d)
+}
+
+proof fn same_terms(a: Int, b: Int, c: Int, d: Int) {
+  require a >= 0, b > 0, c >= 0, d > 0, a * d == c * b
+  claim ratio(a, b) == ratio(c, d)
+
+  compare_terms(a, b, c, d)
+  compare_terms(c, d, a, b)
+  reaching_is_an_order(ratio(a, b), ratio(c, d))
+}
+
+pub proof fn only_zeros_add_to_zero(a: Ratio, b: Ratio) {
+  claim (a.plus(b) == exactly(0)) == (a == exactly(0) and b == exactly(0))
+}
+
+pub proof fn plus_cancels(a: Ratio, b: Ratio, both: Ratio) {
+  require a.plus(both).reaches(b.plus(both))
+  claim a.reaches(b)
+
+  order_of_terms(
+    a.top * both.bottom + both.top * a.bottom,
+    a.bottom * both.bottom,
+    b.top * both.bottom + both.top * b.bottom,
+    b.bottom * both.bottom,
+  )
+}
+
+pub proof fn plus_swaps(a: Ratio, b: Ratio, c: Ratio) {
+  claim a.plus(b).plus(c) == a.plus(c).plus(b)
+
+  sum_of_three(a, b, c)
+  sum_of_three(a, c, b)
+}
+
+proof fn sum_of_three(a: Ratio, b: Ratio, c: Ratio) {
+  spec top = a.top * b.bottom * c.bottom + b.top * a.bottom * c.bottom + c.top * a.bottom * b.bottom
+
+  claim a.plus(b).plus(c) == ratio(top, a.bottom * b.bottom * c.bottom)
+
+  add_terms(a.plus(b), a.top * b.bottom + b.top * a.bottom, a.bottom * b.bottom, c, c.top, c.bottom)
+}
+
+pub proof fn plus_regroups(a: Ratio, b: Ratio, c: Ratio, d: Ratio) {
+  claim a.plus(b).plus(c.plus(d)) == a.plus(c).plus(b.plus(d))
+
+  plus_swaps(c, d, a.plus(b))
+  plus_swaps(b, d, a.plus(c))
+  plus_swaps(a, b, c)
+}
+
+pub proof fn times_distributes(factor: Ratio, a: Ratio, b: Ratio) {
+  claim factor.times(a.plus(b)) == factor.times(a).plus(factor.times(b))
+
+  top = factor.top * (a.top * b.bottom + b.top * a.bottom)
+  bottom = factor.bottom * a.bottom * b.bottom
+  is_unique(factor.times(a.plus(b)), top, bottom)
+  (a_top, a_bottom) = (factor.top * a.top, factor.bottom * a.bottom)
+  (b_top, b_bottom) = (factor.top * b.top, factor.bottom * b.bottom)
+  add_terms(factor.times(a), a_top, a_bottom, factor.times(b), b_top, b_bottom)
+  same_terms(a_top * b_bottom + b_top * a_bottom, a_bottom * b_bottom, top, bottom)
+}
+
+pub proof fn over_is_under(a: Ratio, divisor: Ratio, limit: Ratio) {
+  claim limit.reaches(a.over(divisor)) == (divisor == exactly(0) or limit.times(divisor).reaches(a))
+
+  if divisor != exactly(0) {
+    prove divisor.top > 0
+    is_unique(a, a.top, a.bottom)
+    is_unique(limit, limit.top, limit.bottom)
+    order_of_terms(limit.top, limit.bottom, a.top * divisor.bottom, a.bottom * divisor.top)
+    order_of_terms(limit.top * divisor.top, limit.bottom * divisor.bottom, a.top, a.bottom)
+  }
+}

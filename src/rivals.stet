@@ -1,5 +1,6 @@
 // What it means for the search to miss nothing. A rival is any other way to pick from the menus.
 import ./knapsack { Limits, Menu, Selection, Tally }
+import ./margins { leads }
 import ./ratios { Ratio, exactly, sum_of }
 
 // What a rival takes from one menu, or from all of them.
@@ -50,12 +51,28 @@ pub spec fn matches(tally: Tally, pick: Pick) -> Bool {
     and tally.drops <= pick.drops
 }
 
+// Whatever is added to both, the tally is as good as the pick for a search within these limits.
+pub spec fn stands_in(tally: Tally, pick: Pick, limits: Limits) -> Bool {
+  (if limits.par is none {
+    tally.size.value() == pick.size
+  } else {
+    (tally.size.value() == exactly(0)) == (pick.size == exactly(0))
+  })
+    and Pick.of(tally).gains_as_much(pick, limits)
+    and tally.late_days <= pick.late_days
+    and tally.drops <= pick.drops
+}
+
+pub spec fn Pick.gains_as_much(self, other: Pick, limits: Limits) -> Bool {
+  if limits.par is some(par) { leads(self, other, par.value()) } else { @gain.reaches(other.gain) }
+}
+
 pub spec fn is_offered<T: Owned>(pick: Pick, menu: Menu<T>) -> Bool {
   any offer in menu { matches(offer.tally, pick) }
 }
 
-pub spec fn is_matched<T: Owned>(pick: Pick, found: [Selection<T>]) -> Bool {
-  any selection in found { matches(selection.tally, pick) }
+pub spec fn is_matched<T: Owned>(pick: Pick, found: [Selection<T>], limits: Limits) -> Bool {
+  any selection in found { stands_in(selection.tally, pick, limits) }
 }
 
 pub spec fn is_possible<T: Owned>(rival: Rival, menus: [Menu<T>], limits: Limits) -> Bool {
@@ -71,7 +88,7 @@ pub spec fn competes<T: Owned>(rival: Rival, menus: [Menu<T>], limits: Limits) -
 
 pub spec fn matches_all<T: Owned>(found: [Selection<T>], menus: [Menu<T>], limits: Limits) -> Bool {
   every rival: Rival {
-    if is_possible(rival, menus, limits) { is_matched(rival.sum(), found) }
+    if is_possible(rival, menus, limits) { is_matched(rival.sum(), found, limits) }
   }
 }
 
@@ -85,7 +102,7 @@ pub spec fn extends_all<T: Owned>(
   every selection in found {
     every offer in menu {
       sum = Pick.of(selection.tally).plus(Pick.of(offer.tally))
-      if sum.fits(limits) { is_matched(sum, longer) }
+      if sum.fits(limits) { is_matched(sum, longer, limits) }
     }
   }
 }
@@ -103,7 +120,7 @@ pub proof fn one_more_menu<T: Owned>(
   claim matches_all(longer, menus[..at + 1], limits)
 
   prove every rival: Rival {
-    if is_possible(rival, menus[..at + 1], limits) { is_matched(rival.sum(), longer) }
+    if is_possible(rival, menus[..at + 1], limits) { is_matched(rival.sum(), longer, limits) }
   } by {
     start = Rival { picks: rival.picks[..at] }
     last = rival.picks[at]
@@ -123,12 +140,19 @@ proof fn sums_are_matched<T: Owned>(
   last: Pick,
 ) {
   require extends_all(longer, found, menu, limits)
-  require is_matched(start, found), is_offered(last, menu), start.plus(last).fits(limits)
-  claim is_matched(start.plus(last), longer)
+  require is_matched(start, found, limits), is_offered(last, menu), start.plus(last).fits(limits)
+  claim is_matched(start.plus(last), longer, limits)
 
-  if found.first_where(each => matches(each.tally, start)) is some(selection)
+  if found.first_where(each => stands_in(each.tally, start, limits)) is some(selection)
       and menu.first_where(each => matches(each.tally, last)) is some(offer) {
-    ratios.plus_grows(selection.tally.gain.value(), offer.tally.gain.value(), start.gain, last.gain)
-    prove is_matched(Pick.of(selection.tally).plus(Pick.of(offer.tally)), longer)
+    (so_far, next) = (Pick.of(selection.tally), Pick.of(offer.tally))
+    ratios.only_zeros_add_to_zero(so_far.size, next.size)
+    ratios.only_zeros_add_to_zero(start.size, last.size)
+    match limits.par {
+      none => ratios.plus_grows(so_far.gain, next.gain, start.gain, last.gain)
+      some(par) => margins.leads_add_up(so_far, next, start, last, par.value())
+    }
+
+    prove is_matched(Pick.of(selection.tally).plus(Pick.of(offer.tally)), longer, limits)
   }
 }

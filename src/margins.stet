@@ -1,0 +1,56 @@
+// Why the search can compare selections of different sizes by how far each is above a par.
+import ./ratios { Ratio, exactly }
+import ./rivals { Pick }
+
+// The first has at least as high a margin, which is `gain - par * size`. A Ratio can't be below 0,
+// so each side's product is moved to the other.
+pub spec fn leads(first: Pick, second: Pick, par: Ratio) -> Bool {
+  opaque
+  first.gain.plus(par.times(second.size)).reaches(second.gain.plus(par.times(first.size)))
+}
+
+pub proof fn leading_is_transitive(a: Pick, b: Pick, c: Pick, par: Ratio) {
+  about leads(a, b, par), leads(b, c, par)
+  claim if leads(a, b, par) and leads(b, c, par) { leads(a, c, par) }
+
+  (due_a, due_b, due_c) = (par.times(a.size), par.times(b.size), par.times(c.size))
+  if leads(a, b, par) and leads(b, c, par) {
+    ratios.plus_grows(a.gain.plus(due_b), due_c, b.gain.plus(due_a), due_c)
+    ratios.plus_grows(b.gain.plus(due_c), due_a, c.gain.plus(due_b), due_a)
+    ratios.plus_swaps(a.gain, due_b, due_c)
+    ratios.plus_swaps(b.gain, due_a, due_c)
+    ratios.plus_swaps(c.gain, due_b, due_a)
+    ratios.plus_cancels(a.gain.plus(due_c), c.gain.plus(due_a), due_b)
+  }
+}
+
+// A lead isn't lost by adding as much gain, for the same size.
+pub proof fn leads_add_up(a: Pick, b: Pick, c: Pick, d: Pick, par: Ratio) {
+  require leads(a, c, par), b.size == d.size, b.gain.reaches(d.gain)
+  claim leads(a.plus(b), c.plus(d), par)
+
+  (due_a, due_b, due_c) = (par.times(a.size), par.times(b.size), par.times(c.size))
+  ratios.times_distributes(par, a.size, b.size)
+  ratios.times_distributes(par, c.size, d.size)
+  ratios.plus_regroups(a.gain, b.gain, due_c, due_b)
+  ratios.plus_regroups(c.gain, d.gain, due_a, due_b)
+  ratios.plus_grows(b.gain, due_b, d.gain, due_b)
+  ratios.plus_grows(a.gain.plus(due_c), b.gain.plus(due_b), c.gain.plus(due_a), d.gain.plus(due_b))
+}
+
+// If the leader doesn't score above par, nor does the other.
+pub proof fn leader_limits_score(leader: Pick, other: Pick, par: Ratio) {
+  about leads(leader, other, par)
+  claim if leads(leader, other, par) and leader.size != exactly(0) and par.reaches(leader.score()) {
+    par.reaches(other.score())
+  }
+
+  (due_leader, due_other) = (par.times(leader.size), par.times(other.size))
+  ratios.over_is_under(leader.gain, leader.size, par)
+  ratios.over_is_under(other.gain, other.size, par)
+  if leads(leader, other, par) and due_leader.reaches(leader.gain) {
+    ratios.plus_grows(due_leader, due_other, leader.gain, due_other)
+    prove due_leader.plus(due_other) == due_other.plus(due_leader)
+    ratios.plus_cancels(due_other, other.gain, due_leader)
+  }
+}
