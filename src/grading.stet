@@ -252,9 +252,6 @@ fn category_menu(
   }
 
   menu = selections.map(selection => category_offer(selection, category, rules))
-  prove if not category.takes_late_days {
-    every selection in selections { selection.tally.late_days == 0 }
-  }
 
   prove every other: CategoryGrade {
     if most_waivers is none
@@ -265,9 +262,6 @@ fn category_menu(
     }
   } by {
     plan_competes(other, menus, limits, category, rules)
-    prove any selection in selections {
-      knapsack.outscores(selection.tally, other.as_rival(category, rules).sum())
-    }
   }
 
   menu

@@ -17,8 +17,14 @@ pub proof fn leading_is_transitive(a: Pick, b: Pick, c: Pick, par: Ratio) {
   if leads(a, b, par) and leads(b, c, par) {
     ratios.plus_grows(a.gain.plus(due_b), due_c, b.gain.plus(due_a), due_c)
     ratios.plus_grows(b.gain.plus(due_c), due_a, c.gain.plus(due_b), due_a)
-    ratios.plus_swaps(a.gain, due_b, due_c)
+
+    // The two inequalities meet once the middle is reordered.
     ratios.plus_swaps(b.gain, due_a, due_c)
+
+    // The higher end is reordered to add b's due last, so that it cancels.
+    ratios.plus_swaps(a.gain, due_b, due_c)
+
+    // The same goes for the lower end.
     ratios.plus_swaps(c.gain, due_b, due_a)
     ratios.plus_cancels(a.gain.plus(due_c), c.gain.plus(due_a), due_b)
   }
@@ -34,7 +40,6 @@ pub proof fn leads_add_up(a: Pick, b: Pick, c: Pick, d: Pick, par: Ratio) {
   ratios.times_distributes(par, c.size, d.size)
   ratios.plus_regroups(a.gain, b.gain, due_c, due_b)
   ratios.plus_regroups(c.gain, d.gain, due_a, due_b)
-  ratios.plus_grows(b.gain, due_b, d.gain, due_b)
   ratios.plus_grows(a.gain.plus(due_c), b.gain.plus(due_b), c.gain.plus(due_a), d.gain.plus(due_b))
 }
 
@@ -47,10 +52,8 @@ pub proof fn leader_limits_score(leader: Pick, other: Pick, par: Ratio) {
 
   (due_leader, due_other) = (par.times(leader.size), par.times(other.size))
   ratios.over_is_under(leader.gain, leader.size, par)
-  ratios.over_is_under(other.gain, other.size, par)
   if leads(leader, other, par) and due_leader.reaches(leader.gain) {
     ratios.plus_grows(due_leader, due_other, leader.gain, due_other)
-    prove due_leader.plus(due_other) == due_other.plus(due_leader)
     ratios.plus_cancels(due_other, other.gain, due_leader)
   }
 }

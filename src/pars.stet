@@ -84,13 +84,7 @@ fn highest<T: Owned>(found: [Selection<T>], late_days: Size) -> Selection<T>? {
   }
 
   var winner: Selection<T>? = none
-  for at, selection in found {
-    invariant every done in 0..at {
-      if can_win(found[done], late_days) {
-        winner is some(kept) and score_of(kept.tally).reaches(score_of(found[done].tally))
-      }
-    }
-
+  for selection in found {
     if selection.tally.size.is_zero() or selection.tally.late_days > late_days { continue }
     if winner is some(rival) and not selection.tally.beats(rival.tally) { continue }
     winner = selection

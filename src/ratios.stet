@@ -140,8 +140,6 @@ pub proof fn minus_shrinks(start: Ratio, high: Ratio, low: Ratio) {
 proof fn order_of_terms(a: Int, b: Int, c: Int, d: Int) {
   require a >= 0, b > 0, c >= 0, d > 0
   claim ratio(a, b).reaches(ratio(c, d)) == (a * d >= c * b)
-
-  if a * d >= c * b { compare_terms(a, b, c, d) }
 }
 
 // Two ratios can be added before they're put in lowest terms.
@@ -150,7 +148,6 @@ proof fn add_terms(x: Ratio, a: Int, b: Int, y: Ratio, c: Int, d: Int) {
   claim x.plus(y) == ratio(a * d + c * b, b * d)
 
   (top, bottom) = (x.top * y.bottom + y.top * x.bottom, x.bottom * y.bottom)
-  prove top * (b * d) == (a * d + c * b) * bottom
   same_terms(top, bottom, a * d + c * b, b * d)
 }
 
@@ -158,8 +155,6 @@ proof fn same_terms(a: Int, b: Int, c: Int, d: Int) {
   require a >= 0, b > 0, c >= 0, d > 0, a * d == c * b
   claim ratio(a, b) == ratio(c, d)
 
-  compare_terms(a, b, c, d)
-  compare_terms(c, d, a, b)
   reaching_is_an_order(ratio(a, b), ratio(c, d))
 }
 
@@ -183,7 +178,6 @@ pub proof fn plus_swaps(a: Ratio, b: Ratio, c: Ratio) {
   claim a.plus(b).plus(c) == a.plus(c).plus(b)
 
   sum_of_three(a, b, c)
-  sum_of_three(a, c, b)
 }
 
 proof fn sum_of_three(a: Ratio, b: Ratio, c: Ratio) {
@@ -220,7 +214,6 @@ pub proof fn over_is_under(a: Ratio, divisor: Ratio, limit: Ratio) {
   if divisor != exactly(0) {
     prove divisor.top > 0
     is_unique(a, a.top, a.bottom)
-    is_unique(limit, limit.top, limit.bottom)
     order_of_terms(limit.top, limit.bottom, a.top * divisor.bottom, a.bottom * divisor.top)
     order_of_terms(limit.top * divisor.top, limit.bottom * divisor.bottom, a.top, a.bottom)
   }

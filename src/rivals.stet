@@ -147,7 +147,6 @@ proof fn sums_are_matched<T: Owned>(
       and menu.first_where(each => matches(each.tally, last)) is some(offer) {
     (so_far, next) = (Pick.of(selection.tally), Pick.of(offer.tally))
     ratios.only_zeros_add_to_zero(so_far.size, next.size)
-    ratios.only_zeros_add_to_zero(start.size, last.size)
     match limits.par {
       none => ratios.plus_grows(so_far.gain, next.gain, start.gain, last.gain)
       some(par) => margins.leads_add_up(so_far, next, start, last, par.value())
