@@ -86,7 +86,7 @@ A grade lists each assignment's marks, how late it was, the late days spent on i
 
 The total and letter recorded after a harmless amendment are no lower than those recorded before it. If every amendment is harmless, nobody's amended grade is below their published one. That's proved of the search itself, and no check at run time is involved.
 
-Adding, subtracting, multiplying, dividing and comparing fractions is proved exact. Every fraction is in lowest terms, so two are `==` just when they're the same number. `steps` is proved to list exactly the amendments at which the student's recorded total or letter changed.
+Adding, subtracting, multiplying, dividing and comparing fractions is proved exact. Every fraction is in lowest terms, so two are `==` just when they're the same number. `steps` is proved to list exactly the amendments at which the student's recorded total or letter changed, once each and in order.
 
 ## What's only tested
 

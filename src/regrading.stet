@@ -118,6 +118,9 @@ pub fn Outcome.steps(self) -> List<Step> {
       and step.before != step.after
   }
 
+  // Each is listed once, in order.
+  claim every at in 1..result.size { result[at - 1].amendment < result[at].amendment }
+
   var steps = List<Step>()
   for at in 0..@history.size - 1 {
     step = Step { amendment: at, before: @history[at], after: @history[at + 1] }
