@@ -1,0 +1,57 @@
+// Work that the marks don't list, and that's entered later by corrections.
+import ./amendments { Amendment }
+import ./one_exam { correction, exam_report, q3_free, sitting, unlisted }
+
+fn report_on(corrections: [Amendment]) -> Text {
+  exam_report([sitting("Ann", 0), unlisted("Eve"), unlisted("Fay")], corrections)
+}
+
+test "a paper's first correction brings the full credit that was given before it" {
+  expect report_on([q3_free(), correction("Eve", "q1", 36), correction("Eve", "q2", 30)]) == """
+    Ann: 66.00 D -> 86.00 B
+      q3-free: 66.00 D -> 86.00 B
+
+    Eve: 0.00 F -> 86.00 B
+      eve-q1: 0.00 F -> 56.00 F
+      eve-q2: 56.00 F -> 86.00 B
+
+    q3-free changed 1 total and 1 letter.
+    eve-q1 changed 1 total and 0 letters.
+    eve-q2 changed 1 total and 1 letter.
+    In all, 2 totals and 2 letters changed among 3 students.
+
+    """
+}
+
+test "full credit reaches a paper that was found before it" {
+  expect report_on([correction("Eve", "q1", 36), correction("Eve", "q2", 30), q3_free()]) == """
+    Ann: 66.00 D -> 86.00 B
+      q3-free: 66.00 D -> 86.00 B
+
+    Eve: 0.00 F -> 86.00 B
+      eve-q1: 0.00 F -> 36.00 F
+      eve-q2: 36.00 F -> 66.00 D
+      q3-free: 66.00 D -> 86.00 B
+
+    eve-q1 changed 1 total and 0 letters.
+    eve-q2 changed 1 total and 1 letter.
+    q3-free changed 2 totals and 2 letters.
+    In all, 2 totals and 2 letters changed among 3 students.
+
+    """
+}
+
+test "a paper stays handed in where its only correction is waived" {
+  expect report_on([q3_free(), correction("Eve", "q3", 5)]).contains("""
+    Eve: 0.00 F -> 20.00 F
+      eve-q3: 0.00 F -> 20.00 F
+      eve-q3: waived, since it would have hurt
+
+    """)
+}
+
+test "a correction that isn't harmless replaces the full credit before it" {
+  binding = Amendment { ..correction("Eve", "q3", 5), harmless: false }
+  report = report_on([q3_free(), binding])
+  expect report.contains("Eve: 0.00 F -> 5.00 F\n") and not report.contains("waived")
+}

@@ -1,0 +1,48 @@
+// A course whose only assignment is its final, for tests that follow one paper through a report.
+import ./amendments { Amendment, NewMark, WholeQuestion }
+import ./fraction { Fraction, whole }
+import ./marks { Student, Submission }
+import ./regrading { regrade }
+import ./report
+import ./syllabus { Assignment, Category, Letter, Syllabus }
+
+fn by_question(q1: Size, q2: Size, q3: Size) -> Map<Text, Fraction> {
+  Map.of([("q1", q1), ("q2", q2), ("q3", q3)], ((name, points)) => (Text(name), whole(points)))
+}
+
+pub fn exam_rules() -> Syllabus {
+  final = Assignment { name: "final", questions: by_question(40, 40, 20) }
+  boundaries = [("A", 90), ("B", 80), ("C", 70), ("D", 60), ("F", 0)]
+  Syllabus {
+    categories: [Category { name: "exams", weight: whole(100), assignments: [final] }],
+    letters: boundaries.map(((name, from)) => Letter { name, from: whole(from) }),
+  }
+}
+
+// A student with 36 on q1 and 30 on q2.
+pub fn sitting(name: Str, q3: Size) -> Student {
+  var student = unlisted(name)
+  student.work["final"] = Submission { marks: by_question(36, 30, q3) }
+  student
+}
+
+pub fn unlisted(name: Str) -> Student { Student { name, work: Map() } }
+
+pub fn q3_free() -> Amendment {
+  change = WholeQuestion { question: "q3" }
+  Amendment { name: "q3-free", assignment: "final", change: :full_credit(change), harmless: true }
+}
+
+// It's given a name such as eve-q1.
+pub fn correction(student: Str, question: Str, points: Size) -> Amendment {
+  Amendment {
+    name: "{student.lower_ascii()}-{question}",
+    assignment: "final",
+    change: :correct_mark(NewMark { student, question, points: whole(points) }),
+    harmless: true,
+  }
+}
+
+pub fn exam_report(students: [Student], corrections: [Amendment]) -> Text {
+  report.summary(regrade(exam_rules(), students, corrections), exam_rules(), corrections)
+}
