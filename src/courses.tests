@@ -83,6 +83,28 @@ pub fn random_course(seed: u64) -> Course {
   }
 }
 
+// The marks leave out this task of the first pupil's, and most of the fixes are to it. One or more
+// of them correct that pupil's marks on it.
+pub fn course_with_a_found_paper(seed: u64) -> (Course, Size) {
+  var course = random_course(seed), rng = random.new(~seed)
+  found = rng.below(course.pupils[0].tasks.size)
+  edit task = course.pupils[0].tasks[found]
+  items = task.items.map(item => Item { ..item, earned: 0, answer: :not_recorded })
+  task = Task { ..task, is_handed_in: false, days_late: 0, items }
+
+  pupil = course.pupils[0]
+  var kinds = List.filled_by(1 + rng.below(3), _ => Kind.all[rng.below(Kind.all.size)])
+  kinds.append([:mark, :credit])
+  course.fixes.truncate(1)
+  for at, kind in kinds {
+    item = rng.below(pupil.tasks[found].items.size)
+    course.fixes.push(fix_of_kind(edit rng, kind, "p{at}", pupil, found, item, step: 1))
+  }
+
+  rng.shuffle(edit course.fixes)
+  (course, found)
+}
+
 // Returns a multiple of `step`, from 0 to `most`.
 fn up_to(edit rng: random.Rng, most: Size, step: Size) -> Size { rng.below(most / step + 1) * step }
 
@@ -122,6 +144,18 @@ fn random_fix(edit rng: random.Rng, name: Str, pupils: [Pupil], step: Size) -> F
   task = rng.below(pupil.tasks.size)
   item = rng.below(pupil.tasks[task].items.size)
   kind: Kind = if rng.below(3) == 0 { :void } else { Kind.all[rng.below(Kind.all.size)] }
+  fix_of_kind(edit rng, kind, name, pupil, task, item, step)
+}
+
+fn fix_of_kind(
+  edit rng: random.Rng,
+  kind: Kind,
+  name: Str,
+  pupil: Pupil,
+  task: Size,
+  item: Size,
+  step: Size,
+) -> Fix {
   points = pupil.tasks[task].items[item].points
   amount = if kind == :extend { rng.below(5) } else { up_to(edit rng, points, step) }
   is_personal = kind == :mark or (kind == :extend and rng.below(2) == 0)

@@ -1,6 +1,8 @@
 // Work that the marks don't list, and that's entered later by corrections.
 import ./amendments { Amendment }
+import ./courses { Course, course_with_a_found_paper }
 import ./one_exam { correction, exam_report, q3_free, sitting, unlisted }
+import ./regrading { Outcome, regrade }
 
 fn report_on(corrections: [Amendment]) -> Text {
   exam_report([sitting("Ann", 0), unlisted("Eve"), unlisted("Fay")], corrections)
@@ -54,4 +56,34 @@ test "a correction that isn't harmless replaces the full credit before it" {
   binding = Amendment { ..correction("Eve", "q3", 5), harmless: false }
   report = report_on([q3_free(), binding])
   expect report.contains("Eve: 0.00 F -> 5.00 F\n") and not report.contains("waived")
+}
+
+// Returns none if the course is refused. The model checks which ones are.
+fn first_outcome(course: Course) -> Outcome? {
+  outcomes = regrade(course.syllabus(), course.students(), course.amendments()) catch _ {
+    return none
+  }
+
+  outcomes[0]
+}
+
+test "from its first correction, a paper counts as if the marks had listed it with zeros" {
+  for seed in 0..500 {
+    (course, task) = course_with_a_found_paper(u64(seed))
+    found = first_outcome(course) else continue
+    var with_zeros = copy course
+    with_zeros.pupils[0].tasks[task].is_handed_in = true
+    first = course.fixes.find_where(fix => {
+      fix.kind == :mark and fix.task == task and fix.only_for == found.student
+    }) else panic("the paper is corrected")
+
+    expect first_outcome(with_zeros) is some(listed)
+      and found.history[first + 1..] == listed.history[first + 1..]
+      and found.amended == listed.amended
+
+    // The grades before that don't depend on whether the paper will be found.
+    expect first_outcome(Course { ..course, fixes: course.fixes[..first] }) is some(missing)
+      and found.history[..first + 1] == missing.history
+      and found.published == missing.published
+  }
 }

@@ -1,6 +1,8 @@
 // Compares the library with a slow model, on small random courses. The model tries every set of
 // waivers, drops and late days, and has its own arithmetic, so that it shares no mistakes.
-import ./courses { Course, Fix, Pupil, Task, hundred_percent, random_course, sixths }
+import ./courses {
+  Course, Fix, Pupil, Task, course_with_a_found_paper, hundred_percent, random_course, sixths,
+}
 import ./fraction { Fraction }
 import ./grading { Grade }
 import ./regrading { Outcome, regrade }
@@ -149,6 +151,12 @@ fn check_ties(course: Course, pupil: Pupil, fixes: [Fix], grade: Grade) {
 
 fn amended_tasks(pupil: Pupil, fixes: [Fix], waived: [Text]) -> List<Task> {
   var tasks = copy pupil.tasks
+
+  // Work that any of the fixes marks was handed in, even if that fix is waived.
+  for fix in fixes {
+    if fix.kind == :mark and fix.only_for == pupil.name { tasks[fix.task].is_handed_in = true }
+  }
+
   for fix in fixes {
     if not waived.has(fix.name) { apply(edit tasks, fix, pupil.name) }
   }
@@ -217,7 +225,7 @@ test "every grade is the best that any plan gives, and follows from its own plan
 }
 
 test "nobody would be better off without a harmless amendment" (seed: u64) {
-  course = random_course(seed)
+  course = each(random_course(seed), course_with_a_found_paper(seed).0)
   if voids_a_whole_group(course) { return }
   all = course.amendments()
   outcomes = regrade(course.syllabus(), course.students(), all)
@@ -234,4 +242,9 @@ test "nobody would be better off without a harmless amendment" (seed: u64) {
 test "the first 1,500 courses agree with the model" {
   set_time_limit(120s)
   for seed in 0..1_500 { compare_with_model(random_course(u64(seed))) }
+}
+
+test "the first 500 courses with a paper that's found late agree with the model" {
+  set_time_limit(120s)
+  for seed in 0..500 { compare_with_model(course_with_a_found_paper(u64(seed)).0) }
 }
