@@ -41,7 +41,7 @@ example/ has one of each. Weights, boundaries, minimums and penalties are percen
 | `takes_late_days` | Free late days may be spent here. It can't be combined with `minimums` |
 | `minimums` | `{"C": 55}` means that a C or better needs 55% in this category |
 
-**The marks** list the students. Each has a `name`, their `work` by assignment, and perhaps their own `free_late_days`. A piece of work has `marks` for every question, and may have `answers` and `days_late`. Work that isn't listed scores 0.
+**The marks** list the students. Each has a `name`, their `work` by assignment, and perhaps their own `free_late_days`. A piece of work has `marks` for every question, and may have `answers` and `days_late`. Work that isn't listed scores 0, unless it's found and entered by `correct_mark`.
 
 **The amendments** apply in order. Each has a `name`, an `assignment`, `harmless` and a `change`:
 
@@ -50,7 +50,7 @@ example/ has one of each. Weights, boundaries, minimums and penalties are percen
 | `void_question` | `question` | Takes it out of both the points earned and the points possible |
 | `full_credit` | `question` | Gives its points to all who handed the work in |
 | `accept_answer` | `question`, `answer` | Gives its points to all whose recorded answer is exactly this |
-| `correct_mark` | `student`, `question`, `points` | Replaces one mark |
+| `correct_mark` | `student`, `question`, `points` | Replaces one mark. If the work wasn't listed, it now counts as handed in, and gets any full credit, earlier or later |
 | `extend_deadline` | `days`, and `student` unless it's for everyone | Makes the work that many days less late |
 
 NOTES.md has the finer rules, and the questions that the brief leaves open.

@@ -3,12 +3,14 @@ import ./amendments { Amendment, Change }
 import ./fraction { Fraction, whole }
 import ./knapsack { Limits, Menu, Offer, Tally }
 import ./marks { Student, Submission }
-import ./ratios { sum_of }
+import ./ratios { exactly, sum_of }
 import ./rivals { Pick, Rival }
 import ./syllabus { Assignment, Syllabus }
 
 pub data Sheet { student: Text, categories: List<List<Work>> }
 
+// Work that isn't handed in earns nothing. Its questions are still amended like any others, so that
+// they've missed nothing if it's found later.
 pub data Work { is_handed_in: Bool, days_late: Size, questions: List<Question> }
 
 // A question has several readings once harmless amendments have changed it, since each of those
@@ -26,7 +28,7 @@ internal spec fn Marks.points(self) -> Pick {
   Pick { size: @possible.value(), gain: @earned.value(), late_days: 0, drops: 0 }
 }
 
-// Some reading of each question adds up to these points.
+// Some reading of each question adds up to these points, or earns more out of as many.
 pub spec fn Work.can_have(self, points: Pick) -> Bool {
   opaque
   any rival: Rival { @can_read_as(rival) and rival.sum() == points }
@@ -34,11 +36,13 @@ pub spec fn Work.can_have(self, points: Pick) -> Bool {
 
 spec fn Work.can_read_as(self, rival: Rival) -> Bool {
   rival.picks.size == @questions.size
-    and every at, question in @questions { question.can_have(rival.picks[at]) }
+    and every at, question in @questions { question.can_have(rival.picks[at], @is_handed_in) }
 }
 
-spec fn Question.can_have(self, points: Pick) -> Bool {
-  any marks in @readings { marks.points() == points }
+spec fn Question.can_have(self, points: Pick, is_handed_in: Bool) -> Bool {
+  points.late_days == 0
+    and points.drops == 0
+    and any marks in @readings { marks.counted(is_handed_in).matches(points) }
 }
 
 // The work is no later than it was, and can still have any marks that it could before.
@@ -97,6 +101,16 @@ fn Work.amend(edit self, amendment: Amendment) {
   claim if amendment.harmless { @keeps_choices_of(old self) } by {
     prove every rival: Rival {
       if (old self).can_read_as(rival) { @can_read_as(rival) }
+    } by {
+      prove every at, before in old @questions {
+        @questions[at].can_have(rival.picks[at], old @is_handed_in)
+      }
+
+      prove every at, question in @questions {
+        question.can_have(rival.picks[at], @is_handed_in)
+      } by {
+        handing_in_loses_nothing(question, rival.picks[at])
+      }
     }
   }
 
@@ -105,12 +119,28 @@ fn Work.amend(edit self, amendment: Amendment) {
     @days_late = max(@days_late - extension.days, 0)
   }
 
+  // A corrected mark shows that there's a paper, even if the mark itself is waived.
+  if amendment.change is :correct_mark(_) { @is_handed_in = true }
+
   for edit question in @questions {
-    if amendment.change.question() == question.name { question.amend(amendment, @is_handed_in) }
+    if amendment.change.question() == question.name { question.amend(amendment) }
   }
 }
 
-fn Question.amend(edit self, amendment: Amendment, is_handed_in: Bool) {
+proof fn handing_in_loses_nothing(question: Question, points: Pick) {
+  claim if question.can_have(points, is_handed_in: false) {
+    question.can_have(points, is_handed_in: true)
+  }
+
+  prove every marks in question.readings { marks.earned.value().reaches(exactly(0)) }
+  prove every marks in question.readings {
+    if marks.counted(is_handed_in: false).matches(points) { marks.matches(points) }
+  } by {
+    ratios.reaching_is_transitive(marks.earned.value(), exactly(0), points.gain)
+  }
+}
+
+fn Question.amend(edit self, amendment: Amendment) {
   // A harmless amendment takes away no marks that the student could have had before it.
   claim if amendment.harmless {
     every before in old @readings {
@@ -120,7 +150,7 @@ fn Question.amend(edit self, amendment: Amendment, is_handed_in: Bool) {
 
   var readings = List<Marks>()
   for marks in @readings {
-    add_reading(edit readings, marks.amended(amendment.change, @answer, is_handed_in))
+    add_reading(edit readings, marks.amended(amendment.change, @answer))
   }
 
   if amendment.harmless {
@@ -142,14 +172,14 @@ fn Marks.has_points_of(self, other: Marks) -> Bool {
   @earned == other.earned and @possible == other.possible
 }
 
-fn Marks.amended(self, change: Change, answer: Text?, is_handed_in: Bool) -> Marks {
+fn Marks.amended(self, change: Change, answer: Text?) -> Marks {
   var marks = copy self
   match change {
     :void_question(_) => {
       marks.earned = whole(0)
       marks.possible = whole(0)
     }
-    :full_credit(_) => if is_handed_in { marks.earned = @possible }
+    :full_credit(_) => marks.earned = @possible
     :accept_answer(second) => if answer == second.answer { marks.earned = @possible }
     :correct_mark(mark) => if not @possible.is_zero() { marks.earned = mark.points }
     :extend_deadline(_) => {}
@@ -158,11 +188,15 @@ fn Marks.amended(self, change: Change, answer: Text?, is_handed_in: Bool) -> Mar
   marks
 }
 
+fn Marks.counted(self, is_handed_in: Bool) -> Marks {
+  if is_handed_in { self } else { Marks { ..self, earned: whole(0) } }
+}
+
 // Returns the assignment's marks with every amendment applied.
 pub fn Work.fully_amended(self) -> Marks {
   claim @can_have(result.points())
 
-  @add_up(@questions.map(question => question.readings[0]))
+  @add_up(@questions.map(question => question.readings[0].counted(@is_handed_in)))
 }
 
 // Lists the assignment's best marks for each number of points possible that waivers could leave.
@@ -174,7 +208,7 @@ pub fn Work.versions(self, most_waivers: Size?) -> List<Marks> {
     }
   }
 
-  menus = @questions.map(question => question.menu())
+  menus = @questions.map(question => question.menu(@is_handed_in))
   limits = Limits { waivers: most_waivers }
   selections = knapsack.selections(menus, limits)
   versions = selections.map(selection => @version(selection))
@@ -194,16 +228,17 @@ internal spec fn Marks.matches(self, points: Pick) -> Bool {
   @possible.value() == points.size and @earned.value().reaches(points.gain)
 }
 
-fn Question.menu(self) -> Menu<Marks> {
+fn Question.menu(self, is_handed_in: Bool) -> Menu<Marks> {
   claim every offer in result {
-    @can_have(offer.item.points()) and Pick.of(offer.tally) == offer.item.points()
+    @can_have(offer.item.points(), is_handed_in) and Pick.of(offer.tally) == offer.item.points()
   }
 
   claim every points: Pick {
-    if @can_have(points) { rivals.is_offered(points, result) }
+    if @can_have(points, is_handed_in) { rivals.is_offered(points, result) }
   }
 
-  @readings.map(marks => {
+  @readings.map(reading => {
+    marks = reading.counted(is_handed_in)
     tally = Tally { size: marks.possible, gain: marks.earned, waivers: marks.waived.size }
     Frozen.of(Offer { item: marks, tally })
   })
@@ -212,7 +247,8 @@ fn Question.menu(self) -> Menu<Marks> {
 fn Work.version(self, selection: knapsack.Selection<Marks>) -> Marks {
   proved require knapsack.adds_up(selection), selection.offers.size == @questions.size
   proved require every at, offer in selection.offers {
-    @questions[at].can_have(offer.item.points()) and Pick.of(offer.tally) == offer.item.points()
+    @questions[at].can_have(offer.item.points(), @is_handed_in)
+      and Pick.of(offer.tally) == offer.item.points()
   }
 
   claim @can_have(result.points())
