@@ -1,5 +1,5 @@
 // A course whose only assignment is its final, for tests that follow one paper through a report.
-import ./amendments { Amendment, NewMark, WholeQuestion }
+import ./amendments { Amendment, NewMark, SecondAnswer, WholeQuestion }
 import ./fraction { Fraction, whole }
 import ./marks { Student, Submission }
 import ./regrading { regrade }
@@ -20,9 +20,10 @@ pub fn exam_rules() -> Syllabus {
 }
 
 // A student with 36 on q1 and 30 on q2.
-pub fn sitting(name: Str, q3: Size) -> Student {
-  var student = unlisted(name)
-  student.work["final"] = Submission { marks: by_question(36, 30, q3) }
+pub fn sitting(name: Str, q3: Size, answer: Str? = none) -> Student {
+  var final = Submission { marks: by_question(36, 30, q3) }, student = unlisted(name)
+  if answer is some(recorded) { final.answers["q3"] = recorded }
+  student.work["final"] = final
   student
 }
 
@@ -31,6 +32,16 @@ pub fn unlisted(name: Str) -> Student { Student { name, work: Map() } }
 pub fn q3_free() -> Amendment {
   change = WholeQuestion { question: "q3" }
   Amendment { name: "q3-free", assignment: "final", change: :full_credit(change), harmless: true }
+}
+
+pub fn accept_c() -> Amendment {
+  change = SecondAnswer { question: "q3", answer: "C" }
+  Amendment {
+    name: "accept-C",
+    assignment: "final",
+    change: :accept_answer(change),
+    harmless: true,
+  }
 }
 
 // It's given a name such as eve-q1.
