@@ -1,6 +1,9 @@
 // Papers that a second answer passes over, since what they answered was never recorded.
+import ./courses { Course, Fix, Pupil, course_with_a_found_paper, random_course }
 import ./marks { Student }
 import ./one_exam { accept_c, correction, exam_report, sitting, unlisted }
+import ./regrading { Outcome, regrade }
+import ./report
 
 fn class() -> List<Student> {
   [
@@ -45,4 +48,64 @@ test "a paper that's found after the second answer has to be checked too" {
     In all, 2 totals and 1 letter changed among 5 students.
 
     """
+}
+
+// In the last two, most of the fixes are to one paper, which is found late or was always listed.
+fn courses_from(seed: Size) -> List<Course> {
+  plain = random_course(u64(seed))
+  (found, _) = course_with_a_found_paper(u64(seed))
+  [plain, found, Course { ..plain, fixes: found.fixes }]
+}
+
+// The students whom the report names directly under this amendment's counts.
+fn named_under(summary: Str, amendment: Str) -> List<Text> {
+  lines = summary.lines()
+  at = lines.find_where(line => line.starts_with("{amendment} changed "))
+    else panic("every amendment is counted")
+  rest = lines[at + 1].strip_prefix("  No answer is recorded for ") else return []
+  rest.trim_suffix(". Check by hand.").split_text(", ").map(name => Text(name))
+}
+
+fn marks_paper(fix: Fix, pupil: Pupil, task: Size) -> Bool {
+  fix.kind == :mark and fix.only_for == pupil.name and fix.task == task
+}
+
+// Says whether the pupil's grade would differ if their paper turned out to have the answer that
+// this fix accepts, and nobody has marked that question since.
+fn might_have_gained(course: Course, pupil_at: Size, fix_at: Size) -> Bool {
+  (pupil, second) = (course.pupils[pupil_at], course.fixes[fix_at])
+  is_marked_again = course.fixes[fix_at..].any(
+    fix => marks_paper(fix, pupil, second.task) and fix.item == second.item
+  )
+  var lucky = copy course
+  edit task = lucky.pupils[pupil_at].tasks[second.task]
+  if second.kind != :accept or task.items[second.item].answer != :not_recorded or is_marked_again {
+    return false
+  }
+
+  task.items[second.item].answer = :accepted
+  if course.fixes.any(fix => marks_paper(fix, pupil, second.task)) { task.is_handed_in = true }
+  outcomes_of(lucky)[pupil_at].amended != outcomes_of(course)[pupil_at].amended
+}
+
+fn outcomes_of(course: Course) -> List<Outcome> {
+  regrade(course.syllabus(), course.students(), course.amendments())
+}
+
+test "whoever might have gained by a second answer is named, unless they were marked again" {
+  var gains = 0
+  for course in List.filled_by(300, courses_from).flat_map(courses => courses) {
+    // The model checks which courses are refused.
+    outcomes = outcomes_of(course) catch _ { continue }
+    summary = report.summary(outcomes, course.syllabus(), course.amendments())
+    for fix_at, fix in course.fixes {
+      for pupil_at, pupil in course.pupils {
+        if not might_have_gained(course, pupil_at, fix_at) { continue }
+        expect named_under(summary, fix.name).has(pupil.name)
+        gains += 1
+      }
+    }
+  }
+
+  expect gains > 50
 }
