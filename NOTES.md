@@ -4,7 +4,6 @@
 - **What was published?** The brief's inputs are marks, rules and amendments, so the published grade is taken to be the best one that the syllabus gives for the marks before any amendment. A grade that was raised by hand isn't known here, and so isn't protected. If the real gradebook chose worse drops or late days, the grade will differ from the one that the student saw, and no change is reported. The alternative is a fourth input, the posted grades, with a refusal where they differ.
 - **Is "grade" the total or the letter?** Both. A harmless amendment lowers neither.
 - **May free late days be spent on work that has a minimum?** Such a syllabus is refused. A harmless amendment could bring the minimum within reach, and the student would then have to give up either the better letter or some of their total. The alternative is to accept it, and say which of the two comes first.
-- **Should `accept_answer` be refused where answers weren't recorded?** It isn't. A student with no recorded answer gets nothing, and if nobody has one, the report only says that 0 totals changed. The alternative is to refuse it, or to list those students.
 - **Are harmless voids on one exam waived together?** Each is waived on its own, so a student keeps the voided questions that helped them and loses the rest. The alternative is the better of the old exam and the new one, which is less generous.
 - **Where does the weight of a wholly void category go?** Such amendments are refused, even harmless ones, so a category's only project can't be voided. The alternative is to share its weight among the others.
 
@@ -18,6 +17,7 @@
 7. My total follows from the marks, drops and late days that my grade lists.
 8. An amendment is only reported as waived for me if applying it would have lowered my total or my letter.
 9. If my paper is found and entered by corrections, my amended total and letter are what they'd be had the marks listed it from the start, on time, with zeros.
+10. If a second answer might have raised my mark, but my answer isn't recorded and that question wasn't marked again afterwards, the report names me.
 
 ## Other rules
 - Each harmless amendment is waived or applied on its own, for each student, and that's decided again after every later amendment. So with several harmless voids, a student keeps whichever questions help them.
@@ -34,4 +34,4 @@
 - A corrected mark replaces earlier full credit on its question, unless it's harmless and would hurt.
 - There's no extra credit: a mark above its question's points is refused. The weights have to add up to exactly 100.
 - Printed totals are rounded down, so one that's just under a boundary never looks as if it had reached it.
-- The text report leaves out students whom no amendment changed and for whom none was waived.
+- The text report gives no block to students whom no amendment changed and for whom none was waived, even if it names them as unchecked.

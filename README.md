@@ -53,11 +53,19 @@ example/ has one of each. Weights, boundaries, minimums and penalties are percen
 | `correct_mark` | `student`, `question`, `points` | Replaces one mark. If the work wasn't listed, it now counts as handed in, and gets any full credit, earlier or later |
 | `extend_deadline` | `days`, and `student` unless it's for everyone | Makes the work that many days less late |
 
+An `accept_answer` can't help a student whose answer wasn't recorded, so the report names them under its counts, as in `No answer is recorded for Bo, Eve. Check by hand.` It's *unchecked* for a student when all of these hold:
+- Their work is listed, or is entered by a `correct_mark` anywhere in the list.
+- They have no recorded answer to that question.
+- No `correct_mark` of theirs on that question comes after it. So once you've looked at a paper, enter its mark, even if that's the same.
+- Their last entered mark on that question is below its points. That's their last `correct_mark` on it, or else what the marks give, or else 0.
+
+Waivers, voids, full credit and drops make no difference to this, and it changes neither a grade nor the exit status.
+
 NOTES.md has the finer rules, and the questions that the brief leaves open.
 
 ## The library
 
-Add it to your project with `stet add DIR course/regrade`, where DIR is this folder. regrade.stet has all that you can import, and its function `regrade` is the entry point. It reads no files, and fails with a `Refusal` that says which input is wrong and why. Its arguments are plain records, which can also be read from the JSON above.
+Add it to your project with `stet add DIR course/regrade`, where DIR is this folder. regrade.stet has all that you can import, and its function `regrade` is the entry point. It reads no files, and fails with a `Refusal` that says which input is wrong and why. Its arguments are plain records, which can also be read from the JSON above. Each outcome's `unchecked` names the amendments that are unchecked for that student.
 
 ```
 import course/regrade { Amendment, Student, Syllabus, regrade }

@@ -6,6 +6,7 @@ import ./marks { Student }
 import ./ratios { exactly }
 import ./refusal { Refusal }
 import ./syllabus { Syllabus }
+import ./unrecorded_answers { unchecked_among }
 
 pub data Standing { total: Fraction, rank: Size }
 
@@ -15,6 +16,8 @@ pub data Outcome {
   amended: Grade,
   // The standing that was published, and then the one after each amendment.
   history: List<Standing>,
+  // Names the second answers to check by hand, since this student's answer isn't recorded.
+  unchecked: List<Text>,
 }
 
 // What one amendment did, on top of the ones before it. `amendment` is its place in the list.
@@ -58,6 +61,7 @@ spec fn is_fair(
     and is_standing_of(outcome.history[0], outcome.published)
     and is_standing_of(outcome.history[corrections.size], outcome.amended)
     and keeps_promises(outcome.history, corrections)
+    and outcome.unchecked == unchecked_among(corrections.size, student, rules, corrections)
     and if corrections.all(amendment => amendment.harmless) {
       outcome.amended.is_at_least(outcome.published)
     }
@@ -97,7 +101,8 @@ fn regrade_student(student: Student, rules: Syllabus, corrections: [Amendment]) 
 
   // The best of all grades is also the best of those with the same marks.
   proof grading.best_has_the_best_plan(grader, amended)
-  Outcome { student: student.name, published, amended, history }
+  unchecked = unrecorded_answers.unchecked(student, rules, corrections)
+  Outcome { student: student.name, published, amended, history, unchecked }
 }
 
 pub fn Standing.of(grade: Grade) -> Standing { Standing { total: grade.total, rank: grade.rank } }

@@ -4,7 +4,7 @@ import ./amendments { Amendment }
 import ./regrading { Outcome, Standing }
 import ./syllabus { Syllabus }
 
-// Students whom no amendment changed, and for whom none was waived, are left out.
+// Students whom no amendment changed, and for whom none was waived, get no block of their own.
 pub fn summary(outcomes: [Outcome], rules: Syllabus, corrections: [Amendment]) -> Text {
   var lines = List<Text>()
   for outcome in outcomes {
@@ -20,6 +20,13 @@ pub fn summary(outcomes: [Outcome], rules: Syllabus, corrections: [Amendment]) -
     waivers = outcomes.count(outcome => outcome.amended.waived().has(amendment.name))
     waived = if waivers == 0 { "" } else { ", and was waived for {students(waivers)}" }
     lines.push("{amendment.name} changed {changes(totals, letters)}{waived}.")
+    unchecked = outcomes.filter_map(outcome => {
+      if outcome.unchecked.has(amendment.name) { outcome.student } else { none }
+    })
+
+    if not unchecked.is_empty() {
+      lines.push("  No answer is recorded for {unchecked.join(", ")}. Check by hand.")
+    }
   }
 
   totals = outcomes.count(outcome => outcome.published.total != outcome.amended.total)

@@ -41,6 +41,8 @@ pub Syllabus is Json
 pub data Place { category: Size, assignment: Size }
 
 internal fn Syllabus.find(self, name: Str) -> Place? {
+  claim if result is some(place) { @assignment(place).name == name }
+
   for at, category in @categories {
     if category.assignments.find_where(each => each.name == name) is some(assignment) {
       return Place { category: at, assignment }

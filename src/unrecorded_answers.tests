@@ -1,7 +1,7 @@
 // Papers that a second answer passes over, since what they answered was never recorded.
+import ./amendments { WholeQuestion }
 import ./courses { Course, Fix, Pupil, course_with_a_found_paper, random_course }
-import ./marks { Student }
-import ./one_exam { accept_c, correction, exam_report, sitting, unlisted }
+import ./one_exam { accept_c, correction, exam_report, exam_rules, q3_free, sitting, unlisted }
 import ./regrading { Outcome, regrade }
 import ./report
 
@@ -108,4 +108,31 @@ test "whoever might have gained by a second answer is named, unless they were ma
   }
 
   expect gains > 50
+}
+
+test "each amendment's line names just those for whom it's unchecked, in order" {
+  for course in List.filled_by(300, courses_from).flat_map(courses => courses) {
+    outcomes = outcomes_of(course) catch _ { continue }
+    summary = report.summary(outcomes, course.syllabus(), course.amendments())
+    for fix in course.fixes {
+      expect named_under(summary, fix.name)
+        == outcomes.filter(each => each.unchecked.has(fix.name)).map(each => each.student)
+    }
+  }
+}
+
+fn unchecked_for(student: Student, corrections: [Amendment]) -> List<Text> {
+  regrade(exam_rules(), [student], corrections)[0].unchecked
+}
+
+test "the last mark that was entered decides, whatever is waived, voided or credited" {
+  (bo, cy) = (sitting("Bo", 0), sitting("Cy", 20))
+  void = Amendment { ..q3_free(), change: :void_question(WholeQuestion { question: "q3" }) }
+  expect unchecked_for(bo, [q3_free(), accept_c()]) == ["accept-C"]
+  expect unchecked_for(bo, [Amendment { ..void, harmless: false }, accept_c()]) == ["accept-C"]
+  expect unchecked_for(bo, [correction("Bo", "q3", 20), accept_c()]).is_empty()
+
+  // These corrections are waived.
+  expect unchecked_for(cy, [correction("Cy", "q3", 5), accept_c()]) == ["accept-C"]
+  expect unchecked_for(bo, [q3_free(), accept_c(), correction("Bo", "q3", 5)]).is_empty()
 }

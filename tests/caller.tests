@@ -60,6 +60,14 @@ test "a user can make each kind of amendment, and read all of the outcome" {
   expect final.marks == Marks { earned: number("27"), possible: number("30") }
 }
 
+test "a user can tell which second answers to check by hand" {
+  corrections = ["d", "b", "a"].map(question => {
+    on_final("accept {question}", :accept_answer(SecondAnswer { question, answer: "no" }))
+  })
+
+  expect regrade(course(), [ann()], corrections)[0].unchecked == ["accept d", "accept a"]
+}
+
 test "a user can tell which input was refused" {
   expect regrade(course(), [ann(), ann()], []) fails Refusal {
     input: Input.marks,
