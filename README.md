@@ -59,7 +59,7 @@ An `accept_answer` can't help a student whose answer wasn't recorded, so the rep
 - No `correct_mark` of theirs on that question comes after it. So once you've looked at a paper, enter its mark, even if that's the same.
 - Their last entered mark on that question is below its points. That's their last `correct_mark` on it, or else what the marks give, or else 0.
 
-Waivers, voids, full credit and drops make no difference to this, and it changes neither a grade nor the exit status.
+`--explain` has a line for each, and `--json` lists them in each student's `unchecked`. Waivers, voids, full credit and drops make no difference to this, and it changes neither a grade nor the exit status.
 
 NOTES.md has the finer rules, and the questions that the brief leaves open.
 

@@ -11,6 +11,10 @@ import ./treatments { Treatment }
 
 pub fn explain(outcome: Outcome, rules: Syllabus, corrections: [Amendment]) -> Text {
   var lines = report.student_lines(outcome, rules, corrections)
+  for name in outcome.unchecked {
+    lines.push("  {name}: unchecked, since no answer is recorded")
+  }
+
   lines.append(grade_lines("Published", outcome.published, rules))
   lines.append(grade_lines("Amended", outcome.amended, rules))
   report.printable(lines)

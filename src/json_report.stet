@@ -11,6 +11,7 @@ data Entry {
   amended: Result,
   changes: List<Cause>,
   waived: List<Text>,
+  unchecked: List<Text>,
 }
 
 data Result { total: Fraction, letter: Text }
@@ -35,6 +36,7 @@ fn Entry.of(outcome: Outcome, rules: Syllabus, corrections: [Amendment]) -> Entr
     amended: Result.of(Standing.of(outcome.amended), rules),
     changes,
     waived: outcome.amended.waived(),
+    unchecked: outcome.unchecked,
   }
 }
 

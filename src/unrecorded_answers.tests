@@ -1,6 +1,9 @@
 // Papers that a second answer passes over, since what they answered was never recorded.
+import json
 import ./amendments { WholeQuestion }
 import ./courses { Course, Fix, Pupil, course_with_a_found_paper, random_course }
+import ./explanation
+import ./json_report
 import ./one_exam { accept_c, correction, exam_report, exam_rules, q3_free, sitting, unlisted }
 import ./regrading { Outcome, regrade }
 import ./report
@@ -48,6 +51,28 @@ test "a paper that's found after the second answer has to be checked too" {
     In all, 2 totals and 1 letter changed among 5 students.
 
     """
+}
+
+test "the JSON ends each student's entry with their unchecked amendments" {
+  outcomes = regrade(exam_rules(), class(), [accept_c()])
+  entries =
+    json.decode<List<json.RawJson>>(json_report.encode(outcomes, exam_rules(), [accept_c()]))
+  expect entries.map(
+    entry => Text(json.encode(entry).cut_text(`"waived":[],"unchecked":`).1 else "")
+  ) == [`[]}`, `["accept-C"]}`, `[]}`, `[]}`, `[]}`]
+}
+
+fn explain_bo(corrections: [Amendment]) -> Text {
+  explanation.explain(regrade(exam_rules(), class(), corrections)[1], exam_rules(), corrections)
+}
+
+test "the working lists unchecked amendments after any waivers" {
+  expect explain_bo([accept_c()])
+    .starts_with("Bo: stays at 66.00 D\n  accept-C: unchecked, since no answer is recorded\n\n")
+  expect explain_bo([accept_c(), correction("Bo", "q1", 0)]).lines()[1..3] == [
+    "  bo-q1: waived, since it would have hurt",
+    "  accept-C: unchecked, since no answer is recorded",
+  ]
 }
 
 // In the last two, most of the fixes are to one paper, which is found late or was always listed.

@@ -40,9 +40,24 @@ test "--json lists every student, with exact totals" with scenarios {
     grades = `"published":` + published + `,"amended":` + amended
     expect entries.size == 4
     expect json.encode(entries[0])
-      == `{"student":"Ann",` + grades + `,"changes":[` + change + `],"waived":[]}`
-    expect json.encode(entries[1]).ends_with(`"changes":[],"waived":["void-q3"]}`)
+      == `{"student":"Ann",` + grades + `,"changes":[` + change + `],"waived":[],"unchecked":[]}`
+    expect json.encode(entries[1]).ends_with(`"changes":[],"waived":["void-q3"],"unchecked":[]}`)
+    expect entries.all(entry => json.encode(entry).ends_with(`"unchecked":[]}`))
     expect run_command("s m a --json --explain Ann").exit_code == 2
+  })
+}
+
+test "an unrecorded answer is in all three reports, and isn't a failure" with scenarios {
+  with_example(() => {
+    write_file("m", example_marks.replace(`, "answers": {"q2": "D"}`, ""))
+    text = run_command("s m a")
+    expect text.exit_code == 0 and text.stderr.is_empty()
+    expect text.stdout.replace("  No answer is recorded for Ann. Check by hand.\n", "")
+      == example_report
+    expect text.stdout != example_report
+    expect run_command("s m a --json").stdout.count(`"unchecked":["accept-C"]`) == 1
+    expect run_command("s m a --explain Ann").stdout.lines()[2]
+      == "  accept-C: unchecked, since no answer is recorded"
   })
 }
 
