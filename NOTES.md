@@ -1,11 +1,7 @@
 # Notes
 
 ## Open questions
-- **What was published?** The brief's inputs are marks, rules and amendments, so the published grade is taken to be the best one that the syllabus gives for the marks before any amendment. A grade that was raised by hand isn't known here, and so isn't protected. If the real gradebook chose worse drops or late days, the grade will differ from the one that the student saw, and no change is reported. The alternative is a fourth input, the posted grades, with a refusal where they differ.
-- **Is "grade" the total or the letter?** Both. A harmless amendment lowers neither.
-- **May free late days be spent on work that has a minimum?** Such a syllabus is refused. A harmless amendment could bring the minimum within reach, and the student would then have to give up either the better letter or some of their total. The alternative is to accept it, and say which of the two comes first.
-- **Are harmless voids on one exam waived together?** Each is waived on its own, so a student keeps the voided questions that helped them and loses the rest. The alternative is the better of the old exam and the new one, which is less generous.
-- **Where does the weight of a wholly void category go?** Such amendments are refused, even harmless ones, so a category's only project can't be voided. The alternative is to share its weight among the others.
+None.
 
 ## Rules that must always hold
 1. I get the best letter whose boundary and exam minimums I reach, compared exactly, with no rounding either way.
@@ -20,7 +16,11 @@
 10. If a second answer might have raised my mark, but my answer isn't recorded and that question wasn't marked again afterwards, the report names me.
 
 ## Other rules
-- Each harmless amendment is waived or applied on its own, for each student, and that's decided again after every later amendment. So with several harmless voids, a student keeps whichever questions help them.
+- "Grade" means both the total and the letter.
+- The published grade is the best one that the syllabus gives for the marks, before any amendment.
+- A syllabus is refused if free late days may be spent on work that has a minimum.
+- Amendments that would void a whole category are refused, even harmless ones.
+- Each harmless amendment is waived or applied on its own, for each student, and that's decided again after every later amendment. So harmless voids on one exam are waived one by one, and a student keeps whichever questions help them.
 - An amendment that isn't marked harmless applies to everyone that it names, even if it lowers their grade.
 - An amendment answers for the difference that it makes on top of the ones before it. If two together cross a boundary, the later one is named for the letter.
 - Each late day that isn't covered takes the penalty's share of the score that was earned, down to 0. Free late days are whole days, and any number may go to one assignment.

@@ -2,6 +2,8 @@
 
 A library and a command that apply corrections to published course grades. Given the syllabus, the marks and a list of amendments, it chooses each student's drops and late days afresh, and reports every changed total and letter with the amendment that caused it. An amendment that's marked harmless is waived for any student whom it would hurt.
 
+**A grade that was changed by hand isn't known here, and so isn't protected.** The published grade is taken to be the one that the syllabus gives for the marks.
+
 ## Run it
 
     stet build src/regrade/main.stet -o tmp/regrade
@@ -61,7 +63,7 @@ An `accept_answer` can't help a student whose answer wasn't recorded, so the rep
 
 `--explain` has a line for each, and `--json` lists them in each student's `unchecked`. Waivers, voids, full credit and drops make no difference to this, and it changes neither a grade nor the exit status.
 
-NOTES.md has the finer rules, and the questions that the brief leaves open.
+NOTES.md has the finer rules.
 
 ## The library
 
