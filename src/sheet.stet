@@ -131,13 +131,6 @@ proof fn handing_in_loses_nothing(question: Question, points: Pick) {
   claim if question.can_have(points, is_handed_in: false) {
     question.can_have(points, is_handed_in: true)
   }
-
-  prove every marks in question.readings { marks.earned.value().reaches(exactly(0)) }
-  prove every marks in question.readings {
-    if marks.counted(is_handed_in: false).matches(points) { marks.matches(points) }
-  } by {
-    ratios.reaching_is_transitive(marks.earned.value(), exactly(0), points.gain)
-  }
 }
 
 fn Question.amend(edit self, amendment: Amendment) {
@@ -216,8 +209,6 @@ pub fn Work.versions(self, most_waivers: Size?) -> List<Marks> {
     if most_waivers is none and @can_read_as(rival) {
       any marks in versions { marks.matches(rival.sum()) }
     }
-  } by {
-    prove every pick in rival.picks { pick.late_days == 0 and pick.drops == 0 }
   }
 
   versions
