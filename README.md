@@ -96,15 +96,18 @@ A grade lists each assignment's marks, how late it was, the late days spent on i
 
 The total and letter recorded after a harmless amendment are no lower than those recorded before it. If every amendment is harmless, nobody's amended grade is below their published one. That's proved of the search itself, and no check at run time is involved.
 
+Each outcome's `unchecked` lists exactly the amendments that meet the four conditions above for that student, in order. Printing them is only tested.
+
 Adding, subtracting, multiplying, dividing and comparing fractions is proved exact. Every fraction is in lowest terms, so two are `==` just when they're the same number. `steps` is proved to list exactly the amendments at which the student's recorded total or letter changed, once each and in order.
 
 ## What's only tested
 
-The proofs start from the marks that a grade lists, and end at the values that `regrade` returns. Much of the rest is compared with a model that tries every plan. Its 1,500 or more small random courses have up to three students, fractional numbers and every kind of amendment.
+The proofs start from the marks that a grade lists, and end at the values that `regrade` returns. Much of the rest is compared with a model that tries every plan. Its 2,000 or more small random courses have up to three students, fractional numbers and every kind of amendment.
 - The marks and lateness that a grade lists are the student's own, with every amendment applied but those listed as waived.
+- A paper that's entered by corrections gets the grade that it would have had, had the marks listed it with zeros. The grades before its first correction aren't affected.
 - The total and letter recorded after each amendment are the best that any waivers, drops and late days give at that point.
 - Ties go to the fewest waivers, and then the fewest late days. Each drop raises its category's score.
 - An amendment that's reported as waived would have lowered the total or the letter, with the other waivers as they are.
 - Valid input is accepted, and gets a result. The library still panics if an assumption about checked input fails, such as that each category has points to earn, and it isn't proved that none can.
 
-Long courses test that drops, late days and voids are chosen in time. Random courses also test that nobody would be better off without a harmless amendment, and that the text report lists and counts every change and waiver. Examples test which inputs are refused, how numbers are read and printed, `--explain` and `--json`.
+Long courses test that drops, late days and voids are chosen in time. Random courses also test that nobody would be better off without a harmless amendment, that the text report lists and counts every change and waiver, and that it names whoever might have gained by a second answer and wasn't marked again. Examples test which inputs are refused, how numbers are read and printed, `--explain` and `--json`.

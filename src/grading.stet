@@ -130,7 +130,7 @@ pub fn Grader.new(student: Student, rules: Syllabus) -> Grader {
   Grader { rules, allowance, sheet, menus }
 }
 
-// The amendment has to have passed its check. Returns whether it changed the student's marks.
+// The amendment has to have passed its check. Returns whether it changed the student's sheet.
 pub fn Grader.amend(edit self, amendment: Amendment) -> Bool {
   claim result or identical(self, old self)
   claim identical(@rules, old @rules) and @allowance == old @allowance
