@@ -4,20 +4,29 @@
 None.
 
 ## Rules that must always hold
+My *computed* grade is the one that the syllabus gives for my marks. It's also the one that *stands*, unless a grade was posted for me. Rules 1, 3 to 5, 7, 8 and 10 are about the computed grade, 6 and 11 to 13 are about the one that stands, and 2 and 9 hold of both.
+
 1. I get the best letter whose boundary and exam minimums I reach, compared exactly, with no rounding either way.
 2. An amendment that's marked harmless never lowers my total or my letter, and I'd never be better off had it not been made.
 3. I never spend more late days than I have.
 4. My required work is never dropped, and no more of my scores are dropped than the syllabus allows.
 5. No other choice of drops and late days would give me a better grade.
-6. Every change to my total or letter is reported, with the amendment that made it.
+6. Every change to my total or letter is reported, with the amendment that made it, or as the recount.
 7. My total follows from the marks, drops and late days that my grade lists.
 8. An amendment is only reported as waived for me if applying it would have lowered my total or my letter.
 9. If my paper is found and entered by corrections, my amended total and letter are what they'd be had the marks listed it from the start, on time, with zeros.
 10. If a second answer might have raised my mark, but my answer isn't recorded and that question wasn't marked again afterwards, the report names me.
+11. If every amendment is harmless, I never end below the total or the letter that was published for me, even one that was raised by hand.
+12. A locked grade never changes.
+13. The registrar's list has me exactly when my letter ends up different from my published one.
 
 ## Other rules
 - "Grade" means both the total and the letter.
-- The published grade is the best one that the syllabus gives for the marks, before any amendment.
+- The published grade is the posted one. With none posted, it's the best one that the syllabus gives for the marks, before any amendment.
+- A posted total that's left out, or is less than 0.01 from the computed total before any amendment, is taken to be exactly that total, even if it's locked. A posted total earns no letter by itself.
+- Unless it's locked, the higher of the published and computed totals stands, and so does the better letter. But while the computed total or letter is below what it was before any amendment, the computed grade stands. That's decided afresh after each amendment.
+- A grade that was posted too low rises before the first amendment, in a change named `recount`. If anyone has a posted grade, an amendment of that name is refused.
+- Waivers and unchecked answers are chosen, listed and counted by the computed grade, even for a student whose grade is locked.
 - A syllabus is refused if free late days may be spent on work that has a minimum.
 - Amendments that would void a whole category are refused, even harmless ones.
 - Each harmless amendment is waived or applied on its own, for each student, and that's decided again after every later amendment. So harmless voids on one exam are waived one by one, and a student keeps whichever questions help them.
@@ -34,4 +43,6 @@ None.
 - A corrected mark replaces earlier full credit on its question, unless it's harmless and would hurt.
 - There's no extra credit: a mark above its question's points is refused. The weights have to add up to exactly 100.
 - Printed totals are rounded down, so one that's just under a boundary never looks as if it had reached it.
-- The text report gives no block to students whom no amendment changed and for whom none was waived, even if it names them as unchecked.
+- The text report gives a student a block only if their grade changed, an amendment was waived for them, or their published or amended grade isn't the computed one. Being named as unchecked isn't enough.
+- A block ends with the computed grades only if the published or the amended grade differs from them. A difference that comes and goes between amendments isn't shown.
+- The registrar's list gives names exactly as they were written, with any control characters. A line break, which gets a field quoted, is a line feed or a carriage return.
