@@ -9,6 +9,7 @@ import ./src/marks
 import ./src/refusal
 import ./src/regrading
 import ./src/sheet
+import ./src/standings
 import ./src/syllabus
 import ./src/treatments
 
@@ -45,7 +46,8 @@ pub type Extension = amendments.Extension
 // What became of a student's grade.
 pub type Outcome = regrading.Outcome
 pub type Step = regrading.Step
-pub type Standing = regrading.Standing
+pub type Standing = standings.Standing
+pub type Computed = regrading.Computed
 pub type Grade = grading.Grade
 pub type CategoryGrade = grading.CategoryGrade
 pub type Treatment = treatments.Treatment

@@ -4,8 +4,9 @@ import ./amendments { Amendment }
 import ./fraction { Fraction }
 import ./grading { Grade }
 import ./letters
-import ./regrading { Outcome, Standing }
+import ./regrading { Outcome }
 import ./report
+import ./standings { Standing }
 import ./syllabus { Syllabus }
 import ./treatments { Treatment }
 
@@ -15,8 +16,8 @@ pub fn explain(outcome: Outcome, rules: Syllabus, corrections: [Amendment]) -> T
     lines.push("  {name}: unchecked, since no answer is recorded")
   }
 
-  lines.append(grade_lines("Published", outcome.published, rules))
-  lines.append(grade_lines("Amended", outcome.amended, rules))
+  lines.append(grade_lines("Published", outcome.computed.published, rules))
+  lines.append(grade_lines("Amended", outcome.computed.amended, rules))
   report.printable(lines)
 }
 

@@ -80,10 +80,12 @@ test "from its first correction, a paper counts as if the marks had listed it wi
     expect first_outcome(with_zeros) is some(listed)
       and found.history[first + 1..] == listed.history[first + 1..]
       and found.amended == listed.amended
+      and found.computed.amended == listed.computed.amended
 
     // The grades before that don't depend on whether the paper will be found.
     expect first_outcome(Course { ..course, fixes: course.fixes[..first] }) is some(missing)
       and found.history[..first + 1] == missing.history
       and found.published == missing.published
+      and found.computed.published == missing.computed.published
   }
 }

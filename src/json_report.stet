@@ -2,7 +2,8 @@
 import json { Json }
 import ./amendments { Amendment }
 import ./fraction { Fraction }
-import ./regrading { Outcome, Standing }
+import ./regrading { Outcome }
+import ./standings { Standing }
 import ./syllabus { Syllabus }
 
 data Entry {
@@ -32,14 +33,14 @@ fn Entry.of(outcome: Outcome, rules: Syllabus, corrections: [Amendment]) -> Entr
 
   Entry {
     student: outcome.student,
-    published: Result.of(Standing.of(outcome.published), rules),
-    amended: Result.of(Standing.of(outcome.amended), rules),
+    published: Result.of(outcome.published, rules),
+    amended: Result.of(outcome.amended, rules),
     changes,
-    waived: outcome.amended.waived(),
+    waived: outcome.waived(),
     unchecked: outcome.unchecked,
   }
 }
 
 fn Result.of(standing: Standing, rules: Syllabus) -> Result {
-  Result { total: standing.total, letter: rules.letters[standing.rank].name }
+  Result { total: standing.total, letter: standing.letter(rules) }
 }

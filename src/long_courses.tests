@@ -60,7 +60,7 @@ test "a long course is regraded in time, and uses the drops and late days that h
     late_penalty_per_day: whole(10),
   }
 
-  grade = regrade(rules, [student], List.filled_by(voids, harmless_void))[0].amended
+  grade = regrade(rules, [student], List.filled_by(voids, harmless_void))[0].computed.amended
   treatments = grade.categories[0].treatments
   expect treatments.count(treatment => treatment.is_dropped) == drops
   expect treatments.sum(treatment => treatment.late_days_spent) == allowance

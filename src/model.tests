@@ -209,15 +209,15 @@ fn compare_with_model(course: Course) {
 }
 
 fn compare_outcome(course: Course, pupil: Pupil, outcome: Outcome) {
-  for count, standing in outcome.history {
+  for count, standing in outcome.computed.history {
     best = best_result(every_option(course, pupil, course.fixes[..count]))
     expect best.total.matches(standing.total) and best.rank == standing.rank
   }
 
-  replay(course, pupil, [], outcome.published)
-  replay(course, pupil, course.fixes, outcome.amended)
-  check_ties(course, pupil, [], outcome.published)
-  check_ties(course, pupil, course.fixes, outcome.amended)
+  replay(course, pupil, [], outcome.computed.published)
+  replay(course, pupil, course.fixes, outcome.computed.amended)
+  check_ties(course, pupil, [], outcome.computed.published)
+  check_ties(course, pupil, course.fixes, outcome.computed.amended)
 }
 
 test "every grade is the best that any plan gives, and follows from its own plan" (seed: u64) {

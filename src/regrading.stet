@@ -1,23 +1,30 @@
 // Regrades a class, and says which amendment made each change.
 import ./amendments { Amendment }
-import ./fraction { Fraction }
 import ./grading { Grade, Grader, has_the_best_plan, keeps_the_rules }
 import ./marks { Student }
 import ./ratios { exactly }
 import ./refusal { Refusal }
+import ./standings { Standing }
 import ./syllabus { Syllabus }
 import ./unrecorded_answers { unchecked_among }
 
-pub data Standing { total: Fraction, rank: Size }
-
 pub data Outcome {
   student: Text,
-  published: Grade,
-  amended: Grade,
-  // The standing that was published, and then the one after each amendment.
+  published: Standing,
+  amended: Standing,
+  // The standing before any amendment, and then the one after each.
   history: List<Standing>,
+  computed: Computed,
   // Names the second answers to check by hand, since this student's answer isn't recorded.
   unchecked: List<Text>,
+}
+
+// What the syllabus gives for the marks, with the drops, late days and waivers behind it.
+pub data Computed {
+  published: Grade,
+  amended: Grade,
+  // The total and letter before any amendment, and then those after each.
+  history: List<Standing>,
 }
 
 // What one amendment did, on top of the ones before it. `amendment` is its place in the list.
@@ -51,19 +58,31 @@ spec fn is_fair(
   rules: Syllabus,
   corrections: [Amendment],
 ) -> Bool {
-  allowance = student.free_late_days else rules.free_late_days
   outcome.student == student.name
-    and keeps_the_rules(outcome.published, rules, allowance)
-    and keeps_the_rules(outcome.amended, rules, allowance)
-    and has_the_best_plan(outcome.published, rules, allowance)
-    and has_the_best_plan(outcome.amended, rules, allowance)
-    and outcome.history.size == corrections.size + 1
-    and is_standing_of(outcome.history[0], outcome.published)
-    and is_standing_of(outcome.history[corrections.size], outcome.amended)
-    and keeps_promises(outcome.history, corrections)
+    and is_computed_fairly(outcome.computed, student, rules, corrections)
+    and outcome.history == outcome.computed.history
+    and outcome.published == outcome.history[0]
+    and outcome.amended == outcome.history[corrections.size]
     and outcome.unchecked == unchecked_among(corrections.size, student, rules, corrections)
+}
+
+spec fn is_computed_fairly(
+  computed: Computed,
+  student: Student,
+  rules: Syllabus,
+  corrections: [Amendment],
+) -> Bool {
+  allowance = student.free_late_days else rules.free_late_days
+  keeps_the_rules(computed.published, rules, allowance)
+    and keeps_the_rules(computed.amended, rules, allowance)
+    and has_the_best_plan(computed.published, rules, allowance)
+    and has_the_best_plan(computed.amended, rules, allowance)
+    and computed.history.size == corrections.size + 1
+    and is_standing_of(computed.history[0], computed.published)
+    and is_standing_of(computed.history[corrections.size], computed.amended)
+    and keeps_promises(computed.history, corrections)
     and if corrections.all(amendment => amendment.harmless) {
-      outcome.amended.is_at_least(outcome.published)
+      computed.amended.is_at_least(computed.published)
     }
 }
 
@@ -83,6 +102,22 @@ fn regrade_student(student: Student, rules: Syllabus, corrections: [Amendment]) 
   proved require rules.minimums_take_no_late_days()
   claim is_fair(result, student, rules, corrections)
 
+  computed = compute(student, rules, corrections)
+  history = computed.history
+  Outcome {
+    student: student.name,
+    published: history[0],
+    amended: history[corrections.size],
+    history,
+    computed,
+    unchecked: unrecorded_answers.unchecked(student, rules, corrections),
+  }
+}
+
+fn compute(student: Student, rules: Syllabus, corrections: [Amendment]) -> Computed {
+  proved require rules.minimums_take_no_late_days()
+  claim is_computed_fairly(result, student, rules, corrections)
+
   var grader = Grader.new(student, rules)
   published = grader.grade()
   proof grading.best_has_the_best_plan(grader, published)
@@ -101,11 +136,11 @@ fn regrade_student(student: Student, rules: Syllabus, corrections: [Amendment]) 
 
   // The best of all grades is also the best of those with the same marks.
   proof grading.best_has_the_best_plan(grader, amended)
-  unchecked = unrecorded_answers.unchecked(student, rules, corrections)
-  Outcome { student: student.name, published, amended, history, unchecked }
+  Computed { published, amended, history }
 }
 
-pub fn Standing.of(grade: Grade) -> Standing { Standing { total: grade.total, rank: grade.rank } }
+// Names the harmless amendments that were left out, since they would have hurt the computed grade.
+pub fn Outcome.waived(self) -> List<Text> { @computed.amended.waived() }
 
 // Lists the amendments that changed the student's total or letter, in order.
 pub fn Outcome.steps(self) -> List<Step> {

@@ -1,4 +1,5 @@
 import ./samples { amendment, handing_in, harmless, perfect, sample_syllabus }
+import ./fraction
 
 fn outcome(student: Student, corrections: [Amendment]) -> Outcome {
   regrade(sample_syllabus(), [student], corrections)[0]
@@ -49,9 +50,10 @@ test "a void question changes which score is dropped" {
   var ann = handing_in(perfect("Ann"), "hw1", `{"marks": {"a": 5, "b": 0}}`)
   ann = handing_in(ann, "hw2", `{"marks": {"a": 7}}`)
   found = outcome(ann, [void("hw1", "b")])
-  expect found.published.categories[0].treatments.map(each => each.is_dropped)
+  expect found.computed.published.categories[0].treatments.map(each => each.is_dropped)
     == [true, false, false]
-  expect found.amended.categories[0].treatments.map(each => each.is_dropped) == [false, true, false]
+  expect found.computed.amended.categories[0].treatments.map(each => each.is_dropped)
+    == [false, true, false]
 }
 
 test "an assignment with no questions left doesn't count, and doesn't use a drop" {
@@ -66,13 +68,15 @@ test "an extension frees late days for other work" {
   ann = handing_in(ann, "hw2", `{"marks": {"a": 5}, "days_late": 2}`)
   extension = amendment("extend", "project", `{"type": "extend_deadline", "days": 2}`)
   found = outcome(ann, [extension])
-  expect found.published.categories[0].treatments.map(each => each.late_days_spent) == [0, 0, 2]
-  expect found.amended.categories[0].treatments.map(each => each.late_days_spent) == [0, 2, 0]
+  expect found.computed.published.categories[0].treatments.map(each => each.late_days_spent)
+    == [0, 0, 2]
+  expect found.computed.amended.categories[0].treatments.map(each => each.late_days_spent)
+    == [0, 2, 0]
   expect story(ann, [extension]) == ["extend: 82 B to 85 B"]
 }
 
 fn waived(student: Student, corrections: [Amendment]) -> List<Text> {
-  outcome(student, corrections).amended.waived()
+  outcome(student, corrections).waived()
 }
 
 test "a harmless amendment is waived only for those whom it would hurt" {
@@ -118,7 +122,7 @@ fn weighing_only(name: Str, student: Student, corrections: [Amendment]) -> Grade
     category.weight = fraction.whole(if category.name == name { 100 } else { 0 })
   }
 
-  regrade(rules, [student], corrections)[0].amended
+  regrade(rules, [student], corrections)[0].computed.amended
 }
 
 test "nothing is waived in a category with no weight and no minimum" {

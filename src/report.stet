@@ -1,14 +1,15 @@
 // The report for an instructor: whose grades changed, and what each amendment did.
 import printf
 import ./amendments { Amendment }
-import ./regrading { Outcome, Standing }
+import ./regrading { Outcome }
+import ./standings { Standing }
 import ./syllabus { Syllabus }
 
 // Students whom no amendment changed, and for whom none was waived, get no block of their own.
 pub fn summary(outcomes: [Outcome], rules: Syllabus, corrections: [Amendment]) -> Text {
   var lines = List<Text>()
   for outcome in outcomes {
-    if not outcome.steps().is_empty() or not outcome.amended.waived().is_empty() {
+    if not outcome.steps().is_empty() or not outcome.waived().is_empty() {
       lines.append(student_lines(outcome, rules, corrections))
       lines.push("")
     }
@@ -17,7 +18,7 @@ pub fn summary(outcomes: [Outcome], rules: Syllabus, corrections: [Amendment]) -
   for at, amendment in corrections {
     totals = outcomes.count(outcome => outcome.history[at].total != outcome.history[at + 1].total)
     letters = outcomes.count(outcome => outcome.history[at].rank != outcome.history[at + 1].rank)
-    waivers = outcomes.count(outcome => outcome.amended.waived().has(amendment.name))
+    waivers = outcomes.count(outcome => outcome.waived().has(amendment.name))
     waived = if waivers == 0 { "" } else { ", and was waived for {students(waivers)}" }
     lines.push("{amendment.name} changed {changes(totals, letters)}{waived}.")
     unchecked = outcomes.filter_map(outcome => {
@@ -42,13 +43,13 @@ fn changes(totals: Int, letters: Int) -> Text {
 fn students(count: Int) -> Text { count.with_noun("student", "students") }
 
 pub fn student_lines(outcome: Outcome, rules: Syllabus, corrections: [Amendment]) -> List<Text> {
-  overall = movement(Standing.of(outcome.published), Standing.of(outcome.amended), rules)
+  overall = movement(outcome.published, outcome.amended, rules)
   var lines: List<Text> = ["{outcome.student}: {overall}"]
   for step in outcome.steps() {
     lines.push("  {corrections[step.amendment].name}: {movement(step.before, step.after, rules)}")
   }
 
-  for name in outcome.amended.waived() { lines.push("  {name}: waived, since it would have hurt") }
+  for name in outcome.waived() { lines.push("  {name}: waived, since it would have hurt") }
   lines
 }
 
@@ -65,7 +66,7 @@ fn movement(before: Standing, after: Standing, rules: Syllabus) -> Text {
 }
 
 pub fn describe(standing: Standing, rules: Syllabus, places: Size = 2) -> Text {
-  "{standing.total.to_decimal(places)} {rules.letters[standing.rank].name}"
+  "{standing.total.to_decimal(places)} {standing.letter(rules)}"
 }
 
 // Names come from files, so they mustn't be able to start a line or control the terminal.

@@ -59,7 +59,7 @@ test "every change and waiver is listed under its student, and counted" (seed: u
       (before, after) = (outcome.history[at], outcome.history[at + 1])
       (total_moved, letter_moved) =
         (before.total.compare(after.total) != 0, before.rank != after.rank)
-      is_waived = outcome.amended.waived().has(amendment.name)
+      is_waived = outcome.waived().has(amendment.name)
       lines = causes_listed(report, outcome.student)
         .filter(line => line.starts_with("{amendment.name}: "))
       (was, now) = (rules.letters[before.rank].name, rules.letters[after.rank].name)

@@ -110,7 +110,7 @@ fn might_have_gained(course: Course, pupil_at: Size, fix_at: Size) -> Bool {
 
   task.items[second.item].answer = :accepted
   if course.fixes.any(fix => marks_paper(fix, pupil, second.task)) { task.is_handed_in = true }
-  outcomes_of(lucky)[pupil_at].amended != outcomes_of(course)[pupil_at].amended
+  outcomes_of(lucky)[pupil_at].computed.amended != outcomes_of(course)[pupil_at].computed.amended
 }
 
 fn outcomes_of(course: Course) -> List<Outcome> {

@@ -1,9 +1,9 @@
 // Sees the library as its users do, so this only compiles if they can write every input and name
 // every part of a result.
 import regrade {
-  Amendment, Assignment, Category, CategoryGrade, Change, Extension, Fraction, Grade, Input, Letter,
-  Marks, NewMark, Outcome, Refusal, Scoring, SecondAnswer, Standing, Step, Student, Submission,
-  Syllabus, Treatment, WholeQuestion, regrade,
+  Amendment, Assignment, Category, CategoryGrade, Change, Computed, Extension, Fraction, Grade,
+  Input, Letter, Marks, NewMark, Outcome, Refusal, Scoring, SecondAnswer, Standing, Step, Student,
+  Submission, Syllabus, Treatment, WholeQuestion, regrade,
 }
 
 fn number(text: Str) -> Fraction { Fraction.read(text) else panic("that's a number") }
@@ -53,7 +53,8 @@ test "a user can make each kind of amendment, and read all of the outcome" {
     == ["20.00", "30.00", "36.25", "45.00", "90.00"]
   expect outcome.history[0] == Standing { total: number("10"), rank: 1 }
 
-  grade: Grade = outcome.amended
+  computed: Computed = outcome.computed
+  grade: Grade = computed.amended
   exams: CategoryGrade = grade.categories[0]
   final: Treatment = exams.treatments[0]
   expect grade.letter(course()) == "P" and grade.waived().is_empty()
