@@ -76,7 +76,7 @@ pub fn print_causes(rules: Syllabus, students: [Student], corrections: [Amendmen
   for outcome in regrade(rules, students, corrections) {
     Console.print("{outcome.student} has {outcome.amended.letter(rules)}")
     for step in outcome.steps() {
-      Console.print("  {corrections[step.amendment].name} made the total {step.after.total}")
+      Console.print("  {step.name(corrections)} made the total {step.after.total}")
     }
   }
 }

@@ -34,6 +34,7 @@ pub type Letter = syllabus.Letter
 // The marks that were published.
 pub type Student = marks.Student
 pub type Submission = marks.Submission
+pub type Posted = marks.Posted
 
 // The corrections.
 pub type Amendment = amendments.Amendment

@@ -25,6 +25,9 @@ pub data SecondAnswer { question: Text, answer: Text }
 pub data NewMark { student: Text, question: Text, points: Fraction }
 pub data Extension { days: Size, student: Text? = none }  // With no student, it's for everyone.
 
+// The name of the change that raises a grade that was posted too low, before any amendment.
+pub const recount = "recount"
+
 pub Amendment is Json
 pub Change is Json { tag = :member("type") }
 
@@ -50,6 +53,11 @@ pub fn Change.student(self) -> Text? {
 pub fn check(amendments: [Amendment], rules: Syllabus, students: [Student]) fails Refusal {
   if first_repeat(amendments.map(amendment => amendment.name)) is some(name) {
     fail Refusal { input: :amendments, reason: "two amendments are named {name}" }
+  }
+
+  if students.any(student => student.posted is not none)
+      and amendments.first_where(amendment => amendment.name == recount) is some(amendment) {
+    fail amendment.refuse("that name is kept for raising grades that were posted too low")
   }
 
   for amendment in amendments { amendment.check_target(rules, students) }

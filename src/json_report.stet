@@ -26,7 +26,7 @@ pub fn encode(outcomes: [Outcome], rules: Syllabus, corrections: [Amendment]) ->
 
 fn Entry.of(outcome: Outcome, rules: Syllabus, corrections: [Amendment]) -> Entry {
   changes = outcome.steps().map(step => Cause {
-    amendment: corrections[step.amendment].name,
+    amendment: step.name(corrections),
     before: Result.of(step.before, rules),
     after: Result.of(step.after, rules),
   })

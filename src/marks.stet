@@ -10,7 +10,11 @@ pub data Student {
   work: Map<Text, Submission>,
   // Replaces the syllabus's allowance for this student.
   free_late_days: Size? = none,
+  // The grade that was really posted, which needn't be the one that the marks give.
+  posted: Posted? = none,
 }
+
+pub data Posted { letter: Text, total: Fraction? = none, locked: Bool = false }
 
 pub data Submission {
   marks: Map<Text, Fraction>,        // the points earned on every question
@@ -20,6 +24,7 @@ pub data Submission {
 
 pub Student is Json
 pub Submission is Json
+pub Posted is Json
 
 pub fn Student.allowance(self, rules: Syllabus) -> Size {
   @free_late_days else rules.free_late_days
@@ -32,6 +37,10 @@ pub fn check(students: [Student], rules: Syllabus) fails Refusal {
   }
 
   for student in students {
+    if student.posted is some(posted) and rules.rank_of(posted.letter) is none {
+      fail refuse("{student.name} was posted as {posted.letter}, which isn't a letter")
+    }
+
     for name, submission in student.work {
       place = rules.find(name)
         else fail refuse("{student.name} has marks for {name}, which isn't an assignment")

@@ -1,9 +1,11 @@
 // A course whose only assignment is its final, for tests that follow one paper through a report.
+import json
 import ./amendments { Amendment, NewMark, SecondAnswer, WholeQuestion }
 import ./fraction { Fraction, whole }
-import ./marks { Student, Submission }
+import ./marks { Posted, Student, Submission }
 import ./regrading { regrade }
 import ./report
+import ./samples { number }
 import ./syllabus { Assignment, Category, Letter, Syllabus }
 
 fn by_question(q1: Size, q2: Size, q3: Size) -> Map<Text, Fraction> {
@@ -28,6 +30,40 @@ pub fn sitting(name: Str, q3: Size, answer: Str? = none) -> Student {
 }
 
 pub fn unlisted(name: Str) -> Student { Student { name, work: Map() } }
+
+// `marks` is as in "36 34.6 19", and `posted` is JSON.
+pub fn marked(name: Str, marks: Str, posted: Str = "null") -> Student {
+  var final = Submission { marks: Map() }, student = unlisted(name)
+  for at, mark in marks.words().list() { final.marks["q{at + 1}"] = number(mark) }
+  student.work["final"] = final
+  student.posted = json.decode_strict<Posted?>(posted) catch _ { panic("that's a posted grade") }
+  student
+}
+
+// Ann was rounded up by hand, Bo was posted too low, and Cy has a fixed F.
+pub fn ann() -> Student { marked("Ann", "36 34.6 19", `{"letter": "A"}`) }
+
+pub fn bo(posted: Str = `{"total": 78, "letter": "C"}`) -> Student {
+  marked("Bo", "36 30 14", posted)
+}
+
+pub fn cy() -> Student { marked("Cy", "36 30 0", `{"letter": "F", "locked": true}`) }
+pub fn di() -> Student { marked("Di", "30 30 10") }
+
+pub fn eve(posted_total: Str) -> Student {
+  marked("Eve", "40 40 29/3", "\{\"total\": {posted_total}, \"letter\": \"B\"}")
+}
+
+pub fn void_q3(harmless: Bool) -> Amendment {
+  change = WholeQuestion { question: "q3" }
+  Amendment { name: "void-q3", assignment: "final", change: :void_question(change), harmless }
+}
+
+// It raises Ann's q1 to 37.2.
+pub fn ann_q1() -> Amendment {
+  change = NewMark { student: "Ann", question: "q1", points: number("37.2") }
+  Amendment { name: "ann-q1", assignment: "final", change: :correct_mark(change), harmless: true }
+}
 
 pub fn q3_free() -> Amendment {
   change = WholeQuestion { question: "q3" }

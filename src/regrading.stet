@@ -8,12 +8,15 @@ import ./standings { Standing }
 import ./syllabus { Syllabus }
 import ./unrecorded_answers { unchecked_among }
 
+// `published`, `amended` and `history` are of the grade that stands.
 pub data Outcome {
   student: Text,
   published: Standing,
   amended: Standing,
-  // The standing before any amendment, and then the one after each.
+  // The standing after the recount, and then the one after each amendment.
   history: List<Standing>,
+  // Whether the marks give a posted grade. If not, the computed grade is the one that stands.
+  is_posted: Bool,
   computed: Computed,
   // Names the second answers to check by hand, since this student's answer isn't recorded.
   unchecked: List<Text>,
@@ -27,8 +30,13 @@ pub data Computed {
   history: List<Standing>,
 }
 
-// What one amendment did, on top of the ones before it. `amendment` is its place in the list.
-pub data Step { amendment: Size, before: Standing, after: Standing }
+// What one amendment did, on top of the ones before it. `amendment` is its place in the list, or
+// none for the recount, which raises a grade that was posted too low.
+pub data Step { amendment: Size?, before: Standing, after: Standing }
+
+pub fn Step.name(self, corrections: [Amendment]) -> Text {
+  if @amendment is some(at) { corrections[at].name } else { amendments.recount }
+}
 
 // Applies the amendments in order. Returns an outcome for each student, in the same order.
 pub fn regrade(rules: Syllabus, students: [Student], corrections: [Amendment]) -> List<Outcome>
@@ -60,8 +68,7 @@ spec fn is_fair(
 ) -> Bool {
   outcome.student == student.name
     and is_computed_fairly(outcome.computed, student, rules, corrections)
-    and outcome.history == outcome.computed.history
-    and outcome.published == outcome.history[0]
+    and outcome.history.size == corrections.size + 1
     and outcome.amended == outcome.history[corrections.size]
     and outcome.unchecked == unchecked_among(corrections.size, student, rules, corrections)
 }
@@ -103,12 +110,19 @@ fn regrade_student(student: Student, rules: Syllabus, corrections: [Amendment]) 
   claim is_fair(result, student, rules, corrections)
 
   computed = compute(student, rules, corrections)
-  history = computed.history
+  original = computed.history[0]
+  var published = copy original, history = copy computed.history
+  if student.posted is some(posted) {
+    published = standings.published(posted, original, rules)
+    history = computed.history.map(now => standings.standing(posted, published, original, now))
+  }
+
   Outcome {
     student: student.name,
-    published: history[0],
+    published,
     amended: history[corrections.size],
     history,
+    is_posted: student.posted is not none,
     computed,
     unchecked: unrecorded_answers.unchecked(student, rules, corrections),
   }
@@ -142,9 +156,13 @@ fn compute(student: Student, rules: Syllabus, corrections: [Amendment]) -> Compu
 // Names the harmless amendments that were left out, since they would have hurt the computed grade.
 pub fn Outcome.waived(self) -> List<Text> { @computed.amended.waived() }
 
-// Lists the amendments that changed the student's total or letter, in order.
+// Lists the changes to the student's total or letter, in order.
 pub fn Outcome.steps(self) -> List<Step> {
   // No change is left out, and none is made up.
+  claim if @published != @history[0] {
+    any step in result { step.amendment is none }
+  }
+
   claim every at in 0..@history.size - 1 {
     if @history[at] != @history[at + 1] {
       any step in result { step.amendment == at }
@@ -152,20 +170,29 @@ pub fn Outcome.steps(self) -> List<Step> {
   }
 
   claim every step in result {
-    step.amendment + 1 < @history.size
-      and step.before == @history[step.amendment]
-      and step.after == @history[step.amendment + 1]
-      and step.before != step.after
+    step.before != step.after
+      and if step.amendment is some(at) {
+        at + 1 < @history.size and step.before == @history[at] and step.after == @history[at + 1]
+      } else {
+        step.before == @published and step.after == @history[0]
+      }
   }
 
   // Each is listed once, in order.
-  claim every at in 1..result.size { result[at - 1].amendment < result[at].amendment }
+  claim every at in 1..result.size { result[at - 1].position() < result[at].position() }
 
   var steps = List<Step>()
+  recount = Step { amendment: none, before: @published, after: @history[0] }
+  if recount.before != recount.after { steps.push(recount) }
   for at in 0..@history.size - 1 {
     step = Step { amendment: at, before: @history[at], after: @history[at + 1] }
     if step.before != step.after { steps.push(step) }
   }
 
   steps
+}
+
+// The recount comes before the first amendment.
+spec fn Step.position(self) -> Int {
+  if @amendment is some(at) { at } else { -1 }
 }

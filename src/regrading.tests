@@ -8,7 +8,7 @@ fn outcome(student: Student, corrections: [Amendment]) -> Outcome {
 // Describes each step, as in "void: 80 B to 90 A".
 fn story(student: Student, corrections: [Amendment]) -> List<Text> {
   outcome(student, corrections).steps().map(step => {
-    "{corrections[step.amendment].name}: {describe(step.before)} to {describe(step.after)}"
+    "{step.name(corrections)}: {describe(step.before)} to {describe(step.after)}"
   })
 }
 

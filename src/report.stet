@@ -46,7 +46,7 @@ pub fn student_lines(outcome: Outcome, rules: Syllabus, corrections: [Amendment]
   overall = movement(outcome.published, outcome.amended, rules)
   var lines: List<Text> = ["{outcome.student}: {overall}"]
   for step in outcome.steps() {
-    lines.push("  {corrections[step.amendment].name}: {movement(step.before, step.after, rules)}")
+    lines.push("  {step.name(corrections)}: {movement(step.before, step.after, rules)}")
   }
 
   for name in outcome.waived() { lines.push("  {name}: waived, since it would have hurt") }

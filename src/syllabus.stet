@@ -56,6 +56,10 @@ internal fn Syllabus.assignment(self, place: Place) -> read Assignment {
   @categories[place.category].assignments[place.assignment]
 }
 
+internal fn Syllabus.rank_of(self, letter: Str) -> Size? {
+  @letters.find_where(each => each.name == letter)
+}
+
 pub fn Category.has_points(self) -> Bool {
   @assignments.any(each => each.questions.any((_, points) => not points.is_zero()))
 }
