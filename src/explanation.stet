@@ -1,4 +1,4 @@
-// The working behind one student's grade, before and after the amendments.
+// The working behind one student's computed grade, before and after the amendments.
 import unicode
 import ./amendments { Amendment }
 import ./fraction { Fraction }
@@ -16,8 +16,10 @@ pub fn explain(outcome: Outcome, rules: Syllabus, corrections: [Amendment]) -> T
     lines.push("  {name}: unchecked, since no answer is recorded")
   }
 
-  lines.append(grade_lines("Published", outcome.computed.published, rules))
-  lines.append(grade_lines("Amended", outcome.computed.amended, rules))
+  before = if outcome.is_posted { "Computed before" } else { "Published" }
+  after = if outcome.is_posted { "Computed after" } else { "Amended" }
+  lines.append(grade_lines(before, outcome.computed.published, rules))
+  lines.append(grade_lines(after, outcome.computed.amended, rules))
   report.printable(lines)
 }
 

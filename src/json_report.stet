@@ -13,9 +13,11 @@ data Entry {
   changes: List<Cause>,
   waived: List<Text>,
   unchecked: List<Text>,
+  computed: Computed?,  // left out unless a grade was posted
 }
 
 data Result { total: Fraction, letter: Text }
+data Computed { published: Result, amended: Result }
 data Cause { amendment: Text, before: Result, after: Result }
 
 Entry is Json
@@ -31,6 +33,11 @@ fn Entry.of(outcome: Outcome, rules: Syllabus, corrections: [Amendment]) -> Entr
     after: Result.of(step.after, rules),
   })
 
+  computed = Computed {
+    published: Result.of(Standing.of(outcome.computed.published), rules),
+    amended: Result.of(Standing.of(outcome.computed.amended), rules),
+  }
+
   Entry {
     student: outcome.student,
     published: Result.of(outcome.published, rules),
@@ -38,6 +45,7 @@ fn Entry.of(outcome: Outcome, rules: Syllabus, corrections: [Amendment]) -> Entr
     changes,
     waived: outcome.waived(),
     unchecked: outcome.unchecked,
+    computed: if outcome.is_posted { computed } else { none },
   }
 }
 

@@ -156,6 +156,11 @@ fn compute(student: Student, rules: Syllabus, corrections: [Amendment]) -> Compu
 // Names the harmless amendments that were left out, since they would have hurt the computed grade.
 pub fn Outcome.waived(self) -> List<Text> { @computed.amended.waived() }
 
+// Says whether the published or the amended grade isn't the computed one.
+pub fn Outcome.departs_from_syllabus(self) -> Bool {
+  @published != Standing.of(@computed.published) or @amended != Standing.of(@computed.amended)
+}
+
 // Lists the changes to the student's total or letter, in order.
 pub fn Outcome.steps(self) -> List<Step> {
   // No change is left out, and none is made up.

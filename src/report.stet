@@ -5,14 +5,19 @@ import ./regrading { Outcome }
 import ./standings { Standing }
 import ./syllabus { Syllabus }
 
-// Students whom no amendment changed, and for whom none was waived, get no block of their own.
 pub fn summary(outcomes: [Outcome], rules: Syllabus, corrections: [Amendment]) -> Text {
   var lines = List<Text>()
   for outcome in outcomes {
-    if not outcome.steps().is_empty() or not outcome.waived().is_empty() {
+    if has_block(outcome) {
       lines.append(student_lines(outcome, rules, corrections))
       lines.push("")
     }
+  }
+
+  if outcomes.any(outcome => outcome.is_posted) {
+    totals = outcomes.count(outcome => outcome.published.total != outcome.history[0].total)
+    letters = outcomes.count(outcome => outcome.published.rank != outcome.history[0].rank)
+    lines.push("{amendments.recount} changed {changes(totals, letters)}.")
   }
 
   for at, amendment in corrections {
@@ -36,6 +41,12 @@ pub fn summary(outcomes: [Outcome], rules: Syllabus, corrections: [Amendment]) -
   printable(lines)
 }
 
+fn has_block(outcome: Outcome) -> Bool {
+  not outcome.steps().is_empty()
+    or not outcome.waived().is_empty()
+    or outcome.departs_from_syllabus()
+}
+
 fn changes(totals: Int, letters: Int) -> Text {
   "{totals.with_noun("total", "totals")} and {letters.with_noun("letter", "letters")}"
 }
@@ -50,6 +61,11 @@ pub fn student_lines(outcome: Outcome, rules: Syllabus, corrections: [Amendment]
   }
 
   for name in outcome.waived() { lines.push("  {name}: waived, since it would have hurt") }
+  if outcome.departs_from_syllabus() {
+    (before, after) = (outcome.computed.published, outcome.computed.amended)
+    lines.push("  by the syllabus: {movement(Standing.of(before), Standing.of(after), rules)}")
+  }
+
   lines
 }
 
