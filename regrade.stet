@@ -7,6 +7,7 @@ import ./src/fraction
 import ./src/grading
 import ./src/marks
 import ./src/refusal
+import ./src/registrar
 import ./src/regrading
 import ./src/sheet
 import ./src/standings
@@ -20,6 +21,19 @@ pub fn regrade(rules: Syllabus, students: [Student], corrections: [Amendment]) -
 
   regrading.regrade(rules, students, corrections)
 }
+
+// Lists the students whose amended letter differs from their published one, in the same order. Give
+// it what `regrade` returned, with the same syllabus and amendments.
+pub fn registrar_list(
+  outcomes: [Outcome],
+  rules: Syllabus,
+  corrections: [Amendment],
+) -> List<LetterChange> {
+  registrar.list(outcomes, rules, corrections)
+}
+
+// Writes the registrar's list as the command prints it.
+pub fn registrar_csv(rows: [LetterChange]) -> Text { registrar.to_csv(rows) }
 
 // Every number is exact. Make one with `Fraction.read("89.5")`.
 pub type Fraction = fraction.Fraction
@@ -53,6 +67,7 @@ pub type Grade = grading.Grade
 pub type CategoryGrade = grading.CategoryGrade
 pub type Treatment = treatments.Treatment
 pub type Marks = sheet.Marks
+pub type LetterChange = registrar.LetterChange
 
 // Which input can't be graded, and why.
 pub type Refusal = refusal.Refusal

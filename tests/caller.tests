@@ -2,8 +2,9 @@
 // every part of a result.
 import regrade {
   Amendment, Assignment, Category, CategoryGrade, Change, Computed, Extension, Fraction, Grade,
-  Input, Letter, Marks, NewMark, Outcome, Refusal, Scoring, SecondAnswer, Standing, Step, Student,
-  Submission, Syllabus, Treatment, WholeQuestion, regrade,
+  Input, Letter, LetterChange, Marks, NewMark, Outcome, Posted, Refusal, Scoring, SecondAnswer,
+  Standing, Step, Student, Submission, Syllabus, Treatment, WholeQuestion, registrar_csv,
+  registrar_list, regrade,
 }
 
 fn number(text: Str) -> Fraction { Fraction.read(text) else panic("that's a number") }
@@ -67,6 +68,27 @@ test "a user can tell which second answers to check by hand" {
   })
 
   expect regrade(course(), [ann()], corrections)[0].unchecked == ["accept d", "accept a"]
+}
+
+test "a user can post a grade, and get what stands, what's computed and the registrar's list" {
+  student = Student { ..ann(), posted: Posted { letter: "F", total: number("5") } }
+  corrections = [
+    on_final("credit a", :full_credit(WholeQuestion { question: "a" })),
+    on_final("credit b", :full_credit(WholeQuestion { question: "b" })),
+    on_final("extend", :extend_deadline(Extension { days: 1 })),
+  ]
+
+  outcomes = regrade(course(), [student], corrections)
+  outcome = outcomes[0]
+  expect outcome.is_posted and outcome.departs_from_syllabus()
+  expect outcome.published.total == number("5") and outcome.computed.published.total == number("10")
+  expect outcome.amended.letter(course()) == "P"
+  expect outcome.steps().map(step => step.name(corrections))
+    == ["recount", "credit a", "credit b", "extend"]
+
+  rows = registrar_list(outcomes, course(), corrections)
+  expect rows == [LetterChange { student: "Ann", published: "F", amended: "P", causes: ["extend"] }]
+  expect registrar_csv(rows) == "student,published,amended,cause\nAnn,F,P,extend\n"
 }
 
 test "a user can tell which input was refused" {

@@ -1,4 +1,4 @@
-// regrade SYLLABUS MARKS AMENDMENTS [--explain STUDENT | --json]
+// regrade SYLLABUS MARKS AMENDMENTS [--explain STUDENT | --json | --registrar]
 //
 // Reads the three JSON files, passes them to the library, and prints its report.
 import cli
@@ -10,6 +10,7 @@ import ../explanation
 import ../json_report
 import ../marks { Student }
 import ../refusal { Input, Refusal }
+import ../registrar
 import ../regrading { regrade }
 import ../report
 import ../syllabus { Syllabus }
@@ -21,7 +22,11 @@ data Options {
   amendments: cli.File,  // the corrections, in the order that they were made
   explain: Text?,        // show how one student's grade is worked out
   as_json: Bool,         // list every student's exact grades as JSON
-} where explain is none or not as_json, "choose --explain or --json"
+  for_registrar: Bool,   // list the letters that changed, as CSV
+}
+  where explain is none or not as_json, "choose --explain or --json",
+    not for_registrar or (explain is none and not as_json),
+    "--registrar can't be combined with --explain or --json"
 
 Options is cli.Cli {
   syllabus as "SYLLABUS",
@@ -30,6 +35,7 @@ Options is cli.Cli {
   explain as "--explain STUDENT"
 
   as_json as "--json"
+  for_registrar as "--registrar"
 }
 
 // Decoding is strict, since a misspelled rule that was skipped would give wrong grades.
@@ -51,6 +57,10 @@ fn run(options: Options) -> Text {
   }
 
   if options.as_json { return json_report.encode(outcomes, rules, corrections) }
+  if options.for_registrar {
+    return registrar.to_csv(registrar.list(outcomes, rules, corrections))
+  }
+
   report.summary(outcomes, rules, corrections)
 }
 

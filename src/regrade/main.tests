@@ -47,6 +47,49 @@ test "--json lists every student, with exact totals" with scenarios {
   })
 }
 
+test "--registrar prints only CSV, and can't be combined with another report" with scenarios {
+  with_example(() => {
+    expect run_command("s m a --registrar") == CommandResult {
+      stdout: "student,published,amended,cause\nAnn,D,C,void-q3\nCy,B,A,cy-was-ill\n",
+    }
+
+    for other in ["--json", "--explain Ann"] {
+      ended = run_command("s m a --registrar {other}")
+      expect ended.exit_code == 2 and ended.stdout.is_empty()
+    }
+  })
+}
+
+fn post_for_ann(posted: Str) {
+  write_file("m", example_marks.replace(`"Ann",`, "\"Ann\", \"posted\": {posted},"))
+}
+
+test "a posted grade is read from the marks, and refused if it doesn't fit" with scenarios {
+  with_example(() => {
+    post_for_ann(`{"letter": "C"}`)
+    expect run_command("s m a").stdout.starts_with("Ann: 77.10 C -> 79.36 C\n")
+    expect run_command("s m a --registrar").stdout.lines()[1..] == ["Cy,B,A,cy-was-ill"]
+    write_file("clash", example_amendments.replace("void-q3", "recount"))
+    expect run_command("s m clash") == refused(
+      "amendments: recount: that name is kept for raising grades that were posted too low"
+    )
+
+    for posted in [`{"letter": "A+"}`, `{"letter": "A+", "locked": true}`] {
+      post_for_ann(posted)
+      expect run_command("s m a") == refused("marks: Ann was posted as A+, which isn't a letter")
+    }
+
+    for posted in [
+      `{"total": 80}`,
+      `{"letter": "C", "lock": true}`,
+      `{"letter": "C", "total": -1}`,
+    ] {
+      post_for_ann(posted)
+      expect run_command("s m a").exit_code == 1
+    }
+  })
+}
+
 test "an unrecorded answer is in all three reports, and isn't a failure" with scenarios {
   with_example(() => {
     write_file("m", example_marks.replace(`, "answers": {"q2": "D"}`, ""))

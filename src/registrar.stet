@@ -1,0 +1,46 @@
+// The registrar's list, which has the students whose letter has to be changed.
+import ./amendments { Amendment }
+import ./regrading { Outcome }
+import ./syllabus { Syllabus }
+
+pub data LetterChange {
+  student: Text,
+  published: Text,
+  amended: Text,
+  // Names each change that altered the letter, in order.
+  causes: List<Text>,
+}
+
+// Lists the students whose amended letter differs from their published one, in the same order.
+pub fn list(outcomes: [Outcome], rules: Syllabus, corrections: [Amendment]) -> List<LetterChange> {
+  outcomes
+    .filter(outcome => outcome.published.rank != outcome.amended.rank)
+    .map(outcome => LetterChange.of(outcome, rules, corrections))
+}
+
+fn LetterChange.of(outcome: Outcome, rules: Syllabus, corrections: [Amendment]) -> LetterChange {
+  steps = outcome.steps().filter(step => step.before.rank != step.after.rank)
+  LetterChange {
+    student: outcome.student,
+    published: outcome.published.letter(rules),
+    amended: outcome.amended.letter(rules),
+    causes: steps.map(step => step.name(corrections)),
+  }
+}
+
+pub fn to_csv(rows: [LetterChange]) -> Text {
+  var text = "student,published,amended,cause\n"
+  for row in rows {
+    fields = [row.student, row.published, row.amended, row.causes.join("; ")]
+    text.add("{fields.map(field => csv_field(field)).join(",")}\n")
+  }
+
+  text
+}
+
+const needs_quotes = ascii_set(",\"\n\r")
+
+// The csv package would also quote a field that starts with a byte-order mark.
+fn csv_field(field: Str) -> Text {
+  if field.find_in(needs_quotes) is none { field } else { "\"{field.replace(`"`, `""`)}\"" }
+}

@@ -1,0 +1,44 @@
+import ./marks { Student }
+import ./one_exam { ann, ann_q1, bo, correction, cy, di, exam_rules, marked, q3_free, void_q3 }
+import ./regrading { regrade }
+
+const header = "student,published,amended,cause\n"
+
+fn csv_for(students: [Student], corrections: [Amendment]) -> Text {
+  to_csv(list(regrade(exam_rules(), students, corrections), exam_rules(), corrections))
+}
+
+test "only changed letters are listed, in the order of the marks, with what changed them" {
+  expect csv_for([ann(), bo(), cy(), di()], [q3_free()])
+    == "{header}Bo,C,B,recount\nDi,C,B,q3-free\n"
+  expect csv_for([di(), bo()], [q3_free()]) == "{header}Di,C,B,q3-free\nBo,C,B,recount\n"
+  expect csv_for([ann()], [void_q3(harmless: true)]) == header
+  expect csv_for([], []) == header
+}
+
+test "a letter that falls is listed, unless it comes back" {
+  expect csv_for([ann()], [void_q3(harmless: false)]) == "{header}Ann,A,B,void-q3\n"
+  expect csv_for([ann()], [void_q3(harmless: false), ann_q1()]) == header
+}
+
+test "every change to the letter is a cause, even one that's undone" {
+  di_q1 = Amendment { ..correction("Lee, Di", "q1", 40), name: "di-q1" }
+  expect csv_for([marked("Lee, Di", "30 30 10")], [di_q1, q3_free()])
+    == "{header}\"Lee, Di\",C,A,di-q1; q3-free\n"
+
+  cut = Amendment { ..correction("Bo", "q1", 35), harmless: false }
+  expect csv_for([bo()], [cut, q3_free()]) == "{header}Bo,C,B,recount; bo-q1; q3-free\n"
+}
+
+test "a field is quoted only for a comma, a quote or a line break" {
+  for field in ["a,b", "a\nb", "a\rb"] { expect csv_field(field) == "\"{field}\"" }
+  expect csv_field(`Di "Dee" Lee`) == `"Di ""Dee"" Lee"`
+  for field in ["", " a; b ", "O'Neil", "Zoë", "a\tb", "=1", "\u{FEFF}a"] {
+    expect csv_field(field) == field
+  }
+}
+
+test "any of the four fields may be quoted" {
+  row = LetterChange { student: "a,", published: "b,", amended: "c,", causes: ["d", "e,"] }
+  expect to_csv([row]) == header + `"a,","b,","c,","d; e,"` + "\n"
+}
