@@ -3,7 +3,7 @@
 import random
 import ./amendments { Amendment, Change, Extension, NewMark, SecondAnswer, WholeQuestion }
 import ./fraction { Fraction }
-import ./marks { Student, Submission }
+import ./marks { Posted, Student, Submission }
 import ./samples { number }
 import ./syllabus { Assignment, Category, Letter, Syllabus }
 
@@ -28,7 +28,8 @@ pub data Group {
   minimums: List<Size>,  // by letter, with 0 for none
 }
 
-pub data Pupil { name: Text, own_allowance: Size?, tasks: List<Task> }
+pub data Posting { rank: Size, total: Size?, locked: Bool }
+pub data Pupil { name: Text, own_allowance: Size?, tasks: List<Task>, posting: Posting? = none }
 
 pub type Kind = void | credit | accept | mark | extend
 
@@ -103,6 +104,21 @@ pub fn course_with_a_found_paper(seed: u64) -> (Course, Size) {
 
   rng.shuffle(edit course.fixes)
   (course, found)
+}
+
+// Posts a grade for most of the pupils, which has nothing to do with their marks.
+pub fn with_postings(take course: Course, seed: u64) -> Course {
+  var rng = random.new(seed ^ 0x5555_5555)
+  for edit pupil in course.pupils {
+    if rng.below(5) == 0 { continue }
+    pupil.posting = Posting {
+      rank: rng.below(course.boundaries.size),
+      total: if rng.below(3) == 0 { none } else { up_to(edit rng, hundred_percent + 50, step: 25) },
+      locked: rng.below(5) == 0,
+    }
+  }
+
+  course
 }
 
 // Returns a multiple of `step`, from 0 to `most`.
@@ -209,6 +225,12 @@ pub fn Course.syllabus(self) -> Syllabus {
 pub fn Course.students(self) -> List<Student> {
   @pupils.map(pupil => {
     var student = Student { name: pupil.name, work: Map(), free_late_days: pupil.own_allowance }
+    student.posted = pupil.posting.map(posting => Posted {
+      letter: "L{posting.rank}",
+      total: posting.total.map(total => sixths(total)),
+      locked: posting.locked,
+    })
+
     for at, task in pupil.tasks {
       if task.is_handed_in { student.work["t{at}"] = task.submission() }
     }

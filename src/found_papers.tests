@@ -1,6 +1,6 @@
 // Work that the marks don't list, and that's entered later by corrections.
 import ./amendments { Amendment }
-import ./courses { Course, course_with_a_found_paper }
+import ./courses { Course, course_with_a_found_paper, with_postings }
 import ./one_exam { correction, exam_report, q3_free, sitting, unlisted }
 import ./regrading { Outcome, regrade }
 
@@ -68,8 +68,10 @@ fn first_outcome(course: Course) -> Outcome? {
 }
 
 test "from its first correction, a paper counts as if the marks had listed it with zeros" {
+  is_posted = each(false, true)
   for seed in 0..500 {
-    (course, task) = course_with_a_found_paper(u64(seed))
+    (plain, task) = course_with_a_found_paper(u64(seed))
+    course = if is_posted { with_postings(plain, u64(seed)) } else { plain }
     found = first_outcome(course) else continue
     var with_zeros = copy course
     with_zeros.pupils[0].tasks[task].is_handed_in = true

@@ -2,10 +2,12 @@
 // waivers, drops and late days, and has its own arithmetic, so that it shares no mistakes.
 import ./courses {
   Course, Fix, Pupil, Task, course_with_a_found_paper, hundred_percent, random_course, sixths,
+  with_postings,
 }
 import ./fraction { Fraction }
 import ./grading { Grade }
 import ./regrading { Outcome, regrade }
+import ./standings { Standing }
 
 // What's done with a task.
 data Use { is_dropped: Bool, late_days: Size }
@@ -21,6 +23,10 @@ fn Ratio.add(self, top: i128, bottom: i128) -> Ratio {
 fn Ratio.exceeds(self, other: Ratio) -> Bool { @top * other.bottom > other.top * @bottom }
 
 fn Ratio.matches(self, value: Fraction) -> Bool { Fraction.read("{@top}/{@bottom * 6}") == value }
+
+fn Result.matches(self, standing: Standing) -> Bool {
+  @total.matches(standing.total) and @rank == standing.rank
+}
 
 fn apply(edit tasks: List<Task>, fix: Fix, student: Str) {
   if fix.only_for is some(name) and name != student { return }
@@ -208,10 +214,34 @@ fn compare_with_model(course: Course) {
   for at, pupil in course.pupils { compare_outcome(course, pupil, outcomes[at]) }
 }
 
+// `first` is the computed grade before any amendment.
+fn published_result(pupil: Pupil, first: Result) -> Result {
+  posting = pupil.posting else return first
+  total = Ratio { top: posting.total else return Result { ..first, rank: posting.rank }, bottom: 1 }
+
+  // A hundredth is 6/100 of a sixth.
+  is_rounded = total.add(6, 100).exceeds(first.total) and first.total.exceeds(total.add(-6, 100))
+  Result { total: if is_rounded { first.total } else { total }, rank: posting.rank }
+}
+
+fn standing_result(pupil: Pupil, first: Result, now: Result) -> Result {
+  posting = pupil.posting else return now
+  var stands = published_result(pupil, first)
+  if posting.locked { return stands }
+  if first.total.exceeds(now.total) or now.rank > first.rank { return now }
+  if now.total.exceeds(stands.total) { stands.total = now.total }
+  if now.rank < stands.rank { stands.rank = now.rank }
+  stands
+}
+
 fn compare_outcome(course: Course, pupil: Pupil, outcome: Outcome) {
-  for count, standing in outcome.computed.history {
+  first = best_result(every_option(course, pupil, []))
+  expect published_result(pupil, first).matches(outcome.published)
+  expect outcome.amended == outcome.history[course.fixes.size]
+  for count, computed in outcome.computed.history {
     best = best_result(every_option(course, pupil, course.fixes[..count]))
-    expect best.total.matches(standing.total) and best.rank == standing.rank
+    expect best.matches(computed)
+    expect standing_result(pupil, first, best).matches(outcome.history[count])
   }
 
   replay(course, pupil, [], outcome.computed.published)
@@ -225,7 +255,11 @@ test "every grade is the best that any plan gives, and follows from its own plan
 }
 
 test "nobody would be better off without a harmless amendment" (seed: u64) {
-  course = each(random_course(seed), course_with_a_found_paper(seed).0)
+  course = each(
+    random_course(seed),
+    course_with_a_found_paper(seed).0,
+    with_postings(random_course(seed), seed),
+  )
   if voids_a_whole_group(course) { return }
   all = course.amendments()
   outcomes = regrade(course.syllabus(), course.students(), all)
@@ -247,4 +281,11 @@ test "the first 1,500 courses agree with the model" {
 test "the first 500 courses with a paper that's found late agree with the model" {
   set_time_limit(120s)
   for seed in 0..500 { compare_with_model(course_with_a_found_paper(u64(seed)).0) }
+}
+
+test "the first 500 courses with posted grades agree with the model" {
+  set_time_limit(120s)
+  for seed in 0..500 {
+    compare_with_model(with_postings(random_course(u64(seed)), u64(seed)))
+  }
 }

@@ -1,3 +1,5 @@
+import csv
+import ./courses { random_course, with_postings }
 import ./marks { Student }
 import ./one_exam { ann, ann_q1, bo, correction, cy, di, exam_rules, marked, q3_free, void_q3 }
 import ./regrading { regrade }
@@ -41,4 +43,30 @@ test "a field is quoted only for a comma, a quote or a line break" {
 test "any of the four fields may be quoted" {
   row = LetterChange { student: "a,", published: "b,", amended: "c,", causes: ["d", "e,"] }
   expect to_csv([row]) == header + `"a,","b,","c,","d; e,"` + "\n"
+}
+
+test "the list has just those whose letter ends up different, and each change of their letter" {
+  for seed in 0..500 {
+    course = with_postings(random_course(u64(seed)), u64(seed))
+    (rules, students, corrections) = (course.syllabus(), course.students(), course.amendments())
+
+    // The model checks which courses are refused.
+    outcomes = regrade(rules, students, corrections) catch _ { continue }
+    names = [Text("recount")] + corrections.map(amendment => amendment.name)
+    var expected = List<List<Text>>()
+    for at, student in students {
+      first = student.posted?.letter else outcomes[at].computed.published.letter(rules)
+      var letter = Text(first), causes = List<Text>()
+      for count, standing in outcomes[at].history {
+        if standing.letter(rules) != letter { causes.push(names[count]) }
+        letter = standing.letter(rules)
+      }
+
+      if letter != first {
+        expected.push([student.name, first, letter, causes.join("; ")])
+      }
+    }
+
+    expect csv.rows(to_csv(list(outcomes, rules, corrections)), ',')[1..] == expected
+  }
 }
