@@ -29,6 +29,8 @@ pub fn registrar_list(
   rules: Syllabus,
   corrections: [Amendment],
 ) -> List<LetterChange> {
+  claim registrar.lists_changed_letters(result, outcomes, rules)
+
   registrar.list(outcomes, rules, corrections)
 }
 

@@ -13,9 +13,24 @@ pub data LetterChange {
 
 // Lists the students whose amended letter differs from their published one, in the same order.
 pub fn list(outcomes: [Outcome], rules: Syllabus, corrections: [Amendment]) -> List<LetterChange> {
+  claim lists_changed_letters(result, outcomes, rules)
+
   outcomes
     .filter(outcome => outcome.published.rank != outcome.amended.rank)
     .map(outcome => LetterChange.of(outcome, rules, corrections))
+}
+
+pub spec fn lists_changed_letters(
+  rows: [LetterChange],
+  outcomes: [Outcome],
+  rules: Syllabus,
+) -> Bool {
+  changed = outcomes.filter(outcome => outcome.published.rank != outcome.amended.rank)
+  rows.size == changed.size and every at, outcome in changed {
+    rows[at].student == outcome.student
+      and rules.letters.get(outcome.published.rank)?.name == rows[at].published
+      and rules.letters.get(outcome.amended.rank)?.name == rows[at].amended
+  }
 }
 
 fn LetterChange.of(outcome: Outcome, rules: Syllabus, corrections: [Amendment]) -> LetterChange {

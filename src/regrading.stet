@@ -4,7 +4,7 @@ import ./grading { Grade, Grader, has_the_best_plan, keeps_the_rules }
 import ./marks { Student }
 import ./ratios { exactly }
 import ./refusal { Refusal }
-import ./standings { Standing }
+import ./standings { Standing, is_as_posted, stands }
 import ./syllabus { Syllabus }
 import ./unrecorded_answers { unchecked_among }
 
@@ -70,7 +70,40 @@ spec fn is_fair(
     and is_computed_fairly(outcome.computed, student, rules, corrections)
     and outcome.history.size == corrections.size + 1
     and outcome.amended == outcome.history[corrections.size]
+    and follows_what_was_posted(outcome, student, rules)
+    and does_no_harm(outcome, student, corrections)
     and outcome.unchecked == unchecked_among(corrections.size, student, rules, corrections)
+}
+
+spec fn follows_what_was_posted(outcome: Outcome, student: Student, rules: Syllabus) -> Bool {
+  computed = outcome.computed.history
+  original = computed.first() else return false
+  posted = student.posted
+    else return not outcome.is_posted
+      and outcome.published == original
+      and outcome.history == computed
+
+  outcome.is_posted
+    and is_as_posted(outcome.published, posted, original, rules)
+    and outcome.history.size == computed.size
+    and every at, grade in outcome.history {
+      stands(grade, posted, outcome.published, original, computed[at])
+    }
+}
+
+// What a student is promised about the grade that stands, however it's chosen.
+spec fn does_no_harm(outcome: Outcome, student: Student, corrections: [Amendment]) -> Bool {
+  keeps_promises(outcome.history, corrections)
+    and outcome.history[0].reaches(outcome.published)
+    and (if corrections.all(amendment => amendment.harmless) {
+      outcome.amended.reaches(outcome.published)
+    })
+    and if student.posted is some(posted) and posted.locked {
+      every grade in outcome.history { grade == outcome.published }
+    } else {
+      outcome.amended.total.reaches(outcome.computed.amended.total)
+        and outcome.amended.rank <= outcome.computed.amended.rank
+    }
 }
 
 spec fn is_computed_fairly(
