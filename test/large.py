@@ -1,11 +1,13 @@
 #!/usr/bin/env python3
 """Regrades a large class with the built program, and checks its promises in Python's fractions."""
+import csv
 import json
 import os
 import random
 import subprocess
 import sys
 import tempfile
+from concurrent.futures import ThreadPoolExecutor
 from fractions import Fraction
 
 student_count = int(sys.argv[1]) if len(sys.argv) > 1 else 1000
@@ -65,22 +67,51 @@ amendments += [amendment(f"exam{n}", "accept_answer", question="q0", answer="B")
 amendments += [amendment(name, "void_question", question="q1") for name in ["hw3", "lab5"]]
 amendments += [amendment(name, "extend_deadline", days=2) for name in ["hw1", "lab2", "project3"]]
 
+for student in students[::2]:
+    student["posted"] = {"letter": rng.choice("ABCDF"), "locked": rng.random() < 0.1}
+    if rng.random() < 0.7:
+        student["posted"]["total"] = rng.randint(6000, 10500) / 100
+
 files = {"syllabus.json": syllabus, "marks.json": students, "amendments.json": amendments}
 with tempfile.TemporaryDirectory() as folder:
     for name, contents in files.items():
         with open(os.path.join(folder, name), "w") as file:
             json.dump(contents, file)
-    report = json.loads(subprocess.check_output([os.environ["PROGRAM"], *files, "--json"], cwd=folder))
 
+    def run(flag):
+        return subprocess.check_output([os.environ["PROGRAM"], *files, flag], cwd=folder, text=True)
+
+    with ThreadPoolExecutor() as pool:
+        report_json, letters_csv = pool.map(run, ["--json", "--registrar"])
+
+report = json.loads(report_json)
 assert [entry["student"] for entry in report] == [student["name"] for student in students]
 assert any(entry["waived"] for entry in report)
 assert any(entry["published"]["letter"] != entry["amended"]["letter"] for entry in report)
-for entry in report:
+for entry, student in zip(report, students):
     standing = entry["published"]
+    posted = student.get("posted")
+    assert ("computed" in entry) == (posted is not None), entry
+    if posted:
+        assert standing["letter"] == posted["letter"], entry
+        assert not (posted["locked"] and entry["changes"]), entry
+        computed = entry["computed"]["amended"]
+        assert Fraction(computed["total"]) >= boundaries[computed["letter"]], entry
     for change in entry["changes"]:
         assert change["before"] == standing, entry
         standing = change["after"]
-        assert Fraction(standing["total"]) > Fraction(change["before"]["total"]), entry
+        rise = Fraction(standing["total"]) - Fraction(change["before"]["total"])
+        # Under a posted total that's higher, a letter can rise alone.
+        assert rise > 0 or (posted and rise == 0 and standing != change["before"]), entry
         assert boundaries[standing["letter"]] >= boundaries[change["before"]["letter"]], entry
-        assert Fraction(standing["total"]) >= boundaries[standing["letter"]], entry
+        is_by_hand = posted and standing["letter"] == posted["letter"]
+        assert is_by_hand or Fraction(standing["total"]) >= boundaries[standing["letter"]], entry
     assert standing == entry["amended"], entry
+
+rows = [["student", "published", "amended", "cause"]]
+for entry in report:
+    before, after = entry["published"]["letter"], entry["amended"]["letter"]
+    changes = [each for each in entry["changes"] if each["before"]["letter"] != each["after"]["letter"]]
+    if before != after:
+        rows.append([entry["student"], before, after, "; ".join(each["amendment"] for each in changes)])
+assert list(csv.reader(letters_csv.splitlines())) == rows

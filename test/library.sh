@@ -1,5 +1,6 @@
 #!/bin/sh
-# Adds the library to another project, and runs README.md's example there on the example course.
+# Adds the library to another project, and runs README.md's example there on the example course,
+# where Di's C was raised by hand and Ann's total was posted too low.
 set -eu
 
 library=$(cd "$(dirname "$0")/.." && pwd)
@@ -10,6 +11,9 @@ cd "$folder"
 stet new . tool empty > /dev/null
 stet add "$library" course/regrade
 cp "$library"/example/*.json src/
+sed -e 's/"Di",/& "posted": {"letter": "B"},/' \
+  -e 's/"Ann",/& "posted": {"letter": "D", "total": 70},/' \
+  "$library"/example/marks.json > src/marks.json
 {
   echo 'import json'
   awk '/^```/ { inside = !inside; next } inside' "$library/README.md"
@@ -32,11 +36,12 @@ END
 stet run src/main.stet > out
 diff - out << 'END'
 Ann has C
+  recount made the total 771/10
   void-q3 made the total 2381/30
 Bo has A
 Cy has A
   void-q3 made the total 3025/36
   accept-C made the total 345/4
   cy-was-ill made the total 90
-Di has C
+Di has B
 END
