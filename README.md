@@ -2,7 +2,7 @@
 
 A library and a command that apply corrections to published course grades. Given the syllabus, the marks and a list of amendments, it chooses each student's drops and late days afresh, and reports every changed total and letter with the amendment that caused it. An amendment that's marked harmless is waived for any student whom it would hurt.
 
-**A grade that was changed by hand isn't known here, and so isn't protected.** The published grade is taken to be the one that the syllabus gives for the marks.
+**A grade that was changed by hand is protected if the marks give it as `posted`.** Harmless amendments never lower it, and a locked one never changes. For a student with no `posted`, the published grade is taken to be the one that the syllabus gives for the marks.
 
 ## Run it
 
@@ -28,7 +28,13 @@ That prints:
     cy-was-ill changed 1 total and 1 letter.
     In all, 2 totals and 2 letters changed among 4 students.
 
-Add `--explain Cy` for the working behind one student's grade, or `--json` for every student's exact totals. It exits with 1 if an input is refused, 2 for a wrong command line or a file that can't be read, and 3 if its output was lost.
+Add one of `--explain Cy` for the working behind one student's grade, `--json` for every student's exact totals, or `--registrar` for the letters that changed. It exits with 1 if an input is refused, 2 for a wrong command line or a file that can't be read, and 3 if its output was lost.
+
+`--registrar` prints only CSV, with a row for each student whose amended letter differs from their published one. `cause` names each change that altered their letter, joined by `; `. Names are written as they are, so a spreadsheet would take one that starts with `=` for a formula.
+
+    student,published,amended,cause
+    Ann,D,C,void-q3
+    Cy,B,A,cy-was-ill
 
 ## The inputs
 
@@ -43,7 +49,7 @@ example/ has one of each. Weights, boundaries, minimums and penalties are percen
 | `takes_late_days` | Free late days may be spent here. It can't be combined with `minimums` |
 | `minimums` | `{"C": 55}` means that a C or better needs 55% in this category |
 
-**The marks** list the students. Each has a `name`, their `work` by assignment, and perhaps their own `free_late_days`. A piece of work has `marks` for every question, and may have `answers` and `days_late`. Work that isn't listed scores 0, unless it's found and entered by `correct_mark`.
+**The marks** list the students. Each has a `name`, their `work` by assignment, and perhaps their own `free_late_days` and a `posted` grade. A piece of work has `marks` for every question, and may have `answers` and `days_late`. Work that isn't listed scores 0, unless it's found and entered by `correct_mark`.
 
 **The amendments** apply in order. Each has a `name`, an `assignment`, `harmless` and a `change`:
 
@@ -63,17 +69,37 @@ An `accept_answer` can't help a student whose answer wasn't recorded, so the rep
 
 `--explain` has a line for each, and `--json` lists them in each student's `unchecked`. Waivers, voids, full credit and drops make no difference to this, and it changes neither a grade nor the exit status.
 
+## Posted grades
+
+Give a student `"posted": {"letter": "A"}` to start from the grade that you really posted. It may also have a `total`, which may exceed 100, and `"locked": true`. The letter has to be in the syllabus. The grade that the syllabus gives for the marks is the *computed* one, and drops, late days, waivers and unchecked answers all belong to it. The reports are of the grade that *stands*:
+- The published grade is the posted one. A total that's left out, or is less than 0.01 from the computed total before any amendment, is taken to be that total. A posted total earns no letter by itself.
+- A locked grade stands as published.
+- Otherwise the higher of the published and computed totals stands, and so does the better letter. So a grade that was posted too low rises at once, in a change named `recount`. If anyone has `posted`, no amendment may have that name.
+- While an amendment that isn't harmless leaves the computed total or letter below what it was before any amendment, the computed grade stands. The protection returns if both recover.
+
+A student whose published or amended grade isn't the computed one always has a block, which ends with the computed grades:
+
+    Bo: 78.00 C -> 86.00 B
+      recount: 78.00 C -> 80.00 B
+      q3-free: 80.00 B -> 86.00 B
+      by the syllabus: 80.00 B -> 86.00 B
+
+For a student with `posted`, `--explain` heads its working `Computed before:` and `Computed after:`, and `--json` adds `computed`.
+
 NOTES.md has the finer rules.
 
 ## The library
 
-Add it to your project with `stet add DIR course/regrade`, where DIR is this folder. regrade.stet has all that you can import, and its function `regrade` is the entry point. It reads no files, and fails with a `Refusal` that says which input is wrong and why. Its arguments are plain records, which can also be read from the JSON above. Each outcome's `unchecked` names the amendments that are unchecked for that student.
+Add it to your project with `stet add DIR course/regrade`, where DIR is this folder. regrade.stet has all that you can import, and its function `regrade` is the entry point. It reads no files, and fails with a `Refusal` that says which input is wrong and why. Its arguments are plain records, which can also be read from the JSON above.
+
+An outcome's `published`, `amended`, `history` and `steps()` are of the grade that stands, and a step whose `amendment` is none is the recount. Its `computed` has the computed grades, with their marks, drops and late days. `waived()` and `unchecked` name the amendments that are waived and unchecked for that student. `registrar_list` returns the registrar's rows, and `registrar_csv` writes them.
 
 ```
 import course/regrade { Amendment, Student, Syllabus, regrade }
 
 pub fn print_causes(rules: Syllabus, students: [Student], corrections: [Amendment]) {
   for outcome in regrade(rules, students, corrections) {
+    // This is the letter that stands, which may be a posted one.
     Console.print("{outcome.student} has {outcome.amended.letter(rules)}")
     for step in outcome.steps() {
       Console.print("  {step.name(corrections)} made the total {step.after.total}")
@@ -86,7 +112,7 @@ A class of 1,000, with 33 assignments and 20 amendments, takes 8 to 25 seconds, 
 
 ## What's proved
 
-A grade lists each assignment's marks, how late it was, the late days spent on it and whether it was dropped. Whenever `regrade` returns, each student's published and amended grades keep these rules:
+A computed grade lists each assignment's marks, how late it was, the late days spent on it and whether it was dropped. Whenever `regrade` returns, each student's computed grades, before and after the amendments, keep these rules:
 - The total is exactly the weighted mean of the category scores, and the weights add up to 100.
 - Each score follows from what's listed. All work that has points to earn counts unless it's listed as dropped, and is penalized for each day late that no listed late day covers. src/scores.stet has the formulas.
 - The late days spent add up to no more than the student has. They only cover days that the work was late, in a category that takes them.
@@ -94,20 +120,24 @@ A grade lists each assignment's marks, how late it was, the late days spent on i
 - The letter is the best one whose boundary and minimums are reached by the grade's total and category scores, compared exactly.
 - With the marks and lateness that are listed, no other choice of drops and late days gives a higher total or a better letter.
 
-The total and letter recorded after a harmless amendment are no lower than those recorded before it. If every amendment is harmless, nobody's amended grade is below their published one. That's proved of the search itself, and no check at run time is involved.
+The published grade, and the grade that stands after the recount and after each amendment, follow from `posted` and the recorded computed grades by the four rules above. With no `posted`, they're the computed ones. A locked grade never changes, and any other ends no lower than the computed one.
+
+The total and letter recorded after a harmless amendment are no lower than those recorded before it, and the recount lowers neither. If every amendment is harmless, nobody's amended total or letter is below their published one, even one that was raised by hand. That holds of both the computed grade and the one that stands. It's proved of the search itself, and no check at run time is involved.
+
+The registrar's list has exactly the students whose amended letter isn't their published one, in order, with both letters. Its causes, and writing it as CSV, are only tested.
 
 Each outcome's `unchecked` lists exactly the amendments that meet the four conditions above for that student, in order. Printing them is only tested.
 
-Adding, subtracting, multiplying, dividing and comparing fractions is proved exact. Every fraction is in lowest terms, so two are `==` just when they're the same number. `steps` is proved to list exactly the amendments at which the student's recorded total or letter changed, once each and in order.
+Adding, subtracting, multiplying, dividing and comparing fractions is proved exact. Every fraction is in lowest terms, so two are `==` just when they're the same number. `steps` is proved to list exactly the amendments, and any recount, at which the student's recorded total or letter changed, once each and in order.
 
 ## What's only tested
 
-The proofs start from the marks that a grade lists, and end at the values that `regrade` returns. Much of the rest is compared with a model that tries every plan. Its 2,000 or more small random courses have up to three students, fractional numbers and every kind of amendment.
+The proofs start from the marks that a grade lists, and end at the values that `regrade` returns. Much of the rest is compared with a model that tries every plan. Its 2,500 or more small random courses have up to three students, fractional numbers and every kind of amendment, and 500 of them have posted grades.
 - The marks and lateness that a grade lists are the student's own, with every amendment applied but those listed as waived.
 - A paper that's entered by corrections gets the grade that it would have had, had the marks listed it with zeros. The grades before its first correction aren't affected.
-- The total and letter recorded after each amendment are the best that any waivers, drops and late days give at that point.
+- The computed total and letter recorded after each amendment are the best that any waivers, drops and late days give at that point.
 - Ties go to the fewest waivers, and then the fewest late days. Each drop raises its category's score.
-- An amendment that's reported as waived would have lowered the total or the letter, with the other waivers as they are.
+- An amendment that's reported as waived would have lowered the computed total or letter, with the other waivers as they are.
 - Valid input is accepted, and gets a result. The library still panics if an assumption about checked input fails, such as that each category has points to earn, and it isn't proved that none can.
 
-Long courses test that drops, late days and voids are chosen in time. Random courses also test that nobody would be better off without a harmless amendment, that the text report lists and counts every change and waiver, and that it names whoever might have gained by a second answer and wasn't marked again. Examples test which inputs are refused, how numbers are read and printed, `--explain` and `--json`.
+Long courses test that drops, late days and voids are chosen in time. Random courses also test that nobody would be better off without a harmless amendment, that the text report lists and counts every amendment's changes and waivers, that the registrar's list names the right causes, and that the text report names whoever might have gained by a second answer and wasn't marked again. Examples test which inputs are refused, how numbers are read and printed, the report's lines for the recount and the computed grades, CSV quoting, `--explain` and `--json`.
