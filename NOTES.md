@@ -1,24 +1,26 @@
 # Notes
 
 ## Open questions
-None.
+- May a student be excused from `required` work? An excuse drops the assignment from their grade, and SPEC.md says that required work is never dropped. The ticket for excuses doesn't mention it, so rule 4 is kept, and such an excuse is refused, even a harmless one. Allowing it would take an exception to that rule.
 
 ## Rules that must always hold
-My *computed* grade is the one that the syllabus gives for my marks. It's also the one that *stands*, unless a grade was posted for me. Rules 1, 3 to 5, 7, 8 and 10 are about the computed grade, 6 and 11 to 13 are about the one that stands, and 2 and 9 hold of both.
+My *computed* grade is the one that the syllabus gives for my marks. It's also the one that *stands*, unless a grade was posted for me. Rules 1, 3 to 5, 7, 8, 10 and 14 are about the computed grade, 6 and 11 to 13 are about the one that stands, and 2, 9 and 15 hold of both.
 
 1. I get the best letter whose boundary and exam minimums I reach, compared exactly, with no rounding either way.
 2. An amendment that's marked harmless never lowers my total or my letter, and I'd never be better off had it not been made.
 3. I never spend more late days than I have.
-4. My required work is never dropped, and no more of my scores are dropped than the syllabus allows.
+4. My required work is never dropped, even by an excuse. Apart from excused work, no more of my scores are dropped than the syllabus allows.
 5. No other choice of drops and late days would give me a better grade.
 6. Every change to my total or letter is reported, with the amendment that made it, or as the recount.
-7. My total follows from the marks, drops and late days that my grade lists.
+7. My total follows from the marks, excuses, drops and late days that my grade lists.
 8. An amendment is only reported as waived for me if applying it would have lowered my total or my letter.
 9. If my paper is found and entered by corrections, my amended total and letter are what they'd be had the marks listed it from the start, on time, with zeros.
 10. If a second answer might have raised my mark, but my answer isn't recorded and that question wasn't marked again afterwards, the report names me.
 11. If every amendment is harmless, I never end below the total or the letter that was published for me, even one that was raised by hand.
 12. A locked grade never changes.
 13. The registrar's list has me exactly when my letter ends up different from my published one.
+14. While I'm excused from some work, my marks and lateness on it make no difference to my computed grade.
+15. An excuse for one student changes nobody else's grade.
 
 ## Other rules
 - "Grade" means both the total and the letter.
@@ -28,7 +30,7 @@ My *computed* grade is the one that the syllabus gives for my marks. It's also t
 - A grade that was posted too low rises before the first amendment, in a change named `recount`. If anyone has a posted grade, an amendment of that name is refused.
 - Waivers and unchecked answers are chosen, listed and counted by the computed grade, even for a student whose grade is locked.
 - A syllabus is refused if free late days may be spent on work that has a minimum.
-- Amendments that would void a whole category are refused, even harmless ones.
+- Voids and excuses that together would leave one of a student's categories with no points to earn are refused, even harmless ones. The message names the first amendment that does so, and the first such student in the marks. It names nobody if the amendments for the whole class are enough, or if it's so for every one of several students.
 - Each harmless amendment is waived or applied on its own, for each student, and that's decided again after every later amendment. So harmless voids on one exam are waived one by one, and a student keeps whichever questions help them.
 - An amendment that isn't marked harmless applies to everyone that it names, even if it lowers their grade.
 - An amendment answers for the difference that it makes on top of the ones before it. If two together cross a boundary, the later one is named for the letter.
@@ -38,6 +40,8 @@ My *computed* grade is the one that the syllabus gives for my marks. It's also t
 - Among plans with the same total and letter, the one with the fewest waivers is chosen, and then the fewest late days. So a category with no weight waives only what its minimum needs.
 - An assignment whose questions are all void doesn't count, and doesn't use a drop.
 - A void question stays void, whatever later amendments say about it, except for a student for whom the void is waived. A later amendment can bring that about, and the report then lists both the void's earlier change and its waiver.
+- Excused work stays excused, whatever later amendments say about it, except for a student for whom the excuse is waived. As with a void, a later amendment can bring that about. Its row in `--explain` has its marks with every amendment applied.
+- Work that's excused more than once counts only if all of those excuses are harmless, and then all are reported as waived.
 - Work that the marks don't list is handed in from the student's first corrected mark on it, even if that's waived or its question is void. It's on time, with no recorded answers, and 0 on each question until an amendment says otherwise.
 - Full credit that was given before a paper was found is reported as part of its first correction's change. The grades before that correction stay as they are.
 - A corrected mark replaces earlier full credit on its question, unless it's harmless and would hurt.
