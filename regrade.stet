@@ -59,6 +59,7 @@ pub type WholeQuestion = amendments.WholeQuestion
 pub type SecondAnswer = amendments.SecondAnswer
 pub type NewMark = amendments.NewMark
 pub type Extension = amendments.Extension
+pub type Excuse = amendments.Excuse
 
 // What became of a student's grade.
 pub type Outcome = regrading.Outcome

@@ -19,11 +19,13 @@ pub type Change =
   | accept_answer(SecondAnswer)   // All who gave this answer get its points.
   | correct_mark(NewMark)
   | extend_deadline(Extension)
+  | excuse(Excuse)  // The whole assignment leaves the student's grade.
 
 pub data WholeQuestion { question: Text }
 pub data SecondAnswer { question: Text, answer: Text }
 pub data NewMark { student: Text, question: Text, points: Fraction }
 pub data Extension { days: Size, student: Text? = none }  // With no student, it's for everyone.
+pub data Excuse { student: Text? = none }                 // With no student, it's for everyone.
 
 // The name of the change that raises a grade that was posted too low, before any amendment.
 pub const recount = "recount"
@@ -36,7 +38,7 @@ pub fn Change.question(self) -> Str? {
     :void_question(target) | :full_credit(target) => target.question
     :accept_answer(second) => second.question
     :correct_mark(mark) => mark.question
-    :extend_deadline(_) => none
+    :extend_deadline(_) | :excuse(_) => none
   }
 }
 
@@ -46,6 +48,7 @@ pub fn Change.student(self) -> Text? {
     :void_question(_) | :full_credit(_) | :accept_answer(_) => none
     :correct_mark(mark) => mark.student
     :extend_deadline(extension) => extension.student
+    :excuse(excuse) => excuse.student
   }
 }
 
@@ -61,13 +64,17 @@ pub fn check(amendments: [Amendment], rules: Syllabus, students: [Student]) fail
   }
 
   for amendment in amendments { amendment.check_target(rules, students) }
-  check_voids(amendments, rules)
+  check_points_left(amendments, rules, students)
 }
 
 fn Amendment.check_target(self, rules: Syllabus, students: [Student]) {
   place = rules.find(@assignment) else fail @refuse("there's no assignment named {@assignment}")
   if @change.student() is some(name) and not students.any(student => student.name == name) {
     fail @refuse("there's no student named {name}")
+  }
+
+  if @change is :excuse(_) and rules.assignment(place).required {
+    fail @refuse("{@assignment} is required, so it can't be excused")
   }
 
   question = @change.question() else return
@@ -79,15 +86,37 @@ fn Amendment.check_target(self, rules: Syllabus, students: [Student]) {
 }
 
 // The syllabus doesn't say where the weight of a category with no points left would go.
-fn check_voids(amendments: [Amendment], rules: Syllabus) {
-  var categories = copy rules.categories
+fn check_points_left(amendments: [Amendment], rules: Syllabus, students: [Student]) {
+  // `categories` loses the points that the whole class does. `excused` has the rest, by student.
+  var categories = copy rules.categories, excused = Map<Text, Set<Text>>()
   for amendment in amendments {
-    :void_question(target) = amendment.change else continue
     place = amendment.place(rules)
     edit category = categories[place.category]
-    category.assignments[place.assignment].questions[target.question] = whole(0)
-    if not category.has_points() {
+    edit questions = category.assignments[place.assignment].questions
+    match amendment.change {
+      :void_question(target) => questions[target.question] = whole(0)
+      :excuse(Excuse { student: none }) => questions.clear()
+      :excuse(Excuse { student: some(name) }) => {
+        excused.get_or_insert(name, Set()).add(amendment.assignment)
+      }
+      else => continue
+    }
+
+    left = category.assignments.filter_map(each => if each.has_points() { each.name } else { none })
+    stranded = students.filter_map(student => {
+      if excused.get(student.name) is some(theirs) and left.all(name => theirs.has(name)) {
+        student.name
+      } else {
+        none
+      }
+    })
+
+    if left.is_empty() or 1 < stranded.size == students.size {
       fail amendment.refuse("it would leave {category.name} with no points to earn")
+    }
+
+    if stranded.first() is some(name) {
+      fail amendment.refuse("it would leave {category.name} with no points for {name} to earn")
     }
   }
 }

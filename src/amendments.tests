@@ -38,3 +38,10 @@ test "a category can't lose all its points" {
   expect reason([void("q1"), void("q2"), void("q3")])
     == "q3: it would leave exams with no points to earn"
 }
+
+test "required work can't be excused, since it's never dropped" {
+  change: Change = :excuse(Excuse { student: each<Text?>("Ann", none) })
+  expect reason([
+    Amendment { name: "x", assignment: "project", change, harmless: each(false, true) },
+  ]) == "x: project is required, so it can't be excused"
+}

@@ -49,7 +49,8 @@ pub spec fn keeps_the_rules(grade: Grade, rules: Syllabus, allowance: Int) -> Bo
     and letters.is_best_earned(rules, grade.rank, grade.total, grade.scores())
 }
 
-// With the same marks, no other drops or late days give a higher total or a better letter.
+// With the same marks and excuses, no other drops or late days give a higher total or a better
+// letter.
 pub spec fn has_the_best_plan(grade: Grade, rules: Syllabus, allowance: Int) -> Bool {
   opaque
   every other: Grade {
@@ -70,6 +71,7 @@ spec fn CategoryGrade.has_marks_of(self, other: CategoryGrade) -> Bool {
     other.treatments.get(at) is some(theirs)
       and theirs.marks == treatment.marks
       and theirs.days_late == treatment.days_late
+      and theirs.is_excused == treatment.is_excused
   }
 }
 

@@ -25,9 +25,9 @@ pub spec fn category_score(treatments: [Treatment], category: Category, rules: S
   sum_of(gains).over(sum_of(sizes))
 }
 
-// Work is left out only if it's listed as dropped, or has no points to earn.
+// Work is left out only if it's listed as dropped or excused, or has no points to earn.
 spec fn counts(treatment: Treatment) -> Bool {
-  not treatment.is_dropped and treatment.marks.possible.value() != exactly(0)
+  not treatment.is_left_out() and treatment.marks.possible.value() != exactly(0)
 }
 
 pub spec fn size_of(treatment: Treatment, category: Category) -> Ratio {
@@ -77,10 +77,10 @@ pub proof fn later_never_keeps_more(fewer: Int, more: Int, rules: Syllabus) {
   ratios.minus_shrinks(exactly(100), penalty.times(exactly(more)), penalty.times(exactly(fewer)))
 }
 
-// Neither is dropped, and the first earns and keeps as much with no more late days.
+// Neither is left out, and the first earns and keeps as much with no more late days.
 pub spec fn is_as_good(better: Treatment, worse: Treatment, rules: Syllabus) -> Bool {
-  not better.is_dropped
-    and not worse.is_dropped
+  not better.is_left_out()
+    and not worse.is_left_out()
     and better.marks.matches(worse.marks.points())
     and kept_by(better, rules).reaches(kept_by(worse, rules))
     and better.late_days_spent <= worse.late_days_spent

@@ -11,7 +11,17 @@ pub data Sheet { student: Text, categories: List<List<Work>> }
 
 // Work that isn't handed in earns nothing. Its questions are still amended like any others, so that
 // they've missed nothing if it's found later.
-pub data Work { is_handed_in: Bool, days_late: Size, questions: List<Question> }
+pub data Work {
+  is_handed_in: Bool,
+  days_late: Size,
+  questions: List<Question>,
+  excusal: Excusal = :not_excused,
+}
+
+pub type Excusal =
+  | not_excused
+  | waivable(List<Text>)  // The work can still count, if all of these harmless excuses are waived.
+  | binding
 
 // A question has several readings once harmless amendments have changed it, since each of those
 // may be applied or waived. The first reading has none waived.
@@ -45,13 +55,20 @@ spec fn Question.can_have(self, points: Pick, is_handed_in: Bool) -> Bool {
     and any marks in @readings { marks.counted(is_handed_in).matches(points) }
 }
 
-// The work is no later than it was, and can still have any marks that it could before.
+// The work is no later than it was, can still have any marks that it could before, and can still
+// count or be excused if it could before.
 pub spec fn Work.keeps_choices_of(self, before: Work) -> Bool {
   opaque
-  @days_late <= before.days_late and every points: Pick {
-    if before.can_have(points) { @can_have(points) }
-  }
+  @days_late <= before.days_late
+    and (every points: Pick {
+      if before.can_have(points) { @can_have(points) }
+    })
+    and (if before.can_be_excused() { @can_be_excused() })
+    and if before.can_count() { @can_count() }
 }
+
+pub fn Work.can_be_excused(self) -> Bool { @excusal is not :not_excused }
+pub fn Work.can_count(self) -> Bool { @excusal is not :binding }
 
 pub spec fn Sheet.keeps_choices_of(self, before: Sheet) -> Bool {
   @categories.size == before.categories.size
@@ -122,9 +139,21 @@ fn Work.amend(edit self, amendment: Amendment) {
   // A corrected mark shows that there's a paper, even if the mark itself is waived.
   if amendment.change is :correct_mark(_) { @is_handed_in = true }
 
+  if amendment.change is :excuse(_) { @excusal = @excusal.after(amendment) }
+
   for edit question in @questions {
     if amendment.change.question() == question.name { question.amend(amendment) }
   }
+}
+
+fn Excusal.after(self, excuse: Amendment) -> Excusal {
+  if self is :binding or not excuse.harmless { return :binding }
+  :waivable(@waivers() + [excuse.name])
+}
+
+// Names the excuses that are waived if the work counts.
+fn Excusal.waivers(self) -> List<Text> {
+  if self is :waivable(names) { names } else { [] }
 }
 
 proof fn handing_in_loses_nothing(question: Question, points: Pick) {
@@ -175,7 +204,7 @@ fn Marks.amended(self, change: Change, answer: Text?) -> Marks {
     :full_credit(_) => marks.earned = @possible
     :accept_answer(second) => if answer == second.answer { marks.earned = @possible }
     :correct_mark(mark) => if not @possible.is_zero() { marks.earned = mark.points }
-    :extend_deadline(_) => {}
+    :extend_deadline(_) | :excuse(_) => {}
   }
 
   marks
@@ -193,6 +222,7 @@ pub fn Work.fully_amended(self) -> Marks {
 }
 
 // Lists the assignment's best marks for each number of points possible that waivers could leave.
+// They're for work that counts, so each also waives any harmless excuses.
 pub fn Work.versions(self, most_waivers: Size?) -> List<Marks> {
   claim every marks in result { @can_have(marks.points()) }
   claim every points: Pick {
@@ -251,7 +281,8 @@ fn Work.version(self, selection: knapsack.Selection<Marks>) -> Marks {
     == selection.offers.map(offer => offer.tally.size.value())
   prove parts.map(part => part.earned.value())
     == selection.offers.map(offer => offer.tally.gain.value())
-  @add_up(parts)
+  marks = @add_up(parts)
+  Marks { ..marks, waived: marks.waived + @excusal.waivers() }
 }
 
 // Adds up one reading of each question.

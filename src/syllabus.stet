@@ -60,8 +60,10 @@ internal fn Syllabus.rank_of(self, letter: Str) -> Size? {
   @letters.find_where(each => each.name == letter)
 }
 
-pub fn Category.has_points(self) -> Bool {
-  @assignments.any(each => each.questions.any((_, points) => not points.is_zero()))
+pub fn Category.has_points(self) -> Bool { @assignments.any(each => each.has_points()) }
+
+internal fn Assignment.has_points(self) -> Bool {
+  @questions.any((_, points) => not points.is_zero())
 }
 
 internal spec fn Syllabus.total_weight(self) -> Ratio {

@@ -12,13 +12,18 @@ pub data Treatment {
   marks: Marks,
   days_late: Size,
   late_days_spent: Size = 0,
-  is_dropped: Bool = false,
+  is_dropped: Bool = false,  // by one of its category's drops
+  is_excused: Bool = false,  // by an amendment, which takes no drop and no late days
 }
 
-// Required work isn't dropped, and late days only cover lateness, in a category that takes them.
+internal spec fn Treatment.is_left_out(self) -> Bool { @is_dropped or @is_excused }
+
+// Required work isn't dropped or excused, and late days only cover lateness, in a category that
+// takes them. Excused work uses no drop and no late days.
 internal spec fn Treatment.is_allowed(self, assignment: Assignment, category: Category) -> Bool {
   @assignment == assignment.name
-    and not (assignment.required and @is_dropped)
+    and not (assignment.required and @is_left_out())
+    and (if @is_excused { not @is_dropped and @late_days_spent == 0 })
     and @late_days_spent <= if category.takes_late_days { @days_late } else { 0 }
 }
 
@@ -27,9 +32,12 @@ pub spec fn is_honest(offer: Offer<Treatment>, category: Category, rules: Syllab
   Pick.of(offer.tally) == pick_of(offer.item, category, rules)
 }
 
-// The treatment has marks that the work can have, and doesn't understate how late it was.
+// The treatment has marks that the work can have, doesn't understate how late it was, and neither
+// makes up an excuse nor ignores a binding one.
 internal spec fn Treatment.fits(self, work: Work) -> Bool {
-  work.can_have(@marks.points()) and @days_late >= work.days_late
+  work.can_have(@marks.points())
+    and @days_late >= work.days_late
+    and if @is_excused { work.can_be_excused() } else { work.can_count() }
 }
 
 // Lists every treatment of this work that could be the best one.
@@ -63,6 +71,10 @@ pub fn menu(
     days_late: work.days_late,
   }
 
+  if not work.can_count() {
+    return [offer_of(Treatment { ..plain, is_excused: true }, category, rules)]
+  }
+
   versions = work.versions(limits.waivers)
   var offers = every_pairing(plain, versions, late_days, category, rules)
   prove every other: Treatment {
@@ -70,7 +82,7 @@ pub fn menu(
         and other.fits(work)
         and other.late_days_spent <= limits.late_days
         and limits.waivers is none
-        and not other.is_dropped {
+        and not other.is_left_out() {
       is_offered(pick_of(other, category, rules), offers)
     }
   } by {
@@ -82,6 +94,12 @@ pub fn menu(
     )
     prove saves_as_much(late_days, spent, work.days_late, rules)
     a_pairing_matches(other, offers, plain, versions, late_days, category, rules)
+  }
+
+  // An excuse costs nothing, so it's as good as a drop, and as work that keeps none of its score.
+  if work.can_be_excused() {
+    offers.push(offer_of(Treatment { ..plain, is_excused: true }, category, rules))
+    return offers
   }
 
   // A version may waive an amendment to earn more, which is no use if the penalty takes it all.
@@ -143,7 +161,7 @@ proof fn a_pairing_matches(
   category: Category,
   rules: Syllabus,
 ) {
-  require not other.is_dropped, not plain.is_dropped
+  require not other.is_left_out(), not plain.is_left_out()
   require every offer in offers { is_honest(offer, category, rules) }
   require every marks in versions { has_pairings(offers, plain, marks, late_days) }
   require any marks in versions { marks.matches(other.marks.points()) }
@@ -224,7 +242,7 @@ fn offer_of(
 
   if treatment.is_dropped {
     tally.drops = 1
-  } else if treatment.percent(rules) is some(percent) {
+  } else if not treatment.is_excused and treatment.percent(rules) is some(percent) {
     tally.size = match category.scoring {
       :equal => whole(1)
       :points => treatment.marks.possible

@@ -1,0 +1,221 @@
+// Excuses, in a course with four pieces of homework and two exams.
+import ./amendments { Amendment, Excuse, NewMark, WholeQuestion }
+import ./fraction { Fraction, whole }
+import ./marks { Posted, Student, Submission }
+import ./registrar
+import ./regrading { Outcome, regrade }
+import ./report
+import ./syllabus { Assignment, Category, Letter, Syllabus }
+
+fn only(name: Str, number: Size) -> Map<Text, Fraction> {
+  Map.of_pairs([(Text(name), whole(number))])
+}
+
+fn worth(name: Str, points: Size) -> Assignment {
+  Assignment { name, questions: only("all", points) }
+}
+
+fn rules() -> Syllabus {
+  homework = Category {
+    name: "homework",
+    weight: whole(50),
+    assignments: ["hw1", "hw2", "hw3", "hw4"].map(name => worth(name, 10)),
+    drop_lowest: 1,
+    takes_late_days: true,
+  }
+
+  exams = Category {
+    name: "exams",
+    weight: whole(50),
+    assignments: [worth("midterm", 40), worth("final", 60)],
+    scoring: :points,
+    minimums: only("C", 55),
+  }
+
+  boundaries = [("A", 90), ("B", 80), ("C", 70), ("D", 60), ("F", 0)]
+  Syllabus {
+    categories: [homework, exams],
+    letters: boundaries.map(((name, from)) => Letter { name, from: whole(from) }),
+    free_late_days: 2,
+    late_penalty_per_day: whole(10),
+  }
+}
+
+// `marks` is in the syllabus's order, with a dash for work that isn't listed.
+fn student(name: Str, marks: Str, two_days_late: [Str] = []) -> Student {
+  var work = Map<Text, Submission>()
+  for at, assignment in ["hw1", "hw2", "hw3", "hw4", "midterm", "final"] {
+    points = marks.words().list()[at].to_int() else continue
+    days_late: Size = if two_days_late.has(assignment) { 2 } else { 0 }
+    work[assignment] = Submission { marks: only("all", points), days_late }
+  }
+
+  Student { name, work }
+}
+
+fn ann() -> Student { student("Ann", "10 8 4 - 32 48") }
+fn bo() -> Student { student("Bo", "10 7 7 10 32 48") }
+
+fn cy() -> Student {
+  student("Cy", "10 10 9 5 32 48", two_days_late: ["hw1", "hw2"])
+}
+
+fn di() -> Student { student("Di", "10 10 10 10 - 48") }
+fn class() -> List<Student> { [ann(), bo(), cy(), di()] }
+
+fn excuse(name: Str, assignment: Str, student: Text? = none) -> Amendment {
+  Amendment { name, assignment, change: :excuse(Excuse { student }), harmless: true }
+}
+
+fn binding(take amendment: Amendment) -> Amendment { Amendment { ..amendment, harmless: false } }
+
+fn mark_hw4(name: Str, student: Str, points: Size) -> Amendment {
+  change = NewMark { student, question: "all", points: whole(points) }
+  Amendment { name, assignment: "hw4", change: :correct_mark(change), harmless: true }
+}
+
+fn void_final() -> Amendment {
+  change = WholeQuestion { question: "all" }
+  Amendment {
+    name: "void-final",
+    assignment: "final",
+    change: :void_question(change),
+    harmless: true,
+  }
+}
+
+fn outcome(of: Student, corrections: [Amendment]) -> Outcome {
+  regrade(rules(), [of], corrections)[0]
+}
+
+fn block(of: Student, corrections: [Amendment]) -> List<Text> {
+  report.student_lines(outcome(of, corrections), rules(), corrections)
+}
+
+// What became of each piece of homework. For one that counts, it's the late days spent on it.
+fn homework(of: Student, corrections: [Amendment]) -> Text {
+  outcome(of, corrections).computed.amended.categories[0].treatments
+    .map(each => {
+      match (each.is_excused, each.is_dropped, each.late_days_spent) {
+        (true, false, 0) => Text("excused")
+        (false, true, 0) => Text("dropped")
+        (false, false, spent) => "{spent}"
+        else => panic("work that's left out uses nothing else")
+      }
+    })
+    .join(" ")
+}
+
+test "an excuse for missing work leaves the drop for another score" {
+  corrections = [excuse("ann-ill", "hw4", "Ann")]
+  outcomes = regrade(rules(), class(), corrections)
+  expect homework(ann(), corrections) == "0 0 dropped excused"
+  expect report.summary(outcomes, rules(), corrections) == """
+    Ann: 76.66 C -> 85.00 B
+      ann-ill: 76.66 C -> 85.00 B
+
+    ann-ill changed 1 total and 1 letter.
+    In all, 1 total and 1 letter changed among 4 students.
+
+    """
+  expect registrar.to_csv(registrar.list(outcomes, rules(), corrections))
+    == "student,published,amended,cause\nAnn,C,B,ann-ill\n"
+}
+
+test "a harmless excuse for everyone is waived for those whom it would hurt" {
+  corrections = [excuse("no-hw4", "hw4")]
+  expect report.summary(regrade(rules(), class(), corrections), rules(), corrections) == """
+    Ann: 76.66 C -> 85.00 B
+      no-hw4: 76.66 C -> 85.00 B
+
+    Bo: stays at 85.00 B
+      no-hw4: waived, since it would have hurt
+
+    Cy: 85.00 B -> 87.50 B
+      no-hw4: 85.00 B -> 87.50 B
+
+    no-hw4 changed 2 totals and 1 letter, and was waived for 1 student.
+    In all, 2 totals and 1 letter changed among 4 students.
+
+    """
+}
+
+test "an excuse that isn't harmless may lower a grade, and outlasts later amendments" {
+  later = each(binding(mark_hw4("cut", "Bo", 0)), mark_hw4("cut", "Bo", 0), excuse("again", "hw4"))
+  expect block(bo(), [binding(excuse("no-hw4", "hw4")), later])
+    == ["Bo: 85.00 B -> 82.50 B", "  no-hw4: 85.00 B -> 82.50 B"]
+}
+
+test "an excuse for late work leaves the late days for other work" {
+  corrections = [excuse("cy-ill", "hw1", "Cy")]
+  expect block(cy(), corrections) == ["Cy: 85.00 B -> 87.50 B", "  cy-ill: 85.00 B -> 87.50 B"]
+  expect homework(cy(), corrections) == "excused 2 0 dropped"
+}
+
+test "a minimum is measured on the rest of the category, and a locked grade stays" {
+  corrections = [excuse("di-ill", "midterm", "Di")]
+  expect block(di(), corrections) == ["Di: 74.00 D -> 90.00 A", "  di-ill: 74.00 D -> 90.00 A"]
+  expect block(Student { ..di(), posted: Posted { letter: "D", locked: true } }, corrections)
+    == ["Di: stays at 74.00 D", "  by the syllabus: 74.00 D -> 90.00 A"]
+}
+
+test "a harmless excuse is waived once the work turns out to help" {
+  expect block(ann(), [excuse("ann-ill", "hw4", "Ann"), mark_hw4("found", "Ann", 10)]) == [
+    "Ann: 76.66 C -> 86.66 B",
+    "  ann-ill: 76.66 C -> 85.00 B",
+    "  found: 85.00 B -> 86.66 B",
+    "  ann-ill: waived, since it would have hurt",
+  ]
+}
+
+test "work that's excused twice only counts if both excuses can be waived" {
+  (first, second) = (excuse("first", "hw4", "Bo"), excuse("second", "hw4"))
+  expect outcome(bo(), [first, second]).waived() == ["first", "second"]
+  expect block(bo(), [first, binding(second)])
+    == ["Bo: 85.00 B -> 82.50 B", "  second: 85.00 B -> 82.50 B"]
+}
+
+test "a category keeps its last score, even if a drop is left" {
+  corrections = ["hw1", "hw2", "hw3"].map(name => binding(excuse("no-{name}", name, "Ann")))
+  expect block(ann(), corrections) == [
+    "Ann: 76.66 C -> 40.00 F",
+    "  no-hw1: 76.66 C -> 70.00 C",
+    "  no-hw2: 70.00 C -> 60.00 D",
+    "  no-hw3: 60.00 D -> 40.00 F",
+  ]
+}
+
+fn reason(students: [Student], corrections: [Amendment]) -> Text? {
+  _ = regrade(rules(), students, corrections) catch refusal { return refusal.reason }
+  none
+}
+
+test "an excuse for an unknown student is refused" {
+  expect reason(class(), [excuse("zed-ill", "hw1", "Zed")])
+    == "zed-ill: there's no student named Zed"
+}
+
+test "excuses and voids can't take all of a student's points in a category" {
+  di_ill = excuse("di-ill", "midterm", "Di")
+  students: List<Student> = each(class(), [di()])
+  no_points = "it would leave exams with no points for Di to earn"
+  expect reason(students, [di_ill, void_final()]) == "void-final: {no_points}"
+  expect reason(students, [void_final(), di_ill]) == "di-ill: {no_points}"
+  expect reason(students, [di_ill, excuse("x", "final", each<Text?>("Di", none))])
+    == "x: {no_points}"
+}
+
+test "the refusal names nobody if it's so for everyone" {
+  no_points = "void-final: it would leave exams with no points to earn"
+  (for_all, for_di) = (excuse("x", "midterm"), excuse("di-ill", "midterm", "Di"))
+  expect reason(each<List<Student>>(class(), []), [for_all, void_final()]) == no_points
+  expect reason(class(), [for_di, for_all, void_final()]) == no_points
+  expect reason([bo(), di()], [for_di, excuse("bo-ill", "midterm", "Bo"), void_final()])
+    == no_points
+}
+
+test "different students' excuses don't add up" {
+  corrections = [excuse("di-ill", "midterm", "Di"), excuse("bo-ill", "final", "Bo")]
+  expect report.student_lines(regrade(rules(), class(), corrections)[1], rules(), corrections)
+    == ["Bo: stays at 85.00 B"]
+}
