@@ -60,6 +60,9 @@ example/ has one of each. Weights, boundaries, minimums and penalties are percen
 | `accept_answer` | `question`, `answer` | Gives its points to all whose recorded answer is exactly this |
 | `correct_mark` | `student`, `question`, `points` | Replaces one mark. If the work wasn't listed, it now counts as handed in, and gets any full credit, earlier or later |
 | `extend_deadline` | `days`, and `student` unless it's for everyone | Makes the work that many days less late |
+| `excuse` | `student` unless it's for everyone | Takes the whole assignment out of the computed grade, whether or not it was handed in |
+
+With an `excuse`, the rest of the category carries its weight, and any minimum is measured on that rest. It uses no drop and no late days, and the category still keeps at least one score. `--explain` marks the work `excused`. **An excuse for `required` work is refused,** since that's never dropped. So are excuses and voids that together would leave one of a student's categories with no points to earn.
 
 An `accept_answer` can't help a student whose answer wasn't recorded, so the report names them under its counts, as in `No answer is recorded for Bo, Eve. Check by hand.` It's *unchecked* for a student when all of these hold:
 - Their work is listed, or is entered by a `correct_mark` anywhere in the list.
@@ -92,7 +95,7 @@ NOTES.md has the finer rules.
 
 Add it to your project with `stet add DIR course/regrade`, where DIR is this folder. regrade.stet has all that you can import, and its function `regrade` is the entry point. It reads no files, and fails with a `Refusal` that says which input is wrong and why. Its arguments are plain records, which can also be read from the JSON above.
 
-An outcome's `published`, `amended`, `history` and `steps()` are of the grade that stands, and a step whose `amendment` is none is the recount. Its `computed` has the computed grades, with their marks, drops and late days. `waived()` and `unchecked` name the amendments that are waived and unchecked for that student. `registrar_list` returns the registrar's rows, and `registrar_csv` writes them.
+An outcome's `published`, `amended`, `history` and `steps()` are of the grade that stands, and a step whose `amendment` is none is the recount. Its `computed` has the computed grades, with their marks, drops and late days. There, a treatment's `is_excused` tells excused work from work that `is_dropped`. `waived()` and `unchecked` name the amendments that are waived and unchecked for that student. `registrar_list` returns the registrar's rows, and `registrar_csv` writes them.
 
 ```
 import course/regrade { Amendment, Student, Syllabus, regrade }

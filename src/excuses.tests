@@ -1,5 +1,6 @@
 // Excuses, in a course with four pieces of homework and two exams.
 import ./amendments { Amendment, Excuse, NewMark, WholeQuestion }
+import ./explanation
 import ./fraction { Fraction, whole }
 import ./marks { Posted, Student, Submission }
 import ./registrar
@@ -183,6 +184,25 @@ test "a category keeps its last score, even if a drop is left" {
     "  no-hw2: 70.00 C -> 60.00 D",
     "  no-hw3: 60.00 D -> 40.00 F",
   ]
+}
+
+// The rows for homework in the working for the amended grade.
+fn working(of: Student, corrections: [Amendment]) -> List<Text> {
+  text = explanation.explain(outcome(of, corrections), rules(), corrections)
+  text.split_text("\nAmended: ").list()[1].lines()[2..6].map(line => Text(line.trim()))
+}
+
+test "the working tells excused work from dropped work, and shows a waived excuse" {
+  expect working(cy(), [excuse("cy-ill", "hw1", "Cy")]) == [
+    "hw1      10 of 10   80.00  excused, 2 days late",
+    "hw2      10 of 10  100.00  2 days late, 2 late days spent",
+    "hw3       9 of 10   90.00",
+    "hw4       5 of 10   50.00  dropped",
+  ]
+
+  no_hw4 = [excuse("no-hw4", "hw4")]
+  expect working(ann(), no_hw4)[3] == "hw4       0 of 10    0.00  excused"
+  expect working(bo(), no_hw4)[3] == "hw4      10 of 10  100.00  no-hw4 waived"
 }
 
 fn reason(students: [Student], corrections: [Amendment]) -> Text? {

@@ -42,6 +42,7 @@ fn grade_lines(title: Str, grade: Grade, rules: Syllabus) -> List<Text> {
 fn treatment_row(treatment: Treatment, rules: Syllabus) -> List<Text> {
   var notes = List<Text>()
   if treatment.is_dropped { notes.push("dropped") }
+  if treatment.is_excused { notes.push("excused") }
   if treatment.days_late > 0 {
     notes.push("{treatment.days_late.with_noun("day", "days")} late")
   }

@@ -1,10 +1,10 @@
 // Sees the library as its users do, so this only compiles if they can write every input and name
 // every part of a result.
 import regrade {
-  Amendment, Assignment, Category, CategoryGrade, Change, Computed, Extension, Fraction, Grade,
-  Input, Letter, LetterChange, Marks, NewMark, Outcome, Posted, Refusal, Scoring, SecondAnswer,
-  Standing, Step, Student, Submission, Syllabus, Treatment, WholeQuestion, registrar_csv,
-  registrar_list, regrade,
+  Amendment, Assignment, Category, CategoryGrade, Change, Computed, Excuse, Extension, Fraction,
+  Grade, Input, Letter, LetterChange, Marks, NewMark, Outcome, Posted, Refusal, Scoring,
+  SecondAnswer, Standing, Step, Student, Submission, Syllabus, Treatment, WholeQuestion,
+  registrar_csv, registrar_list, regrade,
 }
 
 fn number(text: Str) -> Fraction { Fraction.read(text) else panic("that's a number") }
@@ -60,6 +60,20 @@ test "a user can make each kind of amendment, and read all of the outcome" {
   final: Treatment = exams.treatments[0]
   expect grade.letter(course()) == "P" and grade.waived().is_empty()
   expect final.marks == Marks { earned: number("27"), possible: number("30") }
+}
+
+test "a user can excuse work, and tell it from work that's dropped" {
+  var rules = course()
+  rules.categories[0].drop_lowest = 1
+  for name in ["quiz", "midterm"] {
+    rules.categories[0].assignments.push(Assignment { name, questions: on_each_question("1") })
+  }
+
+  change: Change = :excuse(Excuse { student: "Ann" })
+  corrections = [Amendment { name: "ill", assignment: "quiz", change, harmless: true }]
+  treatments = regrade(rules, [ann()], corrections)[0].computed.amended.categories[0].treatments
+  expect treatments.map(each => each.is_excused) == [false, true, false]
+  expect treatments.map(each => each.is_dropped) == [false, false, true]
 }
 
 test "a user can tell which second answers to check by hand" {

@@ -104,6 +104,32 @@ test "an unrecorded answer is in all three reports, and isn't a failure" with sc
   })
 }
 
+fn write_excuse(assignment: Str, change: Str) {
+  amendment = `[{"name": "ill", "assignment": "WORK", "harmless": true, "change": CHANGE}]`
+  write_file("a", amendment.replace("WORK", assignment).replace("CHANGE", change))
+}
+
+test "an excuse is read with or without a student, and refused if it doesn't fit" with scenarios {
+  with_example(() => {
+    write_excuse("hw3", `{"type": "excuse", "student": "Ann"}`)
+    expect run_command("s m a").stdout.starts_with("Ann: 77.10 D -> 78.60 D\n  ill: ")
+    expect run_command("s m a --explain Ann").stdout.count("  excused\n") == 1
+    expect run_command("s m a --explain Di").stdout.count("excused") == 0
+    write_excuse("hw3", `{"type": "excuse"}`)
+    expect run_command("s m a --explain Bo").stdout.count("  excused\n") == 1
+    expect run_command("s m a --json").stdout.count(`"waived":["ill"]`) == 1
+    write_excuse("hw3", `{"type": "excuse", "student": "Zed"}`)
+    expect run_command("s m a") == refused("amendments: ill: there's no student named Zed")
+    write_excuse("compiler", `{"type": "excuse", "student": "Cy"}`)
+    expect run_command("s m a")
+      == refused("amendments: ill: compiler is required, so it can't be excused")
+
+    // A misspelled field mustn't excuse the whole class.
+    write_excuse("hw3", `{"type": "excuse", "students": "Ann"}`)
+    expect run_command("s m a").exit_code == 1
+  })
+}
+
 test "a mistake in a file is refused, with where it is" with scenarios {
   with_example(() => {
     write_file("typo", example_syllabus.replace("drop_lowest", "drop"))
