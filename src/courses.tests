@@ -1,7 +1,7 @@
 // Small random courses, as plain numbers for the model and as the library's inputs. Points and
 // percentages are counted in sixths, so the library is given halves, thirds and sixths.
 import random
-import ./amendments { Amendment, Change, Extension, NewMark, SecondAnswer, WholeQuestion }
+import ./amendments { Amendment, Change, Excuse, Extension, NewMark, SecondAnswer, WholeQuestion }
 import ./fraction { Fraction }
 import ./marks { Posted, Student, Submission }
 import ./samples { number }
@@ -18,6 +18,7 @@ pub data Task {
   is_handed_in: Bool,
   days_late: Size,
   items: List<Item>,
+  is_excused: Bool = false,
 }
 
 pub data Group {
@@ -31,7 +32,10 @@ pub data Group {
 pub data Posting { rank: Size, total: Size?, locked: Bool }
 pub data Pupil { name: Text, own_allowance: Size?, tasks: List<Task>, posting: Posting? = none }
 
-pub type Kind = void | credit | accept | mark | extend
+pub type Kind = void | credit | accept | mark | extend | excuse
+
+// Only `with_excuses` makes excuses, since they get more courses refused.
+const usual_kinds: List<Kind> = [:void, :credit, :accept, :mark, :extend]
 
 pub data Fix {
   name: Text,
@@ -94,7 +98,7 @@ pub fn course_with_a_found_paper(seed: u64) -> (Course, Size) {
   task = Task { ..task, is_handed_in: false, days_late: 0, items }
 
   pupil = course.pupils[0]
-  var kinds = List.filled_by(1 + rng.below(3), _ => Kind.all[rng.below(Kind.all.size)])
+  var kinds = List.filled_by(1 + rng.below(3), _ => usual_kinds[rng.below(usual_kinds.size)])
   kinds.append([:mark, :credit])
   course.fixes.truncate(1)
   for at, kind in kinds {
@@ -116,6 +120,28 @@ pub fn with_postings(take course: Course, seed: u64) -> Course {
       total: if rng.below(3) == 0 { none } else { up_to(edit rng, hundred_percent + 50, step: 25) },
       locked: rng.below(5) == 0,
     }
+  }
+
+  course
+}
+
+// Keeps up to four of the fixes, and mixes in excuses. Half are for work that another fix is to.
+pub fn with_excuses(take course: Course, seed: u64) -> Course {
+  var rng = random.new(seed ^ 0x3333_3333)
+  course.fixes.truncate(4)
+  for at in 0..=rng.below(3) {
+    pupil = course.pupils[rng.below(course.pupils.size)]
+    task = if rng.below(2) == 0 and rng.choice(course.fixes) is some(other) {
+      other.task
+    } else {
+      rng.below(pupil.tasks.size)
+    }
+
+    // Few are for required work, or for a group's only task, since those are refused.
+    is_alone = pupil.tasks.count(each => each.group == pupil.tasks[task].group) == 1
+    if (pupil.tasks[task].required or is_alone) and rng.below(10) > 0 { continue }
+    excuse = fix_of_kind(edit rng, :excuse, "e{at}", pupil, task, item: 0, step: 1)
+    course.fixes.insert(rng.below(course.fixes.size + 1), excuse)
   }
 
   course
@@ -159,7 +185,7 @@ fn random_fix(edit rng: random.Rng, name: Str, pupils: [Pupil], step: Size) -> F
   pupil = pupils[rng.below(pupils.size)]
   task = rng.below(pupil.tasks.size)
   item = rng.below(pupil.tasks[task].items.size)
-  kind: Kind = if rng.below(3) == 0 { :void } else { Kind.all[rng.below(Kind.all.size)] }
+  kind: Kind = if rng.below(3) == 0 { :void } else { usual_kinds[rng.below(usual_kinds.size)] }
   fix_of_kind(edit rng, kind, name, pupil, task, item, step)
 }
 
@@ -174,7 +200,7 @@ fn fix_of_kind(
 ) -> Fix {
   points = pupil.tasks[task].items[item].points
   amount = if kind == :extend { rng.below(5) } else { up_to(edit rng, points, step) }
-  is_personal = kind == :mark or (kind == :extend and rng.below(2) == 0)
+  is_personal = kind == :mark or (kind is :extend | :excuse and rng.below(2) == 0)
   only_for: Text? = if is_personal { pupil.name } else { none }
   Fix { name, kind, task, item, amount, only_for, harmless: rng.below(3) > 0 }
 }
@@ -260,6 +286,7 @@ pub fn Course.amendments(self) -> List<Amendment> {
         :correct_mark(NewMark { student, question, points: sixths(fix.amount) })
       }
       :extend => :extend_deadline(Extension { days: fix.amount, student: fix.only_for })
+      :excuse => :excuse(Excuse { student: fix.only_for })
     }
 
     Amendment { name: fix.name, assignment: "t{fix.task}", change, harmless: fix.harmless }

@@ -2,7 +2,7 @@
 // waivers, drops and late days, and has its own arithmetic, so that it shares no mistakes.
 import ./courses {
   Course, Fix, Pupil, Task, course_with_a_found_paper, hundred_percent, random_course, sixths,
-  with_postings,
+  with_excuses, with_postings,
 }
 import ./fraction { Fraction }
 import ./grading { Grade }
@@ -38,6 +38,7 @@ fn apply(edit tasks: List<Task>, fix: Fix, student: Str) {
     :accept => if item.answer == :accepted { item.earned = item.points }
     :mark => item.earned = fix.amount
     :extend => task.days_late = max(task.days_late - fix.amount, 0)
+    :excuse => task.is_excused = true
   }
 }
 
@@ -56,6 +57,11 @@ fn group_score(course: Course, group: Size, tasks: [Task], plan: [Use]) -> Ratio
   for at, task in tasks {
     if task.group != group { continue }
     if plan[at].late_days > 0 and not rules.takes_late_days { return none }
+    if task.is_excused {
+      if plan[at].is_dropped or plan[at].late_days > 0 { return none }
+      continue
+    }
+
     if plan[at].is_dropped {
       drops += 1
       if task.required or drops > rules.drops { return none }
@@ -183,6 +189,7 @@ fn replay(course: Course, pupil: Pupil, fixes: [Fix], grade: Grade) {
     expect treatment.marks.possible == sixths(possible_in(tasks[at]))
     expect treatment.late_days_spent <= treatment.days_late
     expect treatment.days_late == tasks[at].days_late
+    expect treatment.is_excused == tasks[at].is_excused
     for name in treatment.marks.waived {
       expect fixes.any(fix => fix.name == name and fix.harmless and fix.task == at)
     }
@@ -197,20 +204,22 @@ fn replay(course: Course, pupil: Pupil, fixes: [Fix], grade: Grade) {
   expect found.total.matches(grade.total) and found.rank == grade.rank
 }
 
-fn voids_a_whole_group(course: Course) -> Bool {
-  tasks = amended_tasks(course.pupils[0], course.fixes, waived: [])
-  any group in 0..course.groups.size {
-    tasks.all(task => task.group != group or possible_in(task) == 0)
-  }
+fn is_refused(course: Course) -> Bool {
+  course.pupils.any(pupil => {
+    tasks = amended_tasks(pupil, course.fixes, waived: [])
+    tasks.any(task => task.required and task.is_excused) or any group in 0..course.groups.size {
+      tasks.all(task => task.group != group or task.is_excused or possible_in(task) == 0)
+    }
+  })
 }
 
 fn compare_with_model(course: Course) {
   outcomes = regrade(course.syllabus(), course.students(), course.amendments()) catch refusal {
-    expect voids_a_whole_group(course) and refusal.input == :amendments
+    expect is_refused(course) and refusal.input == :amendments
     return
   }
 
-  expect not voids_a_whole_group(course)
+  expect not is_refused(course)
   for at, pupil in course.pupils { compare_outcome(course, pupil, outcomes[at]) }
 }
 
@@ -251,7 +260,7 @@ fn compare_outcome(course: Course, pupil: Pupil, outcome: Outcome) {
 }
 
 test "every grade is the best that any plan gives, and follows from its own plan" (seed: u64) {
-  compare_with_model(random_course(seed))
+  compare_with_model(each(random_course(seed), with_excuses(random_course(seed), seed)))
 }
 
 test "nobody would be better off without a harmless amendment" (seed: u64) {
@@ -259,8 +268,9 @@ test "nobody would be better off without a harmless amendment" (seed: u64) {
     random_course(seed),
     course_with_a_found_paper(seed).0,
     with_postings(random_course(seed), seed),
+    with_excuses(with_postings(random_course(seed), seed), seed),
   )
-  if voids_a_whole_group(course) { return }
+  if is_refused(course) { return }
   all = course.amendments()
   outcomes = regrade(course.syllabus(), course.students(), all)
   for at, amendment in all {
@@ -287,5 +297,19 @@ test "the first 500 courses with posted grades agree with the model" {
   set_time_limit(120s)
   for seed in 0..500 {
     compare_with_model(with_postings(random_course(u64(seed)), u64(seed)))
+  }
+}
+
+test "the first 1,500 courses with excuses agree with the model" {
+  set_time_limit(120s)
+  for number in 0..1_500 {
+    seed = u64(number)
+    course = match seed % 4 {
+      0 => course_with_a_found_paper(seed).0
+      1 => with_postings(random_course(seed), seed)
+      else => random_course(seed)
+    }
+
+    compare_with_model(with_excuses(course, seed))
   }
 }

@@ -1,4 +1,4 @@
-import ./courses { random_course, with_postings }
+import ./courses { random_course, with_excuses, with_postings }
 import ./regrading { regrade }
 import ./samples { amendment, handing_in, number, perfect, sample_syllabus }
 
@@ -47,7 +47,11 @@ fn causes_listed(report: Str, student: Str) -> List<Text> {
 }
 
 test "every change and waiver is listed under its student, and counted" (seed: u64) {
-  course = each(random_course(seed), with_postings(random_course(seed), seed))
+  course = each(
+    random_course(seed),
+    with_postings(random_course(seed), seed),
+    with_excuses(random_course(seed), seed),
+  )
   (rules, corrections) = (course.syllabus(), course.amendments())
 
   // The model checks which courses are refused.
