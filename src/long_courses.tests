@@ -1,7 +1,7 @@
 // Courses that are far too long for the model. Each has to be regraded within a test's time limit,
-// however its points, drops, late days and voids combine.
+// however its points, drops, late days, voids and excuses combine.
 import random
-import ./amendments { Amendment, WholeQuestion }
+import ./amendments { Amendment, Excuse, WholeQuestion }
 import ./fraction { Fraction, whole }
 import ./marks { Student, Submission }
 import ./regrading { regrade }
@@ -10,6 +10,7 @@ import ./syllabus { Assignment, Category, Letter, Scoring, Syllabus }
 
 const assignment_count = 36
 const void_count = 18
+const excuse_count = 14
 
 // No two sets of questions are likely to be worth the same.
 fn random_assignment(edit rng: random.Rng, at: Int) -> Assignment {
@@ -35,9 +36,22 @@ fn harmless_void(at: Int) -> Amendment {
   Amendment { name: "v{at}", assignment: "t{at}", change: :void_question(change), harmless: true }
 }
 
+// These start from the last assignment, and the voids from the first.
+fn harmless_excuse(at: Int) -> Amendment {
+  assignment = "t{assignment_count - 1 - at}"
+  Amendment { name: "e{at}", assignment, change: :excuse(Excuse {}), harmless: true }
+}
+
 test "a long course is regraded in time, and uses the drops and late days that help" {
   var rng = random.new(u64(each(0..2)))
-  (drops, allowance, voids) = each((8, 0, 0), (6, 6, 2), (0, 0, void_count), (2, 2, void_count))
+  (drops, allowance, voids, excuses) = each(
+    (8, 0, 0, 0),
+    (6, 6, 2, 0),
+    (0, 0, void_count, 0),
+    (2, 2, void_count, 0),
+    (0, 0, 0, excuse_count),
+    (2, 2, 2, excuse_count),
+  )
   assignments = List.filled_by(assignment_count, at => random_assignment(edit rng, at))
   var student = Student { name: "Ann", work: Map() }
   for assignment in assignments {
@@ -60,7 +74,8 @@ test "a long course is regraded in time, and uses the drops and late days that h
     late_penalty_per_day: whole(10),
   }
 
-  grade = regrade(rules, [student], List.filled_by(voids, harmless_void))[0].computed.amended
+  corrections = List.filled_by(voids, harmless_void) + List.filled_by(excuses, harmless_excuse)
+  grade = regrade(rules, [student], corrections)[0].computed.amended
   treatments = grade.categories[0].treatments
   expect treatments.count(treatment => treatment.is_dropped) == drops
   expect treatments.sum(treatment => treatment.late_days_spent) == allowance

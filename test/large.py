@@ -72,6 +72,15 @@ for student in students[::2]:
     if rng.random() < 0.7:
         student["posted"]["total"] = rng.randint(6000, 10500) / 100
 
+# Everyone is excused from one lab, and one student in five from something more.
+amendments.append(amendment("lab7", "excuse"))
+ill = {}
+for student in students[::5]:
+    assignment = rng.choice([each for group in categories for each in group["assignments"] if not each["required"]])
+    name = f"{student['name']}-ill"
+    ill[name] = student["name"]
+    amendments.append({**amendment(assignment["name"], "excuse", student=student["name"]), "name": name})
+
 files = {"syllabus.json": syllabus, "marks.json": students, "amendments.json": amendments}
 with tempfile.TemporaryDirectory() as folder:
     for name, contents in files.items():
@@ -88,7 +97,11 @@ report = json.loads(report_json)
 assert [entry["student"] for entry in report] == [student["name"] for student in students]
 assert any(entry["waived"] for entry in report)
 assert any(entry["published"]["letter"] != entry["amended"]["letter"] for entry in report)
+assert any(name in ill for entry in report for name in entry["waived"])
+assert any(change["amendment"] in ill for entry in report for change in entry["changes"])
 for entry, student in zip(report, students):
+    for name in entry["waived"] + [change["amendment"] for change in entry["changes"]]:
+        assert name not in ill or ill[name] == student["name"], entry
     standing = entry["published"]
     posted = student.get("posted")
     assert ("computed" in entry) == (posted is not None), entry
