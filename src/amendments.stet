@@ -52,8 +52,29 @@ pub fn Change.student(self) -> Text? {
   }
 }
 
+// This is an excuse for that student, or for everyone, from the assignment at that place.
+internal spec fn Amendment.excuses(self, student: Str, place: Place, rules: Syllabus) -> Bool {
+  @change is :excuse(excuse)
+    and (excuse.student is none or excuse.student == student)
+    and rules.find(@assignment) == place
+}
+
+internal spec fn Amendment.is_for_another(self, student: Str) -> Bool {
+  @change.student() is some(name) and name != student
+}
+
+internal spec fn Amendment.spares_required_work(self, rules: Syllabus) -> Bool {
+  if @change is :excuse(_) and rules.find(@assignment) is some(place) {
+    not rules.assignment(place).required
+  }
+}
+
 // Fails unless every amendment fits the syllabus and the class.
 pub fn check(amendments: [Amendment], rules: Syllabus, students: [Student]) fails Refusal {
+  claim if succeeds {
+    every amendment in amendments { amendment.spares_required_work(rules) }
+  }
+
   if first_repeat(amendments.map(amendment => amendment.name)) is some(name) {
     fail Refusal { input: :amendments, reason: "two amendments are named {name}" }
   }
@@ -68,6 +89,8 @@ pub fn check(amendments: [Amendment], rules: Syllabus, students: [Student]) fail
 }
 
 fn Amendment.check_target(self, rules: Syllabus, students: [Student]) {
+  claim if succeeds { @spares_required_work(rules) }
+
   place = rules.find(@assignment) else fail @refuse("there's no assignment named {@assignment}")
   if @change.student() is some(name) and not students.any(student => student.name == name) {
     fail @refuse("there's no student named {name}")

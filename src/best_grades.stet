@@ -187,6 +187,11 @@ pub proof fn best_has_the_best_plan(grader: Grader, grade: Grade) {
   }
 }
 
+pub proof fn allowed_honors_excuses(grader: Grader, grade: Grade, corrections: [Amendment]) {
+  require grader.allows(grade), grader.sheet.has_excuses_of(corrections, grader.rules)
+  claim honors_excuses(grade, grader.sheet.student, corrections, grader.rules)
+}
+
 proof fn grade_still_fits(grade: Grade, before: Sheet, after: Sheet) {
   require grade.fits(before), after.keeps_choices_of(before)
   claim grade.fits(after)

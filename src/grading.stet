@@ -10,8 +10,8 @@ import ./pars
 import ./ratios { exactly, sum_of }
 import ./rivals { Pick, Rival, competes, is_offered, is_possible }
 import ./scores { category_score, course_total, gain_of, pick_of, size_of }
-import ./sheet { Sheet, Work }
-import ./syllabus { Category, Syllabus }
+import ./sheet { Sheet, Work, suit }
+import ./syllabus { Category, Place, Syllabus }
 import ./treatments { Treatment, is_honest }
 
 pub data Grade {
@@ -60,6 +60,27 @@ pub spec fn has_the_best_plan(grade: Grade, rules: Syllabus, allowance: Int) -> 
   }
 }
 
+// Only work that an amendment excuses this student from is excused, and it always is unless every
+// such amendment is harmless.
+pub spec fn honors_excuses(
+  grade: Grade,
+  student: Str,
+  corrections: [Amendment],
+  rules: Syllabus,
+) -> Bool {
+  opaque
+  every category, part in grade.categories {
+    every assignment, treatment in part.treatments {
+      place = Place { category, assignment }
+      if treatment.is_excused {
+        corrections.any(each => each.excuses(student, place, rules))
+      } else {
+        corrections.all(each => each.harmless or not each.excuses(student, place, rules))
+      }
+    }
+  }
+}
+
 spec fn Grade.has_marks_of(self, other: Grade) -> Bool {
   every at, part in @categories {
     other.categories.get(at) is some(theirs) and part.has_marks_of(theirs)
@@ -95,10 +116,11 @@ spec fn late_days_spent(part: CategoryGrade) -> Int {
 pub type Grader {
   pub readonly rules: read Syllabus,
   pub readonly allowance: Size,
-  sheet: Sheet,
+  pub readonly sheet: Sheet,
   menus: List<Menu<CategoryGrade>>,
 }
   claim are_proper_menus(@menus, @rules) and @rules.minimums_take_no_late_days()
+  claim @sheet.suits(@rules)
   // No menu is out of date.
   claim menus_fit(@menus, @sheet)
   claim every at, category in @rules.categories {
@@ -122,6 +144,7 @@ pub fn Grader.new(student: Student, rules: Syllabus) -> Grader {
   proved require rules.minimums_take_no_late_days()
   claim identical(result.rules, rules)
   claim result.allowance == (student.free_late_days else rules.free_late_days)
+  claim result.sheet.student == student.name and result.sheet.has_excuses_of([], rules)
 
   allowance = student.allowance(rules)
   sheet = Sheet.of(student, rules)
@@ -134,7 +157,10 @@ pub fn Grader.new(student: Student, rules: Syllabus) -> Grader {
 
 // The amendment has to have passed its check. Returns whether it changed the student's sheet.
 pub fn Grader.amend(edit self, amendment: Amendment) -> Bool {
+  proved require amendment.spares_required_work(@rules)
   claim result or identical(self, old self)
+  claim if amendment.is_for_another(@sheet.student) { not result }
+  claim @sheet.adds_excuse(old @sheet, amendment, @rules)
   claim identical(@rules, old @rules) and @allowance == old @allowance
 
   // A harmless amendment only adds choices, so the best grade can't fall.
@@ -237,6 +263,7 @@ fn category_menu(
   allowance: Size,
   most_waivers: Size? = none,
 ) -> Menu<CategoryGrade> {
+  proved require suit(works, category)
   claim is_proper_menu(result, category, rules)
   claim every offer in result { offer.item.fits(works) }
   claim if most_waivers is none { is_full_menu(result, works, category, rules, allowance) }

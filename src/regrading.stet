@@ -1,6 +1,6 @@
 // Regrades a class, and says which amendment made each change.
 import ./amendments { Amendment }
-import ./grading { Grade, Grader, has_the_best_plan, keeps_the_rules }
+import ./grading { Grade, Grader, has_the_best_plan, honors_excuses, keeps_the_rules }
 import ./marks { Student }
 import ./ratios { exactly }
 import ./refusal { Refusal }
@@ -94,6 +94,7 @@ spec fn follows_what_was_posted(outcome: Outcome, student: Student, rules: Sylla
 // What a student is promised about the grade that stands, however it's chosen.
 spec fn does_no_harm(outcome: Outcome, student: Student, corrections: [Amendment]) -> Bool {
   keeps_promises(outcome.history, corrections)
+    and ignores_others(outcome.history, student, corrections)
     and outcome.history[0].reaches(outcome.published)
     and (if corrections.all(amendment => amendment.harmless) {
       outcome.amended.reaches(outcome.published)
@@ -117,10 +118,13 @@ spec fn is_computed_fairly(
     and keeps_the_rules(computed.amended, rules, allowance)
     and has_the_best_plan(computed.published, rules, allowance)
     and has_the_best_plan(computed.amended, rules, allowance)
+    and honors_excuses(computed.published, student.name, [], rules)
+    and honors_excuses(computed.amended, student.name, corrections, rules)
     and computed.history.size == corrections.size + 1
     and is_standing_of(computed.history[0], computed.published)
     and is_standing_of(computed.history[corrections.size], computed.amended)
     and keeps_promises(computed.history, corrections)
+    and ignores_others(computed.history, student, corrections)
     and if corrections.all(amendment => amendment.harmless) {
       computed.amended.is_at_least(computed.published)
     }
@@ -134,12 +138,20 @@ spec fn keeps_promises(history: [Standing], corrections: [Amendment]) -> Bool {
   }
 }
 
+// An excuse, or any other amendment, that's for another student leaves this one's grade as it was.
+spec fn ignores_others(history: [Standing], student: Student, corrections: [Amendment]) -> Bool {
+  history.size == corrections.size + 1 and every at, amendment in corrections {
+    if amendment.is_for_another(student.name) { history[at + 1] == history[at] }
+  }
+}
+
 spec fn is_standing_of(standing: Standing, grade: Grade) -> Bool {
   standing.total == grade.total and standing.rank == grade.rank
 }
 
 fn regrade_student(student: Student, rules: Syllabus, corrections: [Amendment]) -> Outcome {
   proved require rules.minimums_take_no_late_days()
+  proved require every amendment in corrections { amendment.spares_required_work(rules) }
   claim is_fair(result, student, rules, corrections)
 
   computed = compute(student, rules, corrections)
@@ -163,15 +175,20 @@ fn regrade_student(student: Student, rules: Syllabus, corrections: [Amendment]) 
 
 fn compute(student: Student, rules: Syllabus, corrections: [Amendment]) -> Computed {
   proved require rules.minimums_take_no_late_days()
+  proved require every amendment in corrections { amendment.spares_required_work(rules) }
   claim is_computed_fairly(result, student, rules, corrections)
 
   var grader = Grader.new(student, rules)
   published = grader.grade()
   proof grading.best_has_the_best_plan(grader, published)
+  proof grading.allowed_honors_excuses(grader, published, [])
   var amended = copy published
   var history: List<Standing> = [Standing.of(published)]
   for at, amendment in corrections {
     invariant grader.is_best(amended)
+    invariant grader.sheet.student == student.name
+      and grader.sheet.has_excuses_of(corrections[..at], rules)
+    invariant ignores_others(history, student, corrections[..at])
     invariant keeps_promises(history, corrections[..at]) and is_standing_of(history[at], amended)
     invariant if corrections.all(each => each.harmless) { amended.is_at_least(published) }
 
@@ -183,6 +200,7 @@ fn compute(student: Student, rules: Syllabus, corrections: [Amendment]) -> Compu
 
   // The best of all grades is also the best of those with the same marks.
   proof grading.best_has_the_best_plan(grader, amended)
+  proof grading.allowed_honors_excuses(grader, amended, corrections)
   Computed { published, amended, history }
 }
 

@@ -5,7 +5,7 @@ import ./knapsack { Limits, Menu, Offer, Tally }
 import ./marks { Student, Submission }
 import ./ratios { exactly, sum_of }
 import ./rivals { Pick, Rival }
-import ./syllabus { Assignment, Syllabus }
+import ./syllabus { Assignment, Category, Place, Syllabus }
 
 pub data Sheet { student: Text, categories: List<List<Work>> }
 
@@ -79,8 +79,51 @@ pub spec fn keep_choices(works: [Work], before: [Work]) -> Bool {
   works.size == before.size and every at, work in works { work.keeps_choices_of(before[at]) }
 }
 
+// There's work for each assignment, and none that's required can be excused.
+pub spec fn Sheet.suits(self, rules: Syllabus) -> Bool {
+  @categories.size == rules.categories.size
+    and every at, category in rules.categories { suit(@categories[at], category) }
+}
+
+pub spec fn suit(works: [Work], category: Category) -> Bool {
+  works.size == category.assignments.size and every at, assignment in category.assignments {
+    not (assignment.required and works[at].can_be_excused())
+  }
+}
+
+// The sheet has this student's excuses among these amendments, and no others.
+pub spec fn Sheet.has_excuses_of(self, corrections: [Amendment], rules: Syllabus) -> Bool {
+  every category, works in @categories {
+    every assignment, work in works {
+      place = Place { category, assignment }
+      work.can_be_excused() == corrections.any(each => each.excuses(@student, place, rules))
+        and work.can_count()
+          == corrections.all(each => each.harmless or not each.excuses(@student, place, rules))
+    }
+  }
+}
+
+// The sheet has the excuses that it had before, and this amendment if it's one for the student.
+pub spec fn Sheet.adds_excuse(self, before: Sheet, amendment: Amendment, rules: Syllabus) -> Bool {
+  @student == before.student
+    and @categories.size == before.categories.size
+    and every category, works in @categories {
+      works.size == before.categories[category].size and every assignment, work in works {
+        is_excuse = amendment.excuses(@student, Place { category, assignment }, rules)
+        work.follows(before.categories[category][assignment], is_excuse, amendment.harmless)
+      }
+    }
+}
+
+spec fn Work.follows(self, before: Work, is_excuse: Bool, harmless: Bool) -> Bool {
+  @can_be_excused() == (before.can_be_excused() or is_excuse)
+    and @can_count() == (before.can_count() and (harmless or not is_excuse))
+}
+
 // The student's marks have to have passed their check.
 pub fn Sheet.of(student: Student, rules: Syllabus) -> Sheet {
+  claim result.student == student.name and result.suits(rules) and result.has_excuses_of([], rules)
+
   categories = rules.categories.map(category => category.assignments.map(assignment => {
     Work.of(student.work.get(assignment.name), assignment)
   }))
@@ -105,6 +148,8 @@ fn Work.of(submission: read Submission?, assignment: Assignment) -> Work {
 // The amendment has to have passed its check. Returns whether it changed the sheet.
 pub fn Sheet.amend(edit self, amendment: Amendment, rules: Syllabus) -> Bool {
   claim if amendment.harmless { @keeps_choices_of(old self) }
+  claim @adds_excuse(old self, amendment, rules)
+  claim if amendment.is_for_another(@student) { not result }
 
   if amendment.change.student() is some(name) and name != @student { return false }
   place = amendment.place(rules)
@@ -115,21 +160,8 @@ pub fn Sheet.amend(edit self, amendment: Amendment, rules: Syllabus) -> Bool {
 }
 
 fn Work.amend(edit self, amendment: Amendment) {
-  claim if amendment.harmless { @keeps_choices_of(old self) } by {
-    prove every rival: Rival {
-      if (old self).can_read_as(rival) { @can_read_as(rival) }
-    } by {
-      prove every at, before in old @questions {
-        @questions[at].can_have(rival.picks[at], old @is_handed_in)
-      }
-
-      prove every at, question in @questions {
-        question.can_have(rival.picks[at], @is_handed_in)
-      } by {
-        handing_in_loses_nothing(question, rival.picks[at])
-      }
-    }
-  }
+  claim @follows(old self, amendment.change is :excuse(_), amendment.harmless)
+  claim if amendment.harmless { @keeps_choices_of(old self) } by { marks_remain(self, old self) }
 
   // An extension can't hurt anyone, so it's never waived.
   if amendment.change is :extend_deadline(extension) {
@@ -156,19 +188,44 @@ fn Excusal.waivers(self) -> List<Text> {
   if self is :waivable(names) { names } else { [] }
 }
 
+proof fn marks_remain(after: Work, before: Work) {
+  require after.questions.size == before.questions.size
+  require after.is_handed_in or not before.is_handed_in
+  require every at, question in after.questions { question.keeps_readings_of(before.questions[at]) }
+  claim every points: Pick {
+    if before.can_have(points) { after.can_have(points) }
+  }
+
+  prove every rival: Rival {
+    if before.can_read_as(rival) { after.can_read_as(rival) }
+  } by {
+    prove every at, question in after.questions {
+      question.can_have(rival.picks[at], before.is_handed_in)
+    }
+
+    prove every at, question in after.questions {
+      question.can_have(rival.picks[at], after.is_handed_in)
+    } by {
+      handing_in_loses_nothing(question, rival.picks[at])
+    }
+  }
+}
+
 proof fn handing_in_loses_nothing(question: Question, points: Pick) {
   claim if question.can_have(points, is_handed_in: false) {
     question.can_have(points, is_handed_in: true)
   }
 }
 
+spec fn Question.keeps_readings_of(self, before: Question) -> Bool {
+  every marks in before.readings {
+    any after in @readings { after.has_points_of(marks) }
+  }
+}
+
 fn Question.amend(edit self, amendment: Amendment) {
   // A harmless amendment takes away no marks that the student could have had before it.
-  claim if amendment.harmless {
-    every before in old @readings {
-      any after in @readings { after.has_points_of(before) }
-    }
-  }
+  claim if amendment.harmless { @keeps_readings_of(old self) }
 
   var readings = List<Marks>()
   for marks in @readings {

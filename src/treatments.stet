@@ -48,6 +48,7 @@ pub fn menu(
   rules: Syllabus,
   limits: Limits,
 ) -> Menu<Treatment> {
+  proved require not (assignment.required and work.can_be_excused())
   claim every offer in result {
     offer.item.is_allowed(assignment, category)
       and offer.item.fits(work)
