@@ -212,7 +212,6 @@ pub proof fn over_is_under(a: Ratio, divisor: Ratio, limit: Ratio) {
   claim limit.reaches(a.over(divisor)) == (divisor == exactly(0) or limit.times(divisor).reaches(a))
 
   if divisor != exactly(0) {
-    is_unique(a, a.top, a.bottom)
     order_of_terms(limit.top, limit.bottom, a.top * divisor.bottom, a.bottom * divisor.top)
     order_of_terms(limit.top * divisor.top, limit.bottom * divisor.bottom, a.top, a.bottom)
   }

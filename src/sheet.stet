@@ -198,22 +198,6 @@ proof fn marks_remain(after: Work, before: Work) {
 
   prove every rival: Rival {
     if before.can_read_as(rival) { after.can_read_as(rival) }
-  } by {
-    prove every at, question in after.questions {
-      question.can_have(rival.picks[at], before.is_handed_in)
-    }
-
-    prove every at, question in after.questions {
-      question.can_have(rival.picks[at], after.is_handed_in)
-    } by {
-      handing_in_loses_nothing(question, rival.picks[at])
-    }
-  }
-}
-
-proof fn handing_in_loses_nothing(question: Question, points: Pick) {
-  claim if question.can_have(points, is_handed_in: false) {
-    question.can_have(points, is_handed_in: true)
   }
 }
 

@@ -173,8 +173,6 @@ proof fn a_pairing_matches(
 
   claim is_offered(pick_of(other, category, rules), offers)
 
-  prove any offer in offers { scores.is_as_good(offer.item, other, rules) }
-
   if offers.first_where(each => scores.is_as_good(each.item, other, rules)) is some(offer) {
     scores.better_work_gains_more(offer.item, other, category, rules)
   }
