@@ -111,21 +111,25 @@ pub fn print_causes(rules: Syllabus, students: [Student], corrections: [Amendmen
 }
 ```
 
-A class of 1,000, with 33 assignments and 20 amendments, takes 8 to 25 seconds, depending on the machine. Many drops by points cost more: with 40 labs, 5 drops and 10 late days, a student takes 0.15 seconds. Harmless voids cost the most: with 60 of them on the exams, a student takes up to 0.5 seconds. If one assignment's harmless voids are all worth different fractions of a point, each can double the time, and 16 of them take 1 to 20 seconds a student.
+A class of 1,000, with 33 assignments and 20 amendments, takes 8 to 25 seconds, depending on the machine. With 3,200 excuses as well, it takes twice as long, and about 700 MB. Many drops by points cost more: with 40 labs, 5 drops and 10 late days, a student takes 0.15 seconds. Harmless voids cost the most: with 60 of them on the exams, a student takes up to 0.5 seconds. If one assignment's harmless voids are all worth different fractions of a point, each can double the time, and 16 of them take 1 to 20 seconds a student.
 
 ## What's proved
 
-A computed grade lists each assignment's marks, how late it was, the late days spent on it and whether it was dropped. Whenever `regrade` returns, each student's computed grades, before and after the amendments, keep these rules:
+A computed grade lists each assignment's marks, how late it was, the late days spent on it and whether it was dropped or excused. Whenever `regrade` returns, each student's computed grades, before and after the amendments, keep these rules:
 - The total is exactly the weighted mean of the category scores, and the weights add up to 100.
-- Each score follows from what's listed. All work that has points to earn counts unless it's listed as dropped, and is penalized for each day late that no listed late day covers. src/scores.stet has the formulas.
+- Each score follows from what's listed. All work that has points to earn counts unless it's listed as dropped or excused, and is penalized for each day late that no listed late day covers. src/scores.stet has the formulas.
 - The late days spent add up to no more than the student has. They only cover days that the work was late, in a category that takes them.
-- No required assignment is dropped, no category has more drops than it allows, and each keeps at least one score.
+- No required assignment is dropped or excused, no category has more drops than it allows, and each keeps at least one score.
+- Excused work uses no drop and no late days, and its marks and lateness are in no score.
+- Work is only excused if an amendment excuses that student, or everyone, from it. If such an amendment isn't harmless, the amended grade has it excused, whatever came later. Nothing is excused before the amendments.
 - The letter is the best one whose boundary and minimums are reached by the grade's total and category scores, compared exactly.
-- With the marks and lateness that are listed, no other choice of drops and late days gives a higher total or a better letter.
+- With the marks, lateness and excuses that are listed, no other choice of drops and late days gives a higher total or a better letter.
 
 The published grade, and the grade that stands after the recount and after each amendment, follow from `posted` and the recorded computed grades by the four rules above. With no `posted`, they're the computed ones. A locked grade never changes, and any other ends no lower than the computed one.
 
 The total and letter recorded after a harmless amendment are no lower than those recorded before it, and the recount lowers neither. If every amendment is harmless, nobody's amended total or letter is below their published one, even one that was raised by hand. That holds of both the computed grade and the one that stands. It's proved of the search itself, and no check at run time is involved.
+
+An excuse for one student, like any amendment that names one, leaves everyone else's recorded total and letter as they were just before it. That it has no later effect on them is only tested.
 
 The registrar's list has exactly the students whose amended letter isn't their published one, in order, with both letters. Its causes, and writing it as CSV, are only tested.
 
@@ -135,12 +139,13 @@ Adding, subtracting, multiplying, dividing and comparing fractions is proved exa
 
 ## What's only tested
 
-The proofs start from the marks that a grade lists, and end at the values that `regrade` returns. Much of the rest is compared with a model that tries every plan. Its 2,500 or more small random courses have up to three students, fractional numbers and every kind of amendment, and 500 of them have posted grades.
-- The marks and lateness that a grade lists are the student's own, with every amendment applied but those listed as waived.
+The proofs start from the marks that a grade lists, and end at the values that `regrade` returns. Much of the rest is compared with a model that tries every plan. Its 4,000 or more small random courses have up to three students, fractional numbers and every kind of amendment, and over 800 of them have posted grades.
+- The marks and lateness that a grade lists are the student's own, with every amendment applied but those listed as waived. A harmless excuse is either applied or listed as waived.
 - A paper that's entered by corrections gets the grade that it would have had, had the marks listed it with zeros. The grades before its first correction aren't affected.
 - The computed total and letter recorded after each amendment are the best that any waivers, drops and late days give at that point.
 - Ties go to the fewest waivers, and then the fewest late days. Each drop raises its category's score.
 - An amendment that's reported as waived would have lowered the computed total or letter, with the other waivers as they are.
+- Voids and excuses that leave a student's category with no points are refused.
 - Valid input is accepted, and gets a result. The library still panics if an assumption about checked input fails, such as that each category has points to earn, and it isn't proved that none can.
 
-Long courses test that drops, late days and voids are chosen in time. Random courses also test that nobody would be better off without a harmless amendment, that the text report lists and counts every amendment's changes and waivers, that the registrar's list names the right causes, and that the text report names whoever might have gained by a second answer and wasn't marked again. Examples test which inputs are refused, how numbers are read and printed, the report's lines for the recount and the computed grades, CSV quoting, `--explain` and `--json`.
+Long courses test that drops, late days, voids and excuses are chosen in time. Random courses also test that nobody would be better off without a harmless amendment, that other marks or lateness on work that stays excused give the same computed grade, that excuses don't change which answers are unchecked, that the text report lists and counts every amendment's changes and waivers, that the registrar's list names the right causes, and that the text report names whoever might have gained by a second answer and wasn't marked again. Examples test which inputs are refused, how numbers are read and printed, the report's lines for the recount and the computed grades, CSV quoting, `--explain` and `--json`.
