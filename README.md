@@ -115,31 +115,35 @@ A class of 1,000, with 33 assignments and 20 amendments, takes 8 to 25 seconds, 
 
 ## What's proved
 
-A computed grade lists each assignment's marks, how late it was, the late days spent on it and whether it was dropped or excused. Whenever `regrade` returns, each student's computed grades, before and after the amendments, keep these rules:
+A computed grade lists each assignment's marks, how late it was, the late days spent on it and whether it was dropped or excused. **The proofs start from those marks and that lateness. It's only tested that they're the student's own, with the right amendments applied.** The rules below hold of what the library returns. That it accepts valid input, and that the command prints its answers faithfully, is also only tested.
+
+Each student's computed grade keeps these rules, both before the first amendment and after the last:
 - The total is exactly the weighted mean of the category scores, and the weights add up to 100.
-- Each score follows from what's listed. All work that has points to earn counts unless it's listed as dropped or excused, and is penalized for each day late that no listed late day covers. src/scores.stet has the formulas.
+- Each category's score follows from the listed marks. All work that has points to earn counts unless it's dropped or excused, and is penalized for each day late that no late day covers. src/scores.stet has the formulas.
 - The late days spent add up to no more than the student has. They only cover days that the work was late, in a category that takes them.
 - No required assignment is dropped or excused, no category has more drops than it allows, and each keeps at least one score.
 - Excused work uses no drop and no late days, and its marks and lateness are in no score.
-- Work is only excused if an amendment excuses that student, or everyone, from it. If such an amendment isn't harmless, the amended grade has it excused, whatever came later. Nothing is excused before the amendments.
-- The letter is the best one whose boundary and minimums are reached by the grade's total and category scores, compared exactly.
-- With the marks, lateness and excuses that are listed, no other choice of drops and late days gives a higher total or a better letter.
+- Work is only excused if an amendment excuses that student, or everyone, from it. An excuse that isn't harmless always holds, whatever comes later.
+- The letter is the best one whose boundary and minimums are reached, compared exactly.
+- With the same marks, lateness and excuses, no other choice of drops and late days gives a higher total or a better letter.
 
-The published grade, and the grade that stands after the recount and after each amendment, follow from `posted` and the recorded computed grades by the four rules above. With no `posted`, they're the computed ones. A locked grade never changes, and any other ends no lower than the computed one.
+These hold of both the computed grade and the one that stands:
+- A harmless amendment never lowers a student's total or letter.
+- If every amendment is harmless, nobody ends below their published total or letter, even one that was raised by hand.
+- At the point where one student is excused, nobody else's total or letter changes. It's only tested that the excuse has no later effect on them, and that a corrected mark or an extension for one student reaches nobody else.
 
-The total and letter recorded after a harmless amendment are no lower than those recorded before it, and the recount lowers neither. If every amendment is harmless, nobody's amended total or letter is below their published one, even one that was raised by hand. That holds of both the computed grade and the one that stands. It's proved of the search itself, and no check at run time is involved.
+The published grade and the one that stands follow the four rules under [Posted grades](#posted-grades). With no `posted`, they're the computed ones. A locked grade never changes, and any other ends no lower than the computed one. The recount lowers no total or letter.
 
-An excuse for one student, like any amendment that names one, leaves everyone else's recorded total and letter as they were just before it. That it has no later effect on them is only tested.
+These lists are complete and in order, and have nothing extra:
+- `steps()` has each amendment, and any recount, at which the student's total or letter changed.
+- The registrar's list has each student whose amended letter isn't their published one, with both letters. Its causes are only tested.
+- `unchecked` has each `accept_answer` that meets the four conditions under [The inputs](#the-inputs) for that student.
 
-The registrar's list has exactly the students whose amended letter isn't their published one, in order, with both letters. Its causes, and writing it as CSV, are only tested.
-
-Each outcome's `unchecked` lists exactly the amendments that meet the four conditions above for that student, in order. Printing them is only tested.
-
-Adding, subtracting, multiplying, dividing and comparing fractions is proved exact. Every fraction is in lowest terms, so two are `==` just when they're the same number. `steps` is proved to list exactly the amendments, and any recount, at which the student's recorded total or letter changed, once each and in order.
+Adding, subtracting, multiplying, dividing and comparing fractions is exact. Two fractions are `==` just when they're the same number.
 
 ## What's only tested
 
-The proofs start from the marks that a grade lists, and end at the values that `regrade` returns. Much of the rest is compared with a model that tries every plan. Its 4,000 or more small random courses have up to three students, fractional numbers and every kind of amendment, and over 800 of them have posted grades.
+Much of what isn't proved is compared with a model that tries every plan. Its 4,000 or more small random courses have up to three students, fractional numbers and every kind of amendment, and over 800 of them have posted grades.
 - The marks and lateness that a grade lists are the student's own, with every amendment applied but those listed as waived. A harmless excuse is either applied or listed as waived.
 - A paper that's entered by corrections gets the grade that it would have had, had the marks listed it with zeros. The grades before its first correction aren't affected.
 - The computed total and letter recorded after each amendment are the best that any waivers, drops and late days give at that point.
