@@ -159,6 +159,84 @@ test "a missing file or argument exits with 2" with scenarios {
   })
 }
 
+// A midterm and a required final, which Ann never sat. Only Cy's answer to q2 was recorded.
+const exams_syllabus = `
+  {
+    "letters": [
+      {"name": "A", "from": 90}, {"name": "B", "from": 80}, {"name": "C", "from": 70},
+      {"name": "D", "from": 60}, {"name": "F", "from": 0}
+    ],
+    "categories": [{"name": "exams", "weight": 100, "scoring": "points", "assignments": [
+      {"name": "midterm", "questions": {"q1": 65, "q2": 5}},
+      {"name": "final", "required": true, "questions": {"a": 20, "b": 10}}
+    ]}]
+  }
+  `
+
+const exams_marks = `
+  [
+    {"name": "Ann", "work": {"midterm": {"marks": {"q1": 58, "q2": 5}}}},
+    {"name": "Bo", "work": {
+      "midterm": {"marks": {"q1": 50, "q2": 0}}, "final": {"marks": {"a": 20, "b": 10}}}},
+    {"name": "Cy", "work": {
+      "midterm": {"marks": {"q1": 60, "q2": 0}, "answers": {"q2": "C"}},
+      "final": {"marks": {"a": 18, "b": 9}}}},
+    {"name": "Lee, Di", "work": {
+      "midterm": {"marks": {"q1": 60, "q2": 0}}, "final": {"marks": {"a": 18, "b": 9}}}}
+  ]
+  `
+
+fn with_two_exams(scene: fn()) {
+  with_example(() => {
+    write_file("s", exams_syllabus)
+    write_file("m", exams_marks)
+    scene()
+  })
+}
+
+fn amendment(name: Str, assignment: Str, change: Str, harmless: Bool = true) -> Text {
+  "\{\"name\": {json.quote(name)}, \"assignment\": \"{assignment}\", "
+    + "\"harmless\": {harmless}, \"change\": {change}}"
+}
+
+fn write_amendments(amendments: [Text]) { write_file("a", "[{amendments.join(", ")}]") }
+
+fn void_on_final(question: Str, harmless: Bool = true) -> Text {
+  change = `{"type": "void_question", "question": "Q"}`.replace("Q", question)
+  amendment("void-{question}", "final", change, harmless)
+}
+
+test "voids can't take all the points from required work" with scenarios {
+  harmless = each(true, false)
+  has_empty_question = each(false, true)
+  with_two_exams(() => {
+    if has_empty_question {
+      write_file("s", exams_syllabus.replace(`"a": `, `"c": 0, "a": `))
+      write_file("m", exams_marks.replace(`"a": `, `"c": 0, "a": `))
+    }
+
+    write_amendments([void_on_final("a", harmless), void_on_final("b", harmless)])
+    expect run_command("s m a") == refused(
+      "amendments: void-b: it would leave final, which is required, with no points to earn"
+    )
+  })
+}
+
+test "voids may take some points from required work, or all from other work" with scenarios {
+  with_two_exams(() => {
+    write_amendments([void_on_final("a")])
+    one = run_command("s m a").stdout
+    expect one.starts_with("Ann: 63.00 D -> 78.75 C\n")
+    expect one.contains("void-a changed 1 total and 1 letter, and was waived for 3 students.")
+
+    write_file("s", exams_syllabus.replace(`"required": true, `, ""))
+    write_amendments([void_on_final("a"), void_on_final("b")])
+    both = run_command("s m a").stdout
+    expect both.starts_with("Ann: 63.00 D -> 90.00 A\n")
+    expect both.count("changed 1 total and 1 letter, and was waived for 3 students.") == 2
+  })
+}
+
 table File | text: Str {
   s        | example_syllabus
   m        | example_marks
