@@ -60,6 +60,20 @@ pub spec fn has_the_best_plan(grade: Grade, rules: Syllabus, allowance: Int) -> 
   }
 }
 
+// Required work that has points in the syllabus is part of its category's score.
+pub spec fn counts_required_work(grade: Grade, rules: Syllabus) -> Bool {
+  opaque
+  every at, category in rules.categories {
+    every place, assignment in category.assignments {
+      if assignment.required and assignment.has_points() {
+        grade.categories.get(at) is some(part)
+          and part.treatments.get(place) is some(treatment)
+          and size_of(treatment, category) != exactly(0)
+      }
+    }
+  }
+}
+
 // Only work that an amendment excuses this student from is excused, and it always is unless every
 // such amendment is harmless.
 pub spec fn honors_excuses(

@@ -204,11 +204,14 @@ fn replay(course: Course, pupil: Pupil, fixes: [Fix], grade: Grade) {
   expect found.total.matches(grade.total) and found.rank == grade.rank
 }
 
+fn counts(task: Task) -> Bool { not task.is_excused and possible_in(task) > 0 }
+
+// Every task of a random course starts with some points.
 fn is_refused(course: Course) -> Bool {
   course.pupils.any(pupil => {
     tasks = amended_tasks(pupil, course.fixes, waived: [])
-    tasks.any(task => task.required and task.is_excused) or any group in 0..course.groups.size {
-      tasks.all(task => task.group != group or task.is_excused or possible_in(task) == 0)
+    tasks.any(task => task.required and not counts(task)) or any group in 0..course.groups.size {
+      tasks.all(task => task.group != group or not counts(task))
     }
   })
 }

@@ -1,6 +1,8 @@
 // Regrades a class, and says which amendment made each change.
 import ./amendments { Amendment }
-import ./grading { Grade, Grader, has_the_best_plan, honors_excuses, keeps_the_rules }
+import ./grading {
+  Grade, Grader, counts_required_work, has_the_best_plan, honors_excuses, keeps_the_rules,
+}
 import ./marks { Student }
 import ./ratios { exactly }
 import ./refusal { Refusal }
@@ -118,6 +120,8 @@ spec fn is_computed_fairly(
     and keeps_the_rules(computed.amended, rules, allowance)
     and has_the_best_plan(computed.published, rules, allowance)
     and has_the_best_plan(computed.amended, rules, allowance)
+    and counts_required_work(computed.published, rules)
+    and counts_required_work(computed.amended, rules)
     and honors_excuses(computed.published, student.name, [], rules)
     and honors_excuses(computed.amended, student.name, corrections, rules)
     and computed.history.size == corrections.size + 1
