@@ -1,7 +1,7 @@
 # Notes
 
 ## Open questions
-- May a student be excused from `required` work? An excuse drops the assignment from their grade, and SPEC.md says that required work is never dropped. The ticket for excuses doesn't mention it, so rule 4 is kept, and such an excuse is refused, even a harmless one. Allowing it would take an exception to that rule.
+None.
 
 ## Rules that must always hold
 My *computed* grade is the one that the syllabus gives for my marks. It's also the one that *stands*, unless a grade was posted for me. Rules 1, 3 to 5, 7, 8, 10 and 14 are about the computed grade, 6 and 11 to 13 are about the one that stands, and 2, 9 and 15 hold of both.
@@ -9,7 +9,7 @@ My *computed* grade is the one that the syllabus gives for my marks. It's also t
 1. I get the best letter whose boundary and exam minimums I reach, compared exactly, with no rounding either way.
 2. An amendment that's marked harmless never lowers my total or my letter, and I'd never be better off had it not been made.
 3. I never spend more late days than I have.
-4. My required work is never dropped, even by an excuse. Apart from excused work, no more of my scores are dropped than the syllabus allows.
+4. My required work is never dropped. If it has points in the syllabus, it counts in my grade, whatever the amendments are. Apart from excused work, no more of my scores are dropped than the syllabus allows.
 5. No other choice of drops and late days would give me a better grade.
 6. Every change to my total or letter is reported, with the amendment that made it, or as the recount.
 7. My total follows from the marks, excuses, drops and late days that my grade lists.
@@ -31,6 +31,7 @@ My *computed* grade is the one that the syllabus gives for my marks. It's also t
 - Waivers and unchecked answers are chosen, listed and counted by the computed grade, even for a student whose grade is locked.
 - A syllabus is refused if free late days may be spent on work that has a minimum.
 - Voids and excuses that together would leave one of a student's categories with no points to earn are refused, even harmless ones. The message names the first amendment that does so, and the first such student in the marks. It names nobody if the amendments for the whole class are enough, or if it's so for every one of several students.
+- Voids that would take all of a required assignment's points are refused with its name and that of the void that takes the last of them, even if that would also empty its category. Required work that the syllabus gives no points may be voided.
 - Each harmless amendment is waived or applied on its own, for each student, and that's decided again after every later amendment. So harmless voids on one exam are waived one by one, and a student keeps whichever questions help them.
 - An amendment that isn't marked harmless applies to everyone that it names, even if it lowers their grade.
 - An amendment answers for the difference that it makes on top of the ones before it. If two together cross a boundary, the later one is named for the letter.
@@ -38,7 +39,7 @@ My *computed* grade is the one that the syllabus gives for my marks. It's also t
 - A drop goes to whichever score helps most, and isn't used if it wouldn't raise its category's score. Each category keeps at least one score.
 - A minimum is measured on the category's score after drops and late penalties.
 - Among plans with the same total and letter, the one with the fewest waivers is chosen, and then the fewest late days. So a category with no weight waives only what its minimum needs.
-- An assignment whose questions are all void doesn't count, and doesn't use a drop.
+- An assignment that isn't required, and whose questions are all void, doesn't count, and doesn't use a drop.
 - A void question stays void, whatever later amendments say about it, except for a student for whom the void is waived. A later amendment can bring that about, and the report then lists both the void's earlier change and its waiver.
 - Excused work stays excused, whatever later amendments say about it, except for a student for whom the excuse is waived. As with a void, a later amendment can bring that about. Its row in `--explain` has its marks with every amendment applied.
 - Work that's excused more than once counts only if all of those excuses are harmless, and then all are reported as waived.

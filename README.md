@@ -62,7 +62,7 @@ example/ has one of each. Weights, boundaries, minimums and penalties are percen
 | `extend_deadline` | `days`, and `student` unless it's for everyone | Makes the work that many days less late |
 | `excuse` | `student` unless it's for everyone | Takes the whole assignment out of the computed grade, whether or not it was handed in |
 
-With an `excuse`, the rest of the category carries its weight, and any minimum is measured on that rest. It uses no drop and no late days, and the category still keeps at least one score. `--explain` marks the work `excused`. **An excuse for `required` work is refused,** since that's never dropped. So are excuses and voids that together would leave one of a student's categories with no points to earn.
+With an `excuse`, the rest of the category carries its weight, and any minimum is measured on that rest. It uses no drop and no late days, and the category still keeps at least one score. `--explain` marks the work `excused`. **An excuse for `required` work is refused,** since that's never dropped. So are voids, harmless or not, that together would take all of its points. To cancel such work, take `required` off it in the syllabus. Excuses and voids that together would leave one of a student's categories with no points to earn are refused too.
 
 An `accept_answer` can't help a student whose answer wasn't recorded, so the report names them under its counts, as in `No answer is recorded for Bo, Eve. Check by hand.` It's *unchecked* for a student when all of these hold:
 - Their work is listed, or is entered by a `correct_mark` anywhere in the list.
@@ -122,6 +122,7 @@ Each student's computed grade keeps these rules, both before the first amendment
 - Each category's score follows from the listed marks. All work that has points to earn counts unless it's dropped or excused, and is penalized for each day late that no late day covers. src/scores.stet has the formulas.
 - The late days spent add up to no more than the student has. They only cover days that the work was late, in a category that takes them.
 - No required assignment is dropped or excused, no category has more drops than it allows, and each keeps at least one score.
+- Required work that has points in the syllabus still has some, and counts in its category's score, whatever the amendments are.
 - Excused work uses no drop and no late days, and its marks and lateness are in no score.
 - Work is only excused if an amendment excuses that student, or everyone, from it. An excuse that isn't harmless always holds, whatever comes later.
 - The letter is the best one whose boundary and minimums are reached, compared exactly.

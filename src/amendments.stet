@@ -3,7 +3,7 @@ import json { Json }
 import ./fraction { Fraction, whole }
 import ./marks { Student }
 import ./refusal { Refusal, first_repeat }
-import ./syllabus { Place, Syllabus }
+import ./syllabus { Category, Place, Syllabus }
 
 pub data Amendment {
   name: Text,
@@ -59,6 +59,14 @@ internal spec fn Amendment.excuses(self, student: Str, place: Place, rules: Syll
     and rules.find(@assignment) == place
 }
 
+internal spec fn Amendment.voids(self, question: Str, place: Place, rules: Syllabus) -> Bool {
+  @change.voids(question) and rules.find(@assignment) == place
+}
+
+internal spec fn Change.voids(self, question: Str) -> Bool {
+  self is :void_question(target) and target.question == question
+}
+
 internal spec fn Amendment.is_for_another(self, student: Str) -> Bool {
   @change.student() is some(name) and name != student
 }
@@ -69,11 +77,37 @@ internal spec fn Amendment.spares_required_work(self, rules: Syllabus) -> Bool {
   }
 }
 
+// Each required assignment that has points has some on a question that's never voided.
+pub spec fn leave_required_points(amendments: [Amendment], rules: Syllabus) -> Bool {
+  opaque
+  every category, each in rules.categories {
+    every assignment, work in each.assignments {
+      if work.required and work.has_points() {
+        any question, points in work.questions {
+          not points.is_zero()
+            and is_unvoided(question, Place { category, assignment }, amendments, rules)
+        }
+      }
+    }
+  }
+}
+
+pub spec fn is_unvoided(
+  question: Str,
+  place: Place,
+  amendments: [Amendment],
+  rules: Syllabus,
+) -> Bool {
+  every amendment in amendments { not amendment.voids(question, place, rules) }
+}
+
 // Fails unless every amendment fits the syllabus and the class.
 pub fn check(amendments: [Amendment], rules: Syllabus, students: [Student]) fails Refusal {
   claim if succeeds {
     every amendment in amendments { amendment.spares_required_work(rules) }
   }
+
+  claim if succeeds { leave_required_points(amendments, rules) }
 
   if first_repeat(amendments.map(amendment => amendment.name)) is some(name) {
     fail Refusal { input: :amendments, reason: "two amendments are named {name}" }
@@ -108,11 +142,16 @@ fn Amendment.check_target(self, rules: Syllabus, students: [Student]) {
   }
 }
 
-// The syllabus doesn't say where the weight of a category with no points left would go.
+// Required work with no points left would be as good as dropped, and the syllabus doesn't say where
+// the weight of a category with none would go.
 fn check_points_left(amendments: [Amendment], rules: Syllabus, students: [Student]) {
+  claim if succeeds { leave_required_points(amendments, rules) }
+
   // `categories` loses the points that the whole class does. `excused` has the rest, by student.
   var categories = copy rules.categories, excused = Map<Text, Set<Text>>()
-  for amendment in amendments {
+  for at, amendment in amendments {
+    invariant are_left_by(categories, amendments[..at], rules)
+
     place = amendment.place(rules)
     edit category = categories[place.category]
     edit questions = category.assignments[place.assignment].questions
@@ -123,6 +162,15 @@ fn check_points_left(amendments: [Amendment], rules: Syllabus, students: [Studen
         excused.get_or_insert(name, Set()).add(amendment.assignment)
       }
       else => continue
+    }
+
+    given = rules.assignment(place)
+    if given.required
+        and given.has_points()
+        and not category.assignments[place.assignment].has_points() {
+      fail amendment.refuse(
+        "it would leave {given.name}, which is required, with no points to earn"
+      )
     }
 
     left = category.assignments.filter_map(each => if each.has_points() { each.name } else { none })
@@ -141,6 +189,23 @@ fn check_points_left(amendments: [Amendment], rules: Syllabus, students: [Studen
     if stranded.first() is some(name) {
       fail amendment.refuse("it would leave {category.name} with no points for {name} to earn")
     }
+  }
+}
+
+// Required work still has points in these categories, and only on questions that aren't void.
+spec fn are_left_by(categories: [Category], amendments: [Amendment], rules: Syllabus) -> Bool {
+  categories.size == rules.categories.size and every category, each in rules.categories {
+    categories[category].assignments.size == each.assignments.size
+      and every assignment, given in each.assignments {
+        left = categories[category].assignments[assignment]
+        (if given.required and given.has_points() { left.has_points() })
+          and every question, points in left.questions {
+            if not points.is_zero() {
+              given.questions.get(question) == points
+                and is_unvoided(question, Place { category, assignment }, amendments, rules)
+            }
+          }
+      }
   }
 }
 

@@ -39,6 +39,32 @@ test "a category can't lose all its points" {
     == "q3: it would leave exams with no points to earn"
 }
 
+// Makes the final required, and gives its three questions these points.
+fn reason_if_required(points: [Size], amendments: [Amendment]) -> Text? {
+  var rules = sample_syllabus()
+  edit final = rules.categories[1].assignments[0]
+  final.required = true
+  for at, each in points { final.questions["q{at + 1}"] = whole(each) }
+  if not final.has_points() {
+    rules.categories[1].assignments.push(rules.categories[0].assignments.remove(0))
+  }
+
+  check(amendments, rules, []) catch refusal { return refusal.reason }
+  none
+}
+
+test "the refusal names required work and the void that takes its last points" {
+  voids = [void("q1"), void("q2"), void("q3")]
+  emptied = "it would leave final, which is required, with no points to earn"
+  expect reason_if_required([1, 1, 1], voids[..2]) is none
+  expect reason_if_required([1, 1, 1], voids) == "q3: {emptied}"
+  expect reason_if_required([0, 1, 0], voids) == "q2: {emptied}"
+}
+
+test "required work that the syllabus gives no points may be voided" {
+  expect reason_if_required([0, 0, 0], [void("q1"), void("q2"), void("q3")]) is none
+}
+
 test "required work can't be excused, since it's never dropped" {
   change: Change = :excuse(Excuse { student: each<Text?>("Ann", none) })
   expect reason([

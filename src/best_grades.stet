@@ -192,6 +192,28 @@ pub proof fn allowed_honors_excuses(grader: Grader, grade: Grade, corrections: [
   claim honors_excuses(grade, grader.sheet.student, corrections, grader.rules)
 }
 
+pub proof fn allowed_counts_required_work(grader: Grader, grade: Grade, corrections: [Amendment]) {
+  require grader.allows(grade), grader.sheet.has_points_left_by(corrections, grader.rules)
+  require amendments.leave_required_points(corrections, grader.rules)
+  claim counts_required_work(grade, grader.rules)
+
+  prove every at, works in grader.sheet.categories {
+    every place, work in works {
+      every question: Text {
+        if work.has_points_on(question) {
+          grade.categories[at].treatments[place].marks.possible.value() != exactly(0)
+        }
+      }
+    }
+  } by {
+    sheet.some_points_are_possible(
+      work,
+      question,
+      grade.categories[at].treatments[place].marks.points(),
+    )
+  }
+}
+
 proof fn grade_still_fits(grade: Grade, before: Sheet, after: Sheet) {
   require grade.fits(before), after.keeps_choices_of(before)
   claim grade.fits(after)

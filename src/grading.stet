@@ -159,6 +159,7 @@ pub fn Grader.new(student: Student, rules: Syllabus) -> Grader {
   claim identical(result.rules, rules)
   claim result.allowance == (student.free_late_days else rules.free_late_days)
   claim result.sheet.student == student.name and result.sheet.has_excuses_of([], rules)
+  claim result.sheet.has_points_left_by([], rules)
 
   allowance = student.allowance(rules)
   sheet = Sheet.of(student, rules)
@@ -175,6 +176,7 @@ pub fn Grader.amend(edit self, amendment: Amendment) -> Bool {
   claim result or identical(self, old self)
   claim if amendment.is_for_another(@sheet.student) { not result }
   claim @sheet.adds_excuse(old @sheet, amendment, @rules)
+  claim @sheet.keeps_points_of(old @sheet, amendment, @rules)
   claim identical(@rules, old @rules) and @allowance == old @allowance
 
   // A harmless amendment only adds choices, so the best grade can't fall.

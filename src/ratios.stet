@@ -162,6 +162,16 @@ pub proof fn only_zeros_add_to_zero(a: Ratio, b: Ratio) {
   claim (a.plus(b) == exactly(0)) == (a == exactly(0) and b == exactly(0))
 }
 
+pub proof fn a_sum_has_its_parts(parts: [Ratio], at: Int) {
+  require 0 <= at < parts.size, parts[at] != exactly(0)
+  decreases parts.size
+  claim sum_of(parts) != exactly(0)
+
+  earlier = parts[..parts.size - 1]
+  if at < earlier.size { a_sum_has_its_parts(earlier, at) }
+  only_zeros_add_to_zero(sum_of(earlier), parts[earlier.size])
+}
+
 pub proof fn plus_cancels(a: Ratio, b: Ratio, both: Ratio) {
   require a.plus(both).reaches(b.plus(both))
   claim a.reaches(b)

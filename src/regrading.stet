@@ -9,6 +9,7 @@ import ./refusal { Refusal }
 import ./standings { Standing, is_as_posted, stands }
 import ./syllabus { Syllabus }
 import ./unrecorded_answers { unchecked_among }
+import ./sheet
 
 // `published`, `amended` and `history` are of the grade that stands.
 pub data Outcome {
@@ -156,6 +157,7 @@ spec fn is_standing_of(standing: Standing, grade: Grade) -> Bool {
 fn regrade_student(student: Student, rules: Syllabus, corrections: [Amendment]) -> Outcome {
   proved require rules.minimums_take_no_late_days()
   proved require every amendment in corrections { amendment.spares_required_work(rules) }
+  proved require amendments.leave_required_points(corrections, rules)
   claim is_fair(result, student, rules, corrections)
 
   computed = compute(student, rules, corrections)
@@ -180,23 +182,35 @@ fn regrade_student(student: Student, rules: Syllabus, corrections: [Amendment]) 
 fn compute(student: Student, rules: Syllabus, corrections: [Amendment]) -> Computed {
   proved require rules.minimums_take_no_late_days()
   proved require every amendment in corrections { amendment.spares_required_work(rules) }
+  proved require amendments.leave_required_points(corrections, rules)
   claim is_computed_fairly(result, student, rules, corrections)
 
   var grader = Grader.new(student, rules)
   published = grader.grade()
   proof grading.best_has_the_best_plan(grader, published)
   proof grading.allowed_honors_excuses(grader, published, [])
+  proof grading.allowed_counts_required_work(grader, published, [])
   var amended = copy published
   var history: List<Standing> = [Standing.of(published)]
   for at, amendment in corrections {
     invariant grader.is_best(amended)
     invariant grader.sheet.student == student.name
       and grader.sheet.has_excuses_of(corrections[..at], rules)
+    invariant grader.sheet.has_points_left_by(corrections[..at], rules)
     invariant ignores_others(history, student, corrections[..at])
     invariant keeps_promises(history, corrections[..at]) and is_standing_of(history[at], amended)
     invariant if corrections.all(each => each.harmless) { amended.is_at_least(published) }
 
+    spec before = grader.sheet
+    spec earlier = amended
     if grader.amend(amendment) { amended = grader.grade() }
+    proof sheet.points_remain(grader.sheet, before, corrections, at, rules)
+    prove if amendment.harmless { amended.is_at_least(earlier) }
+    proof ratios.reaching_is_transitive(
+      amended.total.value(),
+      earlier.total.value(),
+      published.total.value(),
+    )
     history.push(Standing.of(amended))
   }
 
@@ -205,6 +219,7 @@ fn compute(student: Student, rules: Syllabus, corrections: [Amendment]) -> Compu
   // The best of all grades is also the best of those with the same marks.
   proof grading.best_has_the_best_plan(grader, amended)
   proof grading.allowed_honors_excuses(grader, amended, corrections)
+  proof grading.allowed_counts_required_work(grader, amended, corrections)
   Computed { published, amended, history }
 }
 

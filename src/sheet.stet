@@ -1,5 +1,5 @@
 // One student's marks, laid out in the syllabus's order, as amended so far.
-import ./amendments { Amendment, Change }
+import ./amendments { Amendment, Change, is_unvoided }
 import ./fraction { Fraction, whole }
 import ./knapsack { Limits, Menu, Offer, Tally }
 import ./marks { Student, Submission }
@@ -120,9 +120,81 @@ spec fn Work.follows(self, before: Work, is_excuse: Bool, harmless: Bool) -> Boo
     and @can_count() == (before.can_count() and (harmless or not is_excuse))
 }
 
+// However it's read, this question of the work has points to earn.
+pub spec fn Work.has_points_on(self, name: Str) -> Bool {
+  opaque
+  any question in @questions { question.name == name and question.has_points() }
+}
+
+spec fn Question.has_points(self) -> Bool {
+  every marks in @readings { marks.possible.value() != exactly(0) }
+}
+
+// A question that has points in the syllabus still has, unless one of these amendments voids it.
+pub spec fn Sheet.has_points_left_by(self, corrections: [Amendment], rules: Syllabus) -> Bool {
+  opaque
+  @suits(rules) and every category, works in @categories {
+    every assignment, work in works {
+      every question, points in rules.categories[category].assignments[assignment].questions {
+        if not points.is_zero()
+            and is_unvoided(question, Place { category, assignment }, corrections, rules) {
+          work.has_points_on(question)
+        }
+      }
+    }
+  }
+}
+
+// No question has lost its points, unless this amendment voids it.
+pub spec fn Sheet.keeps_points_of(
+  self,
+  before: Sheet,
+  amendment: Amendment,
+  rules: Syllabus,
+) -> Bool {
+  opaque
+  every category, works in before.categories {
+    every assignment, work in works {
+      every question: Text {
+        if work.has_points_on(question)
+            and not amendment.voids(question, Place { category, assignment }, rules) {
+          @categories.get(category)?.get(assignment) is some(after)
+            and after.has_points_on(question)
+        }
+      }
+    }
+  }
+}
+
+pub proof fn points_remain(
+  after: Sheet,
+  before: Sheet,
+  corrections: [Amendment],
+  at: Int,
+  rules: Syllabus,
+) {
+  require 0 <= at < corrections.size, before.has_points_left_by(corrections[..at], rules)
+  require after.suits(rules), after.keeps_points_of(before, corrections[at], rules)
+  claim after.has_points_left_by(corrections[..at + 1], rules)
+}
+
+pub proof fn some_points_are_possible(work: Work, name: Str, points: Pick) {
+  require work.has_points_on(name), work.can_have(points)
+  claim points.size != exactly(0)
+
+  prove every rival: Rival {
+    if work.can_read_as(rival) { rival.sum().size != exactly(0) }
+  } by {
+    if work.questions.find_where(question => question.has_points()) is some(at) {
+      ratios.a_sum_has_its_parts(rival.picks.map(pick => pick.size), at)
+    }
+  }
+}
+
 // The student's marks have to have passed their check.
 pub fn Sheet.of(student: Student, rules: Syllabus) -> Sheet {
   claim result.student == student.name and result.suits(rules) and result.has_excuses_of([], rules)
+  claim result.has_points_left_by([], rules)
 
   categories = rules.categories.map(category => category.assignments.map(assignment => {
     Work.of(student.work.get(assignment.name), assignment)
@@ -132,6 +204,11 @@ pub fn Sheet.of(student: Student, rules: Syllabus) -> Sheet {
 }
 
 fn Work.of(submission: read Submission?, assignment: Assignment) -> Work {
+  claim result.excusal is :not_excused
+  claim every name, points in assignment.questions {
+    if not points.is_zero() { result.has_points_on(name) }
+  }
+
   questions = assignment.questions.map((name, points) => {
     earned = match submission {
       some(handed_in) => copy handed_in.marks.get(name) else panic("every question has a mark")
@@ -149,6 +226,7 @@ fn Work.of(submission: read Submission?, assignment: Assignment) -> Work {
 pub fn Sheet.amend(edit self, amendment: Amendment, rules: Syllabus) -> Bool {
   claim if amendment.harmless { @keeps_choices_of(old self) }
   claim @adds_excuse(old self, amendment, rules)
+  claim @keeps_points_of(old self, amendment, rules)
   claim if amendment.is_for_another(@student) { not result }
 
   if amendment.change.student() is some(name) and name != @student { return false }
@@ -162,6 +240,9 @@ pub fn Sheet.amend(edit self, amendment: Amendment, rules: Syllabus) -> Bool {
 fn Work.amend(edit self, amendment: Amendment) {
   claim @follows(old self, amendment.change is :excuse(_), amendment.harmless)
   claim if amendment.harmless { @keeps_choices_of(old self) } by { marks_remain(self, old self) }
+  claim every name: Text {
+    if (old self).has_points_on(name) and not amendment.change.voids(name) { @has_points_on(name) }
+  }
 
   // An extension can't hurt anyone, so it's never waived.
   if amendment.change is :extend_deadline(extension) {
@@ -210,6 +291,7 @@ spec fn Question.keeps_readings_of(self, before: Question) -> Bool {
 fn Question.amend(edit self, amendment: Amendment) {
   // A harmless amendment takes away no marks that the student could have had before it.
   claim if amendment.harmless { @keeps_readings_of(old self) }
+  claim if (old self).has_points() and amendment.change is not :void_question(_) { @has_points() }
 
   var readings = List<Marks>()
   for marks in @readings {
