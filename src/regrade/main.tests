@@ -237,6 +237,30 @@ test "voids may take some points from required work, or all from other work" wit
   })
 }
 
+test "an excuse or an extension whose student is null is refused" with scenarios {
+  change = each(
+    `{"type": "excuse", "student": null}`,
+    `{"type": "extend_deadline", "days": 2, "student": null}`,
+    `{"student": null, "type": "excuse"}`,
+  )
+  with_two_exams(() => {
+    write_amendments([void_on_final("a"), amendment("ill", "midterm", change)])
+    ended = run_command("s m a --registrar")
+    expect ended.exit_code == 1 and ended.stdout.is_empty()
+    expect ended.stderr.starts_with(`regrade: amendments: "[1].change.student": `)
+  })
+}
+
+const csv_header = "student,published,amended,cause\n"
+
+test "an excuse that leaves out its student is for everyone" with scenarios {
+  with_two_exams(() => {
+    write_amendments([amendment("ill", "midterm", `{"type": "excuse"}`)])
+    expect run_command("s m a --registrar")
+      == CommandResult { stdout: "{csv_header}Bo,B,A,ill\nCy,B,A,ill\n\"Lee, Di\",B,A,ill\n" }
+  })
+}
+
 table File | text: Str {
   s        | example_syllabus
   m        | example_marks
