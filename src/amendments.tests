@@ -1,3 +1,4 @@
+import ./courses { random_course, with_excuses }
 import ./samples { amendment, perfect, sample_syllabus }
 
 fn reason(amendments: [Amendment]) -> Text? {
@@ -70,4 +71,38 @@ test "required work can't be excused, since it's never dropped" {
   expect reason([
     Amendment { name: "x", assignment: "project", change, harmless: each(false, true) },
   ]) == "x: project is required, so it can't be excused"
+}
+
+// These have every kind of change, for one student and for everyone.
+fn random_amendments() -> List<Amendment> {
+  List
+    .filled_by(200, at => with_excuses(random_course(u64(at)), u64(at)).amendments())
+    .flat_map(amendments => amendments)
+}
+
+test "an amendment that's written as JSON reads back the same" {
+  amendments = random_amendments()
+  expect json.decode_strict<List<Amendment>>(json.encode(amendments)) == amendments
+}
+
+test "an amendment for one student is refused if that name is lost, however it's lost" {
+  damaged = each(
+    `"student":null`,
+    `"student":false`,
+    `"student":0`,
+    `"student":[]`,
+    `"student":{}`,
+    `"student":NAME,"student":null`,
+    `"Student":NAME`,
+    `"studnet":NAME`,
+  )
+  var tried = 0
+  for amendment in random_amendments() {
+    name = json.quote(amendment.change.student() else continue)
+    text = json.encode(amendment).replace("\"student\":{name}", damaged.replace("NAME", name))
+    expect json.decode_strict<Amendment>(text) fails json.Error { .. }
+    tried += 1
+  }
+
+  expect tried > 100
 }
