@@ -62,6 +62,8 @@ example/ has one of each. Weights, boundaries, minimums and penalties are percen
 | `extend_deadline` | `days`, and `student` unless it's for everyone | Makes the work that many days less late |
 | `excuse` | `student` unless it's for everyone | Takes the whole assignment out of the computed grade, whether or not it was handed in |
 
+To amend everyone's work, leave `student` out. `"student": null` is refused.
+
 With an `excuse`, the rest of the category carries its weight, and any minimum is measured on that rest. It uses no drop and no late days, and the category still keeps at least one score. `--explain` marks the work `excused`. **An excuse for `required` work is refused,** since that's never dropped. So are voids, harmless or not, that together would take all of its points. To cancel such work, take `required` off it in the syllabus. Excuses and voids that together would leave one of a student's categories with no points to earn are refused too.
 
 An `accept_answer` can't help a student whose answer wasn't recorded, so the report names them under its counts, as in `No answer is recorded for Bo, Eve. Check by hand.` It's *unchecked* for a student when all of these hold:
@@ -93,14 +95,18 @@ NOTES.md has the finer rules.
 
 ## The library
 
-Add it to your project with `stet add DIR course/regrade`, where DIR is this folder. regrade.stet has all that you can import, and its function `regrade` is the entry point. It reads no files, and fails with a `Refusal` that says which input is wrong and why. Its arguments are plain records, which can also be read from the JSON above.
+Add it to your project with `stet add DIR course/regrade`, where DIR is this folder. regrade.stet has all that you can import, and its function `regrade` is the entry point. It reads no files, and fails with a `Refusal` that says which input is wrong and why. Its arguments are plain records, which can also be read from the JSON above. **Read them with `json.decode_strict`, as the command does.** `json.decode` skips a field that it doesn't know, so a misspelled `student` would give one student's excuse or extension to the whole class.
 
 An outcome's `published`, `amended`, `history` and `steps()` are of the grade that stands, and a step whose `amendment` is none is the recount. Its `computed` has the computed grades, with their marks, drops and late days. There, a treatment's `is_excused` tells excused work from work that `is_dropped`. `waived()` and `unchecked` name the amendments that are waived and unchecked for that student. `registrar_list` returns the registrar's rows, and `registrar_csv` writes them.
 
 ```
+import json
 import course/regrade { Amendment, Student, Syllabus, regrade }
 
-pub fn print_causes(rules: Syllabus, students: [Student], corrections: [Amendment]) {
+pub fn print_causes(syllabus_json: Str, marks_json: Str, amendments_json: Str) {
+  rules = json.decode_strict<Syllabus>(syllabus_json)
+  students = json.decode_strict<List<Student>>(marks_json)
+  corrections = json.decode_strict<List<Amendment>>(amendments_json)
   for outcome in regrade(rules, students, corrections) {
     // This is the letter that stands, which may be a posted one.
     Console.print("{outcome.student} has {outcome.amended.letter(rules)}")

@@ -33,6 +33,10 @@ pub const recount = "recount"
 pub Amendment is Json
 pub Change is Json { tag = :member("type") }
 
+// A null is more likely a name that was lost than a wish to amend everyone's work.
+pub Extension is Json { null_is_none = false }
+pub Excuse is Json { null_is_none = false }
+
 pub fn Change.question(self) -> Str? {
   match self {
     :void_question(target) | :full_credit(target) => target.question

@@ -1,6 +1,7 @@
 #!/bin/sh
 # Adds the library to another project, and runs README.md's example there on the example course,
-# where Di's C was raised by hand and Ann's total was posted too low.
+# where Di's C was raised by hand and Ann's total was posted too low. The example has to refuse an
+# extension that has lost its student.
 set -eu
 
 library=$(cd "$(dirname "$0")/.." && pwd)
@@ -15,7 +16,6 @@ sed -e 's/"Di",/& "posted": {"letter": "B"},/' \
   -e 's/"Ann",/& "posted": {"letter": "D", "total": 70},/' \
   "$library"/example/marks.json > src/marks.json
 {
-  echo 'import json'
   awk '/^```/ { inside = !inside; next } inside' "$library/README.md"
   cat << 'END'
 
@@ -24,11 +24,12 @@ const marks: Str = embed "marks.json"
 const amendments: Str = embed "amendments.json"
 
 fn main() {
-  print_causes(
-    json.decode<Syllabus>(syllabus),
-    json.decode<List<Student>>(marks),
-    json.decode<List<Amendment>>(amendments),
-  )
+  print_causes(syllabus, marks, amendments)
+  for lost in [`"studnet": "Cy"`, `"student": null`] {
+    print_causes(syllabus, marks, amendments.replace(`"student": "Cy"`, lost)) catch _ {
+      Console.print("refused {lost}")
+    }
+  }
 }
 END
 } > src/main.stet
@@ -44,4 +45,6 @@ Cy has A
   accept-C made the total 345/4
   cy-was-ill made the total 90
 Di has B
+refused "studnet": "Cy"
+refused "student": null
 END
