@@ -261,6 +261,38 @@ test "an excuse that leaves out its student is for everyone" with scenarios {
   })
 }
 
+fn accept_c() -> Text {
+  amendment("accept-C", "midterm", `{"type": "accept_answer", "question": "q2", "answer": "C"}`)
+}
+
+fn mark_q2(name: Str, student: Str, points: Int) -> Text {
+  fields = "\"student\": {json.quote(student)}, \"points\": {points}"
+  amendment(name, "midterm", `{"type": "correct_mark", "question": "q2", ` + fields + "}")
+}
+
+test "--registrar says whose papers are unchecked, as the text report does" with scenarios {
+  (bo, listed) = each(("Bo", "Bo"), (`Bo "B" Ng`, `"Bo ""B"" Ng"`))
+  notice = "No answer is recorded for {listed}, \"Lee, Di\". Check by hand.\n"
+  with_two_exams(() => {
+    write_file("m", exams_marks.replace(`"Bo"`, json.quote(bo)))
+    write_amendments([accept_c()])
+    expect run_command("s m a --registrar") == CommandResult {
+      stdout: "{csv_header}Cy,B,A,accept-C\n",
+      stderr: "regrade: accept-C: {notice}",
+    }
+
+    expect run_command("s m a").stdout.contains("\n  {notice}")
+  })
+}
+
+test "--registrar is silent once every paper has been checked" with scenarios {
+  with_two_exams(() => {
+    write_amendments([accept_c(), mark_q2("bo", "Bo", 0), mark_q2("di", "Lee, Di", 5)])
+    expect run_command("s m a --registrar")
+      == CommandResult { stdout: "{csv_header}Cy,B,A,accept-C\n\"Lee, Di\",B,A,di\n" }
+  })
+}
+
 table File | text: Str {
   s        | example_syllabus
   m        | example_marks
