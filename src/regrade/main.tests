@@ -1,5 +1,6 @@
 // These tests run the real main on a simulated machine that has the files in example/.
 import json
+import random
 import server/scenarios { CommandResult, run_command, write_file }
 
 const example_syllabus: Str = embed "../../example/syllabus.json"
@@ -290,6 +291,71 @@ test "--registrar is silent once every paper has been checked" with scenarios {
     write_amendments([accept_c(), mark_q2("bo", "Bo", 0), mark_q2("di", "Lee, Di", 5)])
     expect run_command("s m a --registrar")
       == CommandResult { stdout: "{csv_header}Cy,B,A,accept-C\n\"Lee, Di\",B,A,di\n" }
+  })
+}
+
+// What names are made of, and how the reports show each piece.
+const name_pieces = [
+  ("Di", "Di"),
+  (" ", " "),
+  (", ", ", "),
+  (`"`, `"`),
+  (`\`, `\`),
+  ("é", "é"),
+  ("\n", "\u{FFFD}"),
+  ("\t", "\u{FFFD}"),
+  ("\u{1B}[31m", "\u{FFFD}[31m"),
+  ("\u{202E}", "\u{FFFD}"),
+]
+
+// Returns a name that has this number in it, and how it's shown.
+fn odd_name(edit rng: random.Rng, number: Int) -> (Text, Text) {
+  pieces = List.filled_by(rng.below(4), _ => name_pieces[rng.below(name_pieces.size)])
+  (
+    "{number}" + pieces.map(piece => piece.0).join(""),
+    "{number}" + pieces.map(piece => piece.1).join(""),
+  )
+}
+
+test "the text report and --registrar name just who is unchecked, whatever the names"
+    with scenarios {
+  seed = each(0..30)
+  var rng = random.new(u64(seed))
+  names = List.filled_by(if seed == 0 { 2_000 } else { rng.below(6) }, at => odd_name(edit rng, at))
+  recorded = names.map(_ => ["q1", "q2"][rng.below(2)])
+  students = List.filled_by(names.size, at => {
+    work = `{"midterm": {"marks": {"q1": 0, "q2": 0}, "answers": {"Q": "A"}}}`
+    "\{\"name\": {json.quote(names[at].0)}, \"work\": {work.replace("Q", recorded[at])}}"
+  })
+
+  var amendments = List<Text>(), in_report = List<Text>(), warnings = ""
+  for at in 0..3 {
+    (name, shown) = odd_name(edit rng, at)
+    question = ["q1", "q2"][rng.below(2)]
+    change = `{"type": "accept_answer", "question": "Q", "answer": "C"}`.replace("Q", question)
+    amendments.push(amendment(name, "midterm", change))
+
+    var listed = List<Text>()
+    for student, (_, text) in names {
+      if recorded[student] == question { continue }
+      is_quoted = text.has(',') or text.has('"')
+      listed.push(if is_quoted { `"` + text.replace(`"`, `""`) + `"` } else { text })
+    }
+
+    if listed.is_empty() { continue }
+    notice = "No answer is recorded for {listed.join(", ")}. Check by hand."
+    in_report.push("  {notice}")
+    warnings.add("regrade: {shown}: {notice}\n")
+  }
+
+  with_two_exams(() => {
+    write_file("m", "[{students.join(", ")}]")
+    write_amendments(amendments)
+    expect run_command("s m a --registrar")
+      == CommandResult { stdout: csv_header, stderr: warnings }
+    report = run_command("s m a").stdout
+    expect report.lines().filter(line => line.starts_with("  ")).map(line => Text(line))
+      == in_report
   })
 }
 
