@@ -15,7 +15,7 @@ My *computed* grade is the one that the syllabus gives for my marks. It's also t
 7. My total follows from the marks, excuses, drops and late days that my grade lists.
 8. An amendment is only reported as waived for me if applying it would have lowered my total or my letter.
 9. If my paper is found and entered by corrections, my amended total and letter are what they'd be had the marks listed it from the start, on time, with zeros.
-10. If a second answer might have raised my mark, but my answer isn't recorded and that question wasn't marked again afterwards, the report names me.
+10. If a second answer might have raised my mark, but my answer isn't recorded and that question wasn't marked again afterwards, the report names me. Whoever the text report names as unchecked is also named when the command is asked for the registrar's list.
 11. If every amendment is harmless, I never end below the total or the letter that was published for me, even one that was raised by hand.
 12. A locked grade never changes.
 13. The registrar's list has me exactly when my letter ends up different from my published one.
@@ -50,4 +50,5 @@ My *computed* grade is the one that the syllabus gives for my marks. It's also t
 - Printed totals are rounded down, so one that's just under a boundary never looks as if it had reached it.
 - The text report gives a student a block only if their grade changed, an amendment was waived for them, or their published or amended grade isn't the computed one. Being named as unchecked isn't enough.
 - A block ends with the computed grades only if the published or the amended grade differs from them. A difference that comes and goes between amendments isn't shown.
+- `--registrar` warns of unchecked papers before it prints the list, with control characters replaced as in the text report. A warning that can't be written changes neither the list nor the exit status.
 - The registrar's list gives names exactly as they were written, with any control characters. A line break, which gets a field quoted, is a line feed or a carriage return.

@@ -30,11 +30,15 @@ That prints:
 
 Add one of `--explain Cy` for the working behind one student's grade, `--json` for every student's exact totals, or `--registrar` for the letters that changed. It exits with 1 if an input is refused, 2 for a wrong command line or a file that can't be read, and 3 if its output was lost.
 
-`--registrar` prints only CSV, with a row for each student whose amended letter differs from their published one. `cause` names each change that altered their letter, joined by `; `. Names are written as they are, so a spreadsheet would take one that starts with `=` for a formula.
+`--registrar` prints CSV, with a row for each student whose amended letter differs from their published one. `cause` names each change that altered their letter, joined by `; `. Names are written as they are, so a spreadsheet would take one that starts with `=` for a formula.
 
     student,published,amended,cause
     Ann,D,C,void-q3
     Cy,B,A,cy-was-ill
+
+The list may be incomplete while papers are [unchecked](#the-inputs). So for each amendment that's unchecked for anyone, `--registrar` also prints a line on standard error, and still exits with 0:
+
+    regrade: accept-C: No answer is recorded for Bo, "Lee, Di". Check by hand.
 
 ## The inputs
 
@@ -66,7 +70,7 @@ To amend everyone's work, leave `student` out. `"student": null` is refused.
 
 With an `excuse`, the rest of the category carries its weight, and any minimum is measured on that rest. It uses no drop and no late days, and the category still keeps at least one score. `--explain` marks the work `excused`. **An excuse for `required` work is refused,** since that's never dropped. So are voids, harmless or not, that together would take all of its points. To cancel such work, take `required` off it in the syllabus. Excuses and voids that together would leave one of a student's categories with no points to earn are refused too.
 
-An `accept_answer` can't help a student whose answer wasn't recorded, so the report names them under its counts, as in `No answer is recorded for Bo, Eve. Check by hand.` It's *unchecked* for a student when all of these hold:
+An `accept_answer` can't help a student whose answer wasn't recorded, so the report names them under its counts, as in `No answer is recorded for Bo, Eve. Check by hand.` A name with a comma or a double quote is put in double quotes, with its own doubled. It's *unchecked* for a student when all of these hold:
 - Their work is listed, or is entered by a `correct_mark` anywhere in the list.
 - They have no recorded answer to that question.
 - No `correct_mark` of theirs on that question comes after it. So once you've looked at a paper, enter its mark, even if that's the same.
@@ -159,4 +163,4 @@ Much of what isn't proved is compared with a model that tries every plan. Its 4,
 - Voids and excuses that leave a student's category with no points are refused.
 - Valid input is accepted, and gets a result. The library still panics if an assumption about checked input fails, such as that each category has points to earn, and it isn't proved that none can.
 
-Long courses test that drops, late days, voids and excuses are chosen in time. Random courses also test that nobody would be better off without a harmless amendment, that other marks or lateness on work that stays excused give the same computed grade, that excuses don't change which answers are unchecked, that the text report lists and counts every amendment's changes and waivers, that the registrar's list names the right causes, and that the text report names whoever might have gained by a second answer and wasn't marked again. Examples test which inputs are refused, how numbers are read and printed, the report's lines for the recount and the computed grades, CSV quoting, `--explain` and `--json`.
+Long courses test that drops, late days, voids and excuses are chosen in time. Random courses also test that nobody would be better off without a harmless amendment, that other marks or lateness on work that stays excused give the same computed grade, that excuses don't change which answers are unchecked, that the text report lists and counts every amendment's changes and waivers, that the registrar's list names the right causes, that `--registrar` warns of just those whom the text report names as unchecked, and that the text report names whoever might have gained by a second answer and wasn't marked again. Examples test which inputs are refused, how numbers are read and printed, the report's lines for the recount and the computed grades, CSV quoting, `--explain` and `--json`.

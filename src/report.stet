@@ -26,19 +26,35 @@ pub fn summary(outcomes: [Outcome], rules: Syllabus, corrections: [Amendment]) -
     waivers = outcomes.count(outcome => outcome.waived().has(amendment.name))
     waived = if waivers == 0 { "" } else { ", and was waived for {students(waivers)}" }
     lines.push("{amendment.name} changed {changes(totals, letters)}{waived}.")
-    unchecked = outcomes.filter_map(outcome => {
-      if outcome.unchecked.has(amendment.name) { outcome.student } else { none }
-    })
-
-    if not unchecked.is_empty() {
-      lines.push("  No answer is recorded for {unchecked.join(", ")}. Check by hand.")
-    }
+    if unchecked_notice(amendment, outcomes) is some(notice) { lines.push("  {notice}") }
   }
 
   totals = outcomes.count(outcome => outcome.published.total != outcome.amended.total)
   letters = outcomes.count(outcome => outcome.published.rank != outcome.amended.rank)
   lines.push("In all, {changes(totals, letters)} changed among {students(outcomes.size)}.")
   printable(lines)
+}
+
+// Returns a printable line for each amendment that's unchecked for anyone, in order.
+pub fn unchecked_warnings(outcomes: [Outcome], corrections: [Amendment]) -> List<Text> {
+  corrections.filter_map(amendment => {
+    notice = try unchecked_notice(amendment, outcomes)
+    printf.replace_control_chars("{amendment.name}: {notice}")
+  })
+}
+
+fn unchecked_notice(amendment: Amendment, outcomes: [Outcome]) -> Text? {
+  names = outcomes.filter_map(outcome => {
+    if outcome.unchecked.has(amendment.name) { list_item(outcome.student) } else { none }
+  })
+
+  if names.is_empty() { return none }
+  "No answer is recorded for {names.join(", ")}. Check by hand."
+}
+
+// Quotes a name such as "Lee, Di", which would otherwise read as two.
+fn list_item(name: Str) -> Text {
+  if name.has(',') or name.has('"') { "\"{name.replace(`"`, `""`)}\"" } else { name }
 }
 
 fn has_block(outcome: Outcome) -> Bool {

@@ -37,4 +37,12 @@ expect_text err 'no such file or folder'
 
 if [ -w /dev/full ]; then
   expect_exit 3 sh -c '"$PROGRAM" syllabus.json marks.json amendments.json > /dev/full'
+
+  # A warning that can't be written doesn't cost the registrar's list.
+  sed 's/, "answers": {"q2": "D"}//' marks.json > unrecorded.json
+  expect_exit 0 "$PROGRAM" syllabus.json unrecorded.json amendments.json --registrar
+  expect_text err 'regrade: accept-C: No answer is recorded for Ann. Check by hand.'
+  mv out list
+  expect_exit 0 sh -c '"$PROGRAM" syllabus.json unrecorded.json amendments.json --registrar 2> /dev/full'
+  diff list out
 fi

@@ -58,6 +58,10 @@ fn run(options: Options) -> Text {
 
   if options.as_json { return json_report.encode(outcomes, rules, corrections) }
   if options.for_registrar {
+    for warning in report.unchecked_warnings(outcomes, corrections) {
+      io.print_error("regrade: {warning}")
+    }
+
     return registrar.to_csv(registrar.list(outcomes, rules, corrections))
   }
 
