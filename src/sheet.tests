@@ -1,3 +1,5 @@
+import random
+import ./amendments { NewMark, WholeQuestion }
 import ./grading { Grader }
 import ./samples { amendment, handing_in, number, perfect, sample_syllabus }
 
@@ -44,4 +46,40 @@ test "extensions add up, and early work earns no bonus" {
   expect anns_score([one_day]) == whole(54)
   expect anns_score([one_day, one_day, one_day]) == whole(60)
   expect anns_score([`{"type": "extend_deadline", "days": 1, "student": "Bo"}`]) == whole(48)
+}
+
+// The numbers are small, so that versions often tie.
+fn randomly_amended(edit rng: random.Rng) -> Work {
+  questions = List.filled_by(1 + rng.below(8), at => {
+    points = rng.below(3)
+    marks = Marks { earned: whole(rng.below(points + 1)), possible: whole(points) }
+    Question { name: "q{at}", answer: none, readings: [marks] }
+  })
+
+  var work = Work { is_handed_in: rng.below(5) > 0, days_late: 0, questions }
+  for at in 0..rng.below(8) {
+    question = "q{rng.below(work.questions.size)}"
+    change: Change = match rng.below(4) {
+      0 => :full_credit(WholeQuestion { question })
+      1 => :correct_mark(NewMark { student: "Ann", question, points: whole(0) })
+      else => :void_question(WholeQuestion { question })
+    }
+
+    work.amend(Amendment { name: "f{at}", assignment: "t", change, harmless: rng.below(4) > 0 })
+  }
+
+  work
+}
+
+test "the versions are those of a search through every question, down to order and ties" {
+  for seed in 0..2_000 {
+    var rng = random.new(u64(seed))
+    work = randomly_amended(edit rng)
+    waivers: Size? = if rng.below(4) == 0 { rng.below(3) } else { none }
+    menus = work.questions.map(question => question.menu(work.is_handed_in))
+    expect work.versions(waivers) == knapsack.selections(menus, Limits { waivers }).map(each => {
+      waived = each.offers.flat_map(offer => offer.item.waived)
+      Marks { earned: each.tally.gain, possible: each.tally.size, waived }
+    })
+  }
 }

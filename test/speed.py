@@ -3,6 +3,7 @@
 other scripts don't add to them."""
 import json
 import os
+import random
 import resource
 import subprocess
 import tempfile
@@ -48,4 +49,16 @@ def a_fifth_of_500_tests_are_voided():
         assert report.count(": 76.00 F -> 95.00 A\n") == 4 and "waived" not in report, report
 
 
+def other_questions_add_little_to_voids(rng):
+    """Wherever the voids fall, they take about as long as with hardly any other questions."""
+    points = {f"t{i}": rng.choice([1, 1, 2]) for i in range(rng.randint(400, 800))}
+    marks = [{test: worth * (rng.random() < 0.7) for test, worth in points.items()}]
+    kept, *voided = rng.sample(list(points), rng.randint(60, 120))
+    scoring = rng.choice(["equal", "points"])
+    _, alone = void_tests({test: points[test] for test in [kept, *voided]}, marks, voided, 10, scoring)
+    void_tests(points, marks, voided, 3 * alone + 0.5, scoring)
+
+
 a_fifth_of_500_tests_are_voided()
+for seed in range(6):
+    other_questions_add_little_to_voids(random.Random(seed))
