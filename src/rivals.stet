@@ -36,6 +36,22 @@ pub spec fn Pick.plus(self, other: Pick) -> Pick {
   }
 }
 
+pub proof fn one_more_pick(picks: [Pick], last: Pick) {
+  claim Rival { picks: picks + [last] }.sum() == Rival { picks }.sum().plus(last)
+
+  prove (picks + [last]).map(pick => pick.size)[..picks.size] == picks.map(pick => pick.size)
+  prove (picks + [last]).map(pick => pick.gain)[..picks.size] == picks.map(pick => pick.gain)
+}
+
+pub proof fn picks_regroup(a: Pick, b: Pick, c: Pick) {
+  claim a.plus(b).plus(c) == a.plus(c).plus(b) and a.plus(b).plus(c) == a.plus(b.plus(c))
+
+  ratios.plus_swaps(a.size, b.size, c.size)
+  ratios.plus_swaps(a.gain, b.gain, c.gain)
+  ratios.plus_swaps(b.size, a.size, c.size)
+  ratios.plus_swaps(b.gain, a.gain, c.gain)
+}
+
 pub spec fn Pick.score(self) -> Ratio { @gain.over(@size) }
 
 pub spec fn Pick.fits(self, limits: Limits) -> Bool {

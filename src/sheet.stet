@@ -1,7 +1,9 @@
 // One student's marks, laid out in the syllabus's order, as amended so far.
+part open_questions
+
 import ./amendments { Amendment, Change, is_unvoided }
 import ./fraction { Fraction, whole }
-import ./knapsack { Limits, Menu, Offer, Tally }
+import ./knapsack { Limits, Menu, Offer, Selection, Tally }
 import ./marks { Student, Submission }
 import ./ratios { exactly, sum_of }
 import ./rivals { Pick, Rival }
@@ -45,8 +47,12 @@ pub spec fn Work.can_have(self, points: Pick) -> Bool {
 }
 
 spec fn Work.can_read_as(self, rival: Rival) -> Bool {
-  rival.picks.size == @questions.size
-    and every at, question in @questions { question.can_have(rival.picks[at], @is_handed_in) }
+  can_read(@questions, @is_handed_in, rival.picks)
+}
+
+spec fn can_read(questions: [Question], is_handed_in: Bool, picks: [Pick]) -> Bool {
+  picks.size == questions.size
+    and every at, question in questions { question.can_have(picks[at], is_handed_in) }
 }
 
 spec fn Question.can_have(self, points: Pick, is_handed_in: Bool) -> Bool {
@@ -354,17 +360,43 @@ pub fn Work.versions(self, most_waivers: Size?) -> List<Marks> {
     }
   }
 
-  menus = @questions.map(question => question.menu(@is_handed_in))
-  limits = Limits { waivers: most_waivers }
-  selections = knapsack.selections(menus, limits)
-  versions = selections.map(selection => @version(selection))
+  open = @questions.filter(question => question.is_open())
+  menus = open.map(question => question.menu(@is_handed_in))
+  selections = knapsack.selections(menus, Limits { waivers: most_waivers })
+  settled = @settled_marks()
+  versions = selections.map(selection => @version(settled, selection))
+  prove every at, menu in menus { open[at].is_offered_by(menu, @is_handed_in) }
+  prove every at, selection in selections { versions[at].is_sum_of(settled, selection.tally) }
+
   prove every rival: Rival {
     if most_waivers is none and @can_read_as(rival) {
       any marks in versions { marks.matches(rival.sum()) }
     }
+  } by {
+    reading_is_matched(self, rival, menus, selections, settled, versions)
   }
 
   versions
+}
+
+// A question with only one reading is the same in every version, so it needs no search.
+fn Question.is_open(self) -> Bool { @readings.size != 1 }
+
+// Adds up the questions that aren't open. They waive nothing.
+fn Work.settled_marks(self) -> Marks {
+  claim result.points() == settled_among(@questions, @is_handed_in)
+
+  var sum = Marks { earned: whole(0), possible: whole(0) }
+  for at, question in @questions {
+    invariant sum.points() == settled_among(@questions[..at], @is_handed_in)
+
+    if question.is_open() { continue }
+    marks = question.readings[0].counted(@is_handed_in)
+    sum.earned = sum.earned.plus(marks.earned)
+    sum.possible = sum.possible.plus(marks.possible)
+  }
+
+  sum
 }
 
 // These marks earn at least as much, out of the same points.
@@ -372,14 +404,18 @@ internal spec fn Marks.matches(self, points: Pick) -> Bool {
   @possible.value() == points.size and @earned.value().reaches(points.gain)
 }
 
+spec fn Question.is_offered_by(self, menu: Menu<Marks>, is_handed_in: Bool) -> Bool {
+  every points: Pick {
+    if @can_have(points, is_handed_in) { rivals.is_offered(points, menu) }
+  }
+}
+
 fn Question.menu(self, is_handed_in: Bool) -> Menu<Marks> {
   claim every offer in result {
     @can_have(offer.item.points(), is_handed_in) and Pick.of(offer.tally) == offer.item.points()
   }
 
-  claim every points: Pick {
-    if @can_have(points, is_handed_in) { rivals.is_offered(points, result) }
-  }
+  claim @is_offered_by(result, is_handed_in)
 
   @readings.map(reading => {
     marks = reading.counted(is_handed_in)
@@ -388,24 +424,37 @@ fn Question.menu(self, is_handed_in: Bool) -> Menu<Marks> {
   })
 }
 
-fn Work.version(self, selection: knapsack.Selection<Marks>) -> Marks {
-  proved require knapsack.adds_up(selection), selection.offers.size == @questions.size
-  proved require every at, offer in selection.offers {
-    @questions[at].can_have(offer.item.points(), @is_handed_in)
-      and Pick.of(offer.tally) == offer.item.points()
+spec fn Marks.is_sum_of(self, settled: Marks, tally: Tally) -> Bool {
+  opaque
+  @possible.value() == settled.possible.value().plus(tally.size.value())
+    and @earned.value() == settled.earned.value().plus(tally.gain.value())
+}
+
+// `selection` has a reading of each open question.
+fn Work.version(self, settled: Marks, selection: Selection<Marks>) -> Marks {
+  spec picks = selection.offers.map(offer => Pick.of(offer.tally))
+
+  proved require knapsack.adds_up(selection), can_read(open_among(@questions), @is_handed_in, picks)
+  proved require settled.points() == settled_among(@questions, @is_handed_in)
+  claim @can_have(result.points())
+  claim result.is_sum_of(settled, selection.tally)
+
+  marks = Marks {
+    earned: settled.earned.plus(selection.tally.gain),
+    possible: settled.possible.plus(selection.tally.size),
+    waived: selection.offers.flat_map(offer => offer.item.waived) + @excusal.waivers(),
   }
 
-  claim @can_have(result.points())
-  claim result.possible.value() == selection.tally.size.value()
-    and result.earned.value() == selection.tally.gain.value()
+  proof {
+    all_picks_add_up(@questions, @is_handed_in, picks)
+    prove picks.map(pick => pick.size) == selection.offers.map(offer => offer.tally.size.value())
+    prove picks.map(pick => pick.gain) == selection.offers.map(offer => offer.tally.gain.value())
+    prove Rival { picks }.sum().late_days == 0 and Rival { picks }.sum().drops == 0
+    rival = Rival { picks: all_picks(@questions, @is_handed_in, picks) }
+    prove @can_read_as(rival) and rival.sum() == marks.points()
+  }
 
-  parts = selection.offers.map(offer => offer.item)
-  prove parts.map(part => part.possible.value())
-    == selection.offers.map(offer => offer.tally.size.value())
-  prove parts.map(part => part.earned.value())
-    == selection.offers.map(offer => offer.tally.gain.value())
-  marks = @add_up(parts)
-  Marks { ..marks, waived: marks.waived + @excusal.waivers() }
+  marks
 }
 
 // Adds up one reading of each question.
