@@ -1,6 +1,6 @@
 #!/usr/bin/env python3
-"""Times the built program on courses with many harmless voids. Times are of the processor, so that
-other scripts don't add to them."""
+"""Times the built program on courses with many harmless voids or many late days. Times are of the
+processor, so that other scripts don't add to them."""
 import json
 import os
 import random
@@ -9,11 +9,14 @@ import subprocess
 import tempfile
 
 
-def regrade(category, students, amendments, seconds):
+def regrade(categories, students, amendments, seconds):
     """Returns the text report and how long it took, which has to be under `seconds`."""
     syllabus = {
         "letters": [{"name": "A", "from": 90}, {"name": "F", "from": 0}],
-        "categories": [{"name": "all", "weight": 100, **category}],
+        "late_penalty_per_day": 10,
+        "categories": [
+            {"name": f"c{at}", "weight": 100 // len(categories), **each} for at, each in enumerate(categories)
+        ],
     }
     files = {"syllabus.json": syllabus, "marks.json": students, "amendments.json": amendments}
     with tempfile.TemporaryDirectory() as folder:
@@ -38,7 +41,7 @@ def void_tests(points, marks_by_student, voided, seconds, scoring="equal"):
         {"name": f"s{number}", "work": {"project": {"marks": {test: marks[test] for test in points}}}}
         for number, marks in enumerate(marks_by_student)
     ]
-    return regrade(category, students, [harmless("void_question", "project", test) for test in voided], seconds)
+    return regrade([category], students, [harmless("void_question", "project", test) for test in voided], seconds)
 
 
 def a_fifth_of_500_tests_are_voided():
@@ -59,6 +62,34 @@ def other_questions_add_little_to_voids(rng):
     void_tests(points, marks, voided, 3 * alone + 0.5, scoring)
 
 
+def late_labs(labs_by_category, free_days, seconds, drops=3, scoring="points"):
+    """Each lab has its points, marks and days late. The first 20 get full credit for `a`."""
+    categories, work = [], {}
+    for labs in labs_by_category:
+        assignments = []
+        for points, marks, days_late in labs:
+            name = f"lab{len(work)}"
+            assignments.append({"name": name, "questions": dict(zip("ab", points))})
+            work[name] = {"marks": dict(zip("ab", marks)), "days_late": days_late}
+        categories.append(
+            {"scoring": scoring, "drop_lowest": drops, "takes_late_days": True, "assignments": assignments}
+        )
+    ann = {"name": "Ann", "free_late_days": free_days, "work": work}
+    return regrade(categories, [ann], [harmless("full_credit", lab, "a") for lab in list(work)[:20]], seconds)
+
+
+def thirty_labs_are_all_late():
+    for days_late, free_days, seconds, change in [
+        (7, 100, 5, "46.29 F -> 60.03 F"),
+        (7, 999, 5, "62.96 F -> 84.07 F"),
+        (14, 999, 10, "62.96 F -> 84.07 F"),
+    ]:
+        labs = [((5, 5), (i % 5, 3 + i % 3), days_late) for i in range(30)]
+        report, _ = late_labs([labs], free_days, seconds)
+        assert report.startswith(f"Ann: {change}\n"), report
+
+
+thirty_labs_are_all_late()
 a_fifth_of_500_tests_are_voided()
 for seed in range(6):
     other_questions_add_little_to_voids(random.Random(seed))
