@@ -89,7 +89,25 @@ def thirty_labs_are_all_late():
         assert report.startswith(f"Ann: {change}\n"), report
 
 
+def points_take_little_longer_than_equal_scoring(rng, drops):
+    """The labs' points are uneven, and two categories may compete for the late days."""
+    unit, days_late = rng.choice([1, 4]), rng.choice([4, 7, 14])
+    share = rng.choice([lambda: 1, lambda: rng.uniform(0.3, 1), lambda: rng.random()])
+
+    def lab():
+        points = [rng.randint(2 * unit, 20 * unit) for _ in "ab"]
+        marks = [round(worth * share()) for worth in points]
+        return [each / unit for each in points], [each / unit for each in marks], days_late - rng.randint(0, 2)
+
+    labs_by_category = [[lab() for _ in range(count)] for count in rng.choice([[30], [24, 12]])]
+    free_days = rng.choice([100, 999])
+    _, equal = late_labs(labs_by_category, free_days, 30, drops, "equal")
+    late_labs(labs_by_category, free_days, 4 * equal + 1, drops)
+
+
 thirty_labs_are_all_late()
 a_fifth_of_500_tests_are_voided()
 for seed in range(6):
     other_questions_add_little_to_voids(random.Random(seed))
+for seed in range(10):
+    points_take_little_longer_than_equal_scoring(random.Random(seed), drops=(seed + 3) % 5)
