@@ -32,7 +32,7 @@ pub fn common_divisor(first: Nat, second: Nat) -> Nat {
   a
 }
 
-fn small_common_divisor(first: u64, second: u64) -> u64 {
+pub fn small_common_divisor(first: u64, second: u64) -> u64 {
   claim result == gcd(first, second)
 
   var a = first, b = second

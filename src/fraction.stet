@@ -1,7 +1,7 @@
 // Exact fractions that are 0 or more. They have no size limit, since the denominator of a course
 // total grows with each assignment that has a different number of points.
 import big { Nat }
-import ./divisors { common_divisor, gcd }
+import ./divisors { common_divisor, gcd, small_common_divisor }
 import ./ratios { Ratio, exactly, ratio, sum_of }
 
 // A Fraction is kept in lowest terms, so `==` compares values and it can be a Map's key.
@@ -48,6 +48,25 @@ fn in_lowest_terms(take numerator: Nat, take denominator: Nat) -> Fraction {
   }
 }
 
+// Most fractions are small enough to be multiplied and added in a u64, which is much quicker.
+inline fn Fraction.small_terms(self) -> (u64, u64)? {
+  (top, bottom) = (try @numerator.to_u64(), try @denominator.to_u64())
+  if top < 1 << 31 and bottom < 1 << 31 { (top, bottom) } else { none }
+}
+
+fn in_small_lowest_terms(top: u64, bottom: u64) -> Fraction {
+  proved require bottom > 0
+  claim result.value() == ratio(top, bottom)
+
+  proof divisors.cancelling_is_complete(top, bottom)
+  if bottom == 1 {
+    return Fraction { numerator: Nat.from_u64(top), denominator: Nat.from_u64(1) }
+  }
+
+  divisor = small_common_divisor(top, bottom)
+  Fraction { numerator: Nat.from_u64(top / divisor), denominator: Nat.from_u64(bottom / divisor) }
+}
+
 fn divide_evenly(number: Nat, divisor: Nat) -> Nat {
   claim divisor.value() > 0 and result.value() * divisor.value() == number.value()
 
@@ -67,6 +86,10 @@ pub fn Fraction.compare(self, other: Fraction) -> Int {
   claim (result >= 0) == @reaches(other)
   claim (result <= 0) == other.reaches(self)
 
+  if @small_terms() is some((a, b)) and other.small_terms() is some((c, d)) {
+    return (Int(a * d) - Int(c * b)).sign()
+  }
+
   @numerator.mul(other.denominator).compare(other.numerator.mul(@denominator))
 }
 
@@ -79,6 +102,10 @@ pub fn Fraction.is_at_least(self, other: Fraction) -> Bool {
 pub fn Fraction.plus(self, other: Fraction) -> Fraction {
   claim result.value() == @value().plus(other.value())
 
+  if @small_terms() is some((a, b)) and other.small_terms() is some((c, d)) {
+    return in_small_lowest_terms(a * d + c * b, b * d)
+  }
+
   sum = @numerator.mul(other.denominator).add(other.numerator.mul(@denominator))
   in_lowest_terms(sum, @denominator.mul(other.denominator))
 }
@@ -88,12 +115,20 @@ pub fn Fraction.minus(self, other: Fraction) -> Fraction? {
   claim (result is not none) == @reaches(other)
   claim (result?.value() else exactly(0)) == @value().minus(other.value())
 
+  if @small_terms() is some((a, b)) and other.small_terms() is some((c, d)) {
+    return in_small_lowest_terms(try (a * d).checked_sub(c * b), b * d)
+  }
+
   rest = try @numerator.mul(other.denominator).checked_sub(other.numerator.mul(@denominator))
   in_lowest_terms(rest, @denominator.mul(other.denominator))
 }
 
 pub fn Fraction.times(self, other: Fraction) -> Fraction {
   claim result.value() == @value().times(other.value())
+
+  if @small_terms() is some((a, b)) and other.small_terms() is some((c, d)) {
+    return in_small_lowest_terms(a * c, b * d)
+  }
 
   in_lowest_terms(@numerator.mul(other.numerator), @denominator.mul(other.denominator))
 }
@@ -104,6 +139,10 @@ pub fn Fraction.divided_by(self, other: Fraction) -> Fraction? {
   claim if result is some(quotient) { quotient.value() == @value().over(other.value()) }
 
   if other.is_zero() { return none }
+  if @small_terms() is some((a, b)) and other.small_terms() is some((c, d)) {
+    return in_small_lowest_terms(a * d, b * c)
+  }
+
   in_lowest_terms(@numerator.mul(other.denominator), @denominator.mul(other.numerator))
 }
 

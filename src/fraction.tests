@@ -39,3 +39,14 @@ test "JSON has a fraction as a number or as text" {
   expect values == [whole(7), number("1/10"), number("100/3")]
   expect json.encode(values) == `["7","1/10","100/3"]`
 }
+
+test "arithmetic is exact on both sides of the size where it leaves machine words" {
+  edge = i128(1 << each(31, 32))
+  (a, b, c, d) = (edge - each(0, 1), edge - each(0, 3), edge - each(1, 2), edge - each(0, 1))
+  (first, second) = (number("{a}/{b}"), number("{c}/{d}"))
+  expect first.plus(second) == number("{a * d + c * b}/{b * d}")
+  expect first.minus(second) == Fraction.read("{a * d - c * b}/{b * d}")
+  expect first.times(second) == number("{a * c}/{b * d}")
+  expect first.divided_by(second) == number("{a * d}/{b * c}")
+  expect first.is_at_least(second) == (a * d >= c * b)
+}
