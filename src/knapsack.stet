@@ -22,7 +22,11 @@ pub data Offer<T: Owned> { item: T, tally: Tally }
 // Offers are frozen because many selections share each one.
 pub type Menu<T: Owned> = List<Frozen<Offer<T>>>
 
-pub data Selection<T: Owned> { offers: List<Frozen<Offer<T>>>, tally: Tally }
+pub data Selection<T: Owned> {
+  offers: List<Frozen<Offer<T>>>,
+  tally: Tally,
+  turn: Size = 0,  // when it was tried for its last menu, since the first to be tried wins a tie
+}
 
 pub data Limits {
   late_days: Size = 0,
@@ -58,9 +62,9 @@ pub spec fn adds_up<T: Owned>(selection: Selection<T>) -> Bool {
 
 // Tallies of one kind can be added to in the same ways, so only the one with the most gain matters.
 // An empty one has no score, so it can never stand in for one that has.
-data Kind { late_days: Size, drops: Size, waivers: Size, size: Fraction?, is_empty: Bool }
+pub data Kind { late_days: Size, drops: Size, waivers: Size, size: Fraction?, is_empty: Bool }
 
-fn Tally.kind(self, limits: Limits) -> Kind {
+pub fn Tally.kind(self, limits: Limits) -> Kind {
   waivers = if limits.waivers is none { 0 } else { @waivers }
   size: Fraction? = if limits.par is none { @size } else { none }
   Kind { late_days: @late_days, drops: @drops, waivers, size, is_empty: @size.is_zero() }
@@ -71,8 +75,7 @@ pub fn selections<T: Owned>(menus: [Menu<T>], limits: Limits) -> List<Selection<
   claim every selection in result { is_allowed(selection, menus, limits) }
   claim matches_all(result, menus, limits)
 
-  nothing = Selection<T> { offers: [], tally: Tally { size: whole(0), gain: whole(0) } }
-  var found: List<Selection<T>> = [nothing]
+  var found: List<Selection<T>> = [nothing<T>()]
   for at, menu in menus {
     invariant matches_all(found, menus[..at], limits)
 
@@ -84,8 +87,16 @@ pub fn selections<T: Owned>(menus: [Menu<T>], limits: Limits) -> List<Selection<
   found
 }
 
+pub fn nothing<T: Owned>() -> Selection<T> {
+  Selection { offers: [], tally: Tally { size: whole(0), gain: whole(0) } }
+}
+
 // Adds each of the menu's offers to each selection, and keeps the best of each kind.
-fn extend<T: Owned>(found: [Selection<T>], menu: Menu<T>, limits: Limits) -> List<Selection<T>> {
+pub fn extend<T: Owned>(
+  found: [Selection<T>],
+  menu: Menu<T>,
+  limits: Limits,
+) -> List<Selection<T>> {
   proved require every selection in found { adds_up(selection) }
   claim every longer in result { is_extension(longer, found, menu, limits) }
   claim extends_all(result, found, menu, limits)
@@ -105,14 +116,14 @@ fn extend<T: Owned>(found: [Selection<T>], menu: Menu<T>, limits: Limits) -> Lis
         has_tried(best, selection.tally, menu[done].tally, limits)
       }
 
-      try_offer(edit best, selection, offer, limits)
+      try_offer(edit best, selection, offer, at * menu.size + place, limits)
     }
   }
 
   best.values()
 }
 
-spec fn is_extension<T: Owned>(
+pub spec fn is_extension<T: Owned>(
   longer: Selection<T>,
   found: [Selection<T>],
   menu: Menu<T>,
@@ -153,6 +164,7 @@ fn try_offer<T: Owned>(
   edit best: Map<Kind, Selection<T>>,
   selection: Selection<T>,
   offer: Frozen<Offer<T>>,
+  turn: Size,
   limits: Limits,
 ) {
   proved require adds_up(selection)
@@ -172,10 +184,15 @@ fn try_offer<T: Owned>(
   tally = selection.tally.plus(offer.tally, limits) else return
   key = tally.kind(limits)
   if best.get(key) is some(rival) and not tally.gains_more_than(rival.tally, limits) { return }
-  best[key] = selection.with_offer(offer, tally)
+  best[key] = selection.with_offer(offer, tally, turn)
 }
 
-fn Selection.with_offer(self, offer: Frozen<Offer<T>>, take sum: Tally) -> Selection<T> {
+fn Selection.with_offer(
+  self,
+  offer: Frozen<Offer<T>>,
+  take sum: Tally,
+  turn: Size,
+) -> Selection<T> {
   proved require adds_up(self), Pick.of(sum) == Pick.of(@tally).plus(Pick.of(offer.tally))
   claim identical(result.offers, @offers + [offer]) and result.tally == sum and adds_up(result)
 
@@ -184,7 +201,7 @@ fn Selection.with_offer(self, offer: Frozen<Offer<T>>, take sum: Tally) -> Selec
     == @offers.map(each => each.tally.size.value())
   prove offers.map(each => each.tally.gain.value())[..@offers.size]
     == @offers.map(each => each.tally.gain.value())
-  Selection { offers, tally: sum }
+  Selection { offers, tally: sum, turn }
 }
 
 // Returns none if the sum is over a limit.
@@ -237,11 +254,31 @@ pub fn best_by_late_days<T: Owned>(menus: [Menu<T>], limits: Limits) -> List<Sel
     }
   }
 
+  top_scorers(selections(menus, limits))
+}
+
+// Keeps the first selection with the highest score for each number of late days.
+pub fn top_scorers<T: Owned>(found: [Selection<T>]) -> List<Selection<T>> {
+  claim every kept in result {
+    (any selection in found { identical(selection, kept) })
+      and kept.tally.size.value() != exactly(0)
+  }
+
+  claim every one in result {
+    every other in result {
+      if one.tally.late_days == other.tally.late_days { one.tally == other.tally }
+    }
+  }
+
+  claim every selection in found {
+    pick = Pick.of(selection.tally)
+    pick.size == exactly(0) or any kept in result { outscores(kept.tally, pick) }
+  }
+
   var best = Map<Size, Selection<T>>()
-  found = selections(menus, limits)
   for at, selection in found {
     invariant every days, kept in best {
-      is_allowed(kept, menus, limits)
+      (any other in found { identical(other, kept) })
         and kept.tally.late_days == days
         and kept.tally.size.value() != exactly(0)
     }

@@ -57,3 +57,57 @@ pub proof fn leader_limits_score(leader: Pick, other: Pick, par: Ratio) {
     ratios.plus_cancels(due_other, other.gain, due_leader)
   }
 }
+
+pub proof fn more_gain_leads(first: Pick, second: Pick, par: Ratio) {
+  require first.size == second.size, first.gain.reaches(second.gain)
+  claim leads(first, second, par)
+
+  ratios.plus_grows(first.gain, par.times(first.size), second.gain, par.times(first.size))
+}
+
+pub proof fn each_leads_itself(pick: Pick, par: Ratio) {
+  about leads(pick, pick, par)
+  claim leads(pick, pick, par)
+}
+
+// The larger one leads until the par is its extra gain over its extra size.
+pub proof fn lines_cross(smaller: Pick, larger: Pick, par: Ratio) {
+  spec extra_size = larger.size.minus(smaller.size)
+  spec extra_gain = larger.gain.minus(smaller.gain)
+  spec level = extra_gain.over(extra_size)
+
+  require larger.size.reaches(smaller.size), extra_size != exactly(0)
+
+  claim if par.reaches(level) or not larger.gain.reaches(smaller.gain) {
+    leads(smaller, larger, par)
+  }
+
+  claim if level.reaches(par) and larger.gain.reaches(smaller.gain) { leads(larger, smaller, par) }
+
+  (due, extra_due) = (par.times(smaller.size), par.times(extra_size))
+  ratios.subtracting_is_undone(larger.size, smaller.size)
+  ratios.times_distributes(par, smaller.size, extra_size)
+  ratios.dividing_is_undone(extra_gain, extra_size)
+
+  // Both sides have the smaller one's gain and due, and differ only in what's added to those.
+  start = smaller.gain.plus(due)
+  ratios.plus_swaps(due, smaller.gain, extra_due)
+  prove smaller.gain.plus(par.times(larger.size)) == start.plus(extra_due)
+  if larger.gain.reaches(smaller.gain) {
+    ratios.subtracting_is_undone(larger.gain, smaller.gain)
+    ratios.plus_swaps(smaller.gain, extra_gain, due)
+    if par.reaches(level) {
+      ratios.times_grows(par, extra_size, level, extra_size)
+      ratios.plus_grows(start, extra_due, start, extra_gain)
+    }
+
+    if level.reaches(par) {
+      ratios.times_grows(level, extra_size, par, extra_size)
+      ratios.plus_grows(start, extra_gain, start, extra_due)
+    }
+  } else {
+    ratios.reaching_is_an_order(larger.gain, smaller.gain)
+    ratios.times_grows(par, larger.size, par, smaller.size)
+    ratios.plus_grows(smaller.gain, par.times(larger.size), larger.gain, due)
+  }
+}

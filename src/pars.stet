@@ -2,9 +2,11 @@
 //
 // A selection scores above some par just when `gain - par * size` is above 0. That's a plain sum
 // over its offers, so the search for the largest one can ignore sizes. The score of what it finds
-// is the next par, until nothing beats that. It takes only a few rounds.
-import ./fraction { whole }
-import ./knapsack { Limits, Menu, Selection, is_allowed, outscores, score_of }
+// is the next par, until nothing beats that. It takes only a few rounds, but each number of late
+// days needs its own. So where there are many, one search covers all their pars (envelopes.stet).
+import ./envelopes { Span }
+import ./fraction { Fraction, whole }
+import ./knapsack { Limits, Menu, Offer, Selection, Tally, is_allowed, outscores, score_of }
 import ./margins
 import ./ratios { exactly }
 import ./rivals { Pick, Rival, competes }
@@ -14,46 +16,116 @@ const sizes_per_late_day = 4.0
 
 // Estimates whether this is quicker than keeping sizes apart. Both give the same scores.
 pub fn is_quicker<T: Owned>(menus: [Menu<T>], limits: Limits) -> Bool {
-  var sizes = F64(menus.size).powi(min(limits.drops, menus.size)), late_days = 0.0
-  for menu in menus {
-    kept = menu.filter(offer => offer.tally.drops == 0)
-    sizes *= F64(Set.of(kept.map(offer => offer.tally.size)).size)
-    late_days += F64(kept.map(offer => offer.tally.late_days).max() else 0)
-  }
+  var sizes = F64(menus.size).powi(min(limits.drops, menus.size))
+  for menu in menus { sizes *= F64(kept_sizes(menu)) }
+  sizes > sizes_per_late_day * (spendable(menus, limits) + 1.0)
+}
 
-  sizes > sizes_per_late_day * (min(late_days, F64(limits.late_days)) + 1.0)
+// With no more late days than this, rounds are always quick enough.
+pub const few_late_days = 10
+
+// Estimates whether one search of an envelope is quicker than rounds for each number of late days.
+// Each drop, and each choice of size, tends to add a selection to an envelope.
+pub fn has_many_late_days<T: Owned>(menus: [Menu<T>], limits: Limits) -> Bool {
+  if limits.late_days <= few_late_days { return false }
+  choices = min(limits.drops, menus.size) + menus.sum(menu => kept_sizes(menu) - 1)
+  spendable(menus, limits) > F64(few_late_days + choices)
+}
+
+fn kept_sizes<T: Owned>(menu: Menu<T>) -> Size {
+  Set.of(menu.filter(offer => offer.tally.drops == 0).map(offer => offer.tally.size)).size
+}
+
+fn spendable<T: Owned>(menus: [Menu<T>], limits: Limits) -> F64 {
+  wanted = menus.sum(menu => F64(menu.map(offer => offer.tally.late_days).max() else 0))
+  min(wanted, F64(limits.late_days))
 }
 
 // Returns the selection with the highest score, then the best one with fewer late days, and so on.
 pub fn best_by_late_days<T: Owned>(menus: [Menu<T>], limits: Limits) -> List<Selection<T>> {
-  claim every selection in result { is_allowed(selection, menus, limits) }
-  claim every selection in result { selection.tally.size.value() != exactly(0) }
-  claim every one in result {
-    every other in result {
-      if one.tally.late_days == other.tally.late_days { one.tally == other.tally }
-    }
+  proved require limits.par is none
+  claim are_best_above(result, -1, menus, limits)
+
+  if has_many_late_days(menus, limits) {
+    by_envelope(menus, limits)
+  } else {
+    by_rounds(menus, limits)
   }
+}
 
-  claim every rival: Rival {
-    if competes(rival, menus, limits) {
-      any selection in result { outscores(selection.tally, rival.sum()) }
-    }
-  }
-
-  var winners = List<Selection<T>>(), late_days = limits.late_days, par = whole(0)
-  loop {
-    invariant late_days <= limits.late_days
-    invariant every winner in winners {
-      is_allowed(winner, menus, limits)
-        and winner.tally.size.value() != exactly(0)
-        and winner.tally.late_days > late_days
-    }
-
-    invariant every rival: Rival {
+// They all spend more than this many late days, and no rival that does outscores them all.
+pub spec fn are_best_above<T: Owned>(
+  winners: [Selection<T>],
+  late_days: Int,
+  menus: [Menu<T>],
+  limits: Limits,
+) -> Bool {
+  (every winner in winners {
+    is_allowed(winner, menus, limits)
+      and winner.tally.size.value() != exactly(0)
+      and winner.tally.late_days > late_days
+  })
+    and (every one in winners {
+      every other in winners {
+        if one.tally.late_days == other.tally.late_days { one.tally == other.tally }
+      }
+    })
+    and every rival: Rival {
       if competes(rival, menus, limits) and rival.sum().late_days > late_days {
         any winner in winners { outscores(winner.tally, rival.sum()) }
       }
     }
+}
+
+// Returns just what `by_rounds` would, and leaves it only the scores that late days don't raise.
+fn by_envelope<T: Owned>(menus: [Menu<T>], limits: Limits) -> List<Selection<T>> {
+  proved require limits.par is none
+  claim are_best_above(result, -1, menus, limits)
+
+  pars = Span {
+    low: score_without_late_days(menus, limits),
+    high: score_without_late_days(menus.map(menu => at_no_cost(menu)), limits),
+  }
+
+  found = envelopes.selections(menus, limits, pars)
+  tops = knapsack.top_scorers(found)
+  var winners = List<Selection<T>>(), late_days = limits.late_days
+  while highest(tops, late_days) is some(winner) and pars.has(winner.tally.score()) {
+    invariant late_days <= limits.late_days and are_best_above(winners, late_days, menus, limits)
+
+    spec par = winner.tally.score()
+    prove every rival: Rival {
+      if competes(rival, menus, limits) and rival.sum().late_days <= late_days {
+        score_of(winner.tally).reaches(rival.sum().score())
+      }
+    } by {
+      prove rivals.is_possible(rival, menus, Limits { ..limits, par })
+      prove rivals.is_matched(rival.sum(), found, Limits { ..limits, par })
+    }
+
+    winners.push(winner)
+    if winner.tally.late_days == 0 { return winners }
+    late_days = winner.tally.late_days - 1
+  }
+
+  winners + by_rounds(menus, Limits { ..limits, late_days })
+}
+
+fn score_without_late_days<T: Owned>(menus: [Menu<T>], limits: Limits) -> Fraction {
+  by_rounds(menus, Limits { ..limits, late_days: 0 }).first()?.tally.score() else whole(0)
+}
+
+// The same offers, as if none needed a late day.
+fn at_no_cost<T: Owned>(menu: Menu<T>) -> Menu<Frozen<Offer<T>>> {
+  menu.map(offer => Frozen.of(Offer { item: offer, tally: Tally { ..offer.tally, late_days: 0 } }))
+}
+
+fn by_rounds<T: Owned>(menus: [Menu<T>], limits: Limits) -> List<Selection<T>> {
+  claim are_best_above(result, -1, menus, limits)
+
+  var winners = List<Selection<T>>(), late_days = limits.late_days, par = whole(0)
+  loop {
+    invariant late_days <= limits.late_days and are_best_above(winners, late_days, menus, limits)
 
     found = knapsack.selections(menus, Limits { ..limits, late_days, par: copy par })
     winner = highest(found, late_days) else return winners

@@ -1,5 +1,4 @@
 import random
-import ./knapsack { Offer, Tally }
 
 // The numbers are small, so that scores often tie, and some offers have no size.
 fn random_menu(edit rng: random.Rng) -> Menu<Size> {
@@ -34,5 +33,44 @@ test "it agrees with the search of every size, down to how ties are broken" {
     for late_days in 0..=limits.late_days {
       expect best_within(by_par, late_days) == best_within(by_size, late_days)
     }
+  }
+}
+
+// The offers of late work that may be dropped, and has a version or two. Its scores are halves, so
+// selections of different sizes are often level.
+fn late_work(edit rng: random.Rng) -> Menu<Size> {
+  var tallies = List<Tally>()
+  days_late = rng.below(4)
+  for waivers in 0..=rng.below(4) / 2 {
+    (size, halves) = (1 + rng.below(4), rng.below(3))
+    for late_days in 0..=days_late {
+      gain = whole(size * halves * max(2 + late_days - days_late, 0))
+      tallies.push(Tally { size: whole(size), gain, late_days, waivers })
+    }
+  }
+
+  if rng.below(5) > 0 {
+    tallies.push(Tally { size: whole(0), gain: whole(0), drops: 1 })
+  }
+
+  List.filled_by(tallies.size, at => Frozen.of(Offer<Size> { item: at, tally: tallies[at] }))
+}
+
+fn items_of(found: [Selection<Size>]) -> List<List<Size>> {
+  found.map(selection => selection.offers.map(offer => offer.item))
+}
+
+test "an envelope gives the very offers that rounds do, in the same order" {
+  set_time_limit(120s)
+  is_late_work = each(false, true)
+  for seed in 0..2_000 {
+    var rng = random.new(u64(seed))
+    menus = List.filled_by(rng.below(9), _ => {
+      if is_late_work { late_work(edit rng) } else { random_menu(edit rng) }
+    })
+
+    waivers: Size? = if rng.below(4) == 0 { rng.below(4) } else { none }
+    limits = Limits { late_days: rng.below(12), drops: rng.below(4), waivers }
+    expect items_of(by_envelope(menus, limits)) == items_of(by_rounds(menus, limits))
   }
 }

@@ -198,6 +198,15 @@ proof fn sum_of_three(a: Ratio, b: Ratio, c: Ratio) {
   add_terms(a.plus(b), a.top * b.bottom + b.top * a.bottom, a.bottom * b.bottom, c, c.top, c.bottom)
 }
 
+pub proof fn subtracting_is_undone(high: Ratio, low: Ratio) {
+  require high.reaches(low)
+  claim low.plus(high.minus(low)) == high
+
+  (top, bottom) = (high.top * low.bottom - low.top * high.bottom, high.bottom * low.bottom)
+  add_terms(low, low.top, low.bottom, high.minus(low), top, bottom)
+  is_unique(high, low.top * bottom + top * low.bottom, low.bottom * bottom)
+}
+
 pub proof fn plus_regroups(a: Ratio, b: Ratio, c: Ratio, d: Ratio) {
   claim a.plus(b).plus(c.plus(d)) == a.plus(c).plus(b.plus(d))
 
