@@ -77,6 +77,31 @@ proof fn plan_competes(
   prove rival.sum().drops == other.treatments.count(each => each.is_dropped)
 }
 
+proof fn best_outscores(
+  other: CategoryGrade,
+  menu: Menu<CategoryGrade>,
+  selections: [Selection<Treatment>],
+  menus: [Menu<Treatment>],
+  limits: Limits,
+  category: Category,
+  rules: Syllabus,
+) {
+  spec rival = other.as_rival(category, rules)
+
+  require pars.are_best_above(selections, -1, menus, limits), competes(rival, menus, limits)
+  require rival.sum().score() == other.score.value(),
+    rival.sum().late_days == late_days_spent(other)
+  require menu.size == selections.size
+  require every at, selection in selections { is_offer_of(menu[at], selection, category) }
+
+  claim is_outscored(other, menu, category)
+
+  if selections.find_where(each => knapsack.outscores(each.tally, rival.sum())) is some(at) {
+    prove menu[at].item.score.reaches(other.score)
+      and menu[at].tally.late_days <= late_days_spent(other)
+  }
+}
+
 spec fn Grade.as_rival(self, rules: Syllabus) -> Rival {
   require @categories.size == rules.categories.size
 

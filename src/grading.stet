@@ -11,7 +11,7 @@ import ./ratios { exactly, sum_of }
 import ./rivals { Pick, Rival, competes, is_offered, is_possible }
 import ./scores { category_score, course_total, gain_of, pick_of, size_of }
 import ./sheet { Sheet, Work, suit }
-import ./syllabus { Category, Place, Syllabus }
+import ./syllabus { Category, Place, Scoring, Syllabus }
 import ./treatments { Treatment, is_honest }
 
 pub data Grade {
@@ -132,6 +132,9 @@ pub type Grader {
   pub readonly allowance: Size,
   pub readonly sheet: Sheet,
   menus: List<Menu<CategoryGrade>>,
+  // The categories whose menus are drafts. A draft has the best scores, and may be much quicker to
+  // find, but of two plans that tie it may not have the one that's reported.
+  drafts: Set<Size> = Set(),
 }
   claim are_proper_menus(@menus, @rules) and @rules.minimums_take_no_late_days()
   claim @sheet.suits(@rules)
@@ -188,8 +191,37 @@ pub fn Grader.amend(edit self, amendment: Amendment) -> Bool {
 
   if not @sheet.amend(amendment, @rules) { return false }
   at = amendment.place(@rules).category
-  @menus[at] = category_menu(@sheet.categories[at], @rules.categories[at], @rules, @allowance)
+  (works, category) = (@sheet.categories[at], @rules.categories[at])
+  is_draft = is_worth_a_draft(works, category, @allowance)
+  @menus[at] = category_menu(works, category, @rules, @allowance, is_draft: is_draft)
+  if is_draft { @drafts.add(at) }
   true
+}
+
+fn is_worth_a_draft(works: [Work], category: Category, allowance: Size) -> Bool {
+  category.scoring == :points
+    and category.takes_late_days
+    and allowance > pars.few_late_days
+    and works.sum(work => i128(work.days_late)) > pars.few_late_days
+}
+
+// Replaces any drafts. Returns the grade to report, which has the same total and letter as `best`.
+pub fn Grader.without_drafts(edit self, take best: Grade) -> Grade {
+  proved require @is_best(best)
+  claim @is_best(result)
+  claim result.total == (old best).total and result.rank == (old best).rank
+  claim identical(@sheet, old @sheet)
+    and identical(@rules, old @rules)
+    and @allowance == old @allowance
+
+  if @drafts.is_empty() { return best }
+  for at in replace(edit @drafts, Set()) {
+    @menus[at] = category_menu(@sheet.categories[at], @rules.categories[at], @rules, @allowance)
+  }
+
+  grade = @grade()
+  proof fraction.equality_is_by_value(grade.total, best.total)
+  grade
 }
 
 pub fn Grader.grade(self) -> Grade {
@@ -278,6 +310,7 @@ fn category_menu(
   rules: Syllabus,
   allowance: Size,
   most_waivers: Size? = none,
+  is_draft: Bool = false,
 ) -> Menu<CategoryGrade> {
   proved require suit(works, category)
   claim is_proper_menu(result, category, rules)
@@ -289,15 +322,10 @@ fn category_menu(
     treatments.menu(works[at], category.assignments[at], category, rules, limits)
   })
 
-  // By points, nearly every choice of drops and waivers can leave a different size.
-  selections = if category.scoring == :points and pars.is_quicker(menus, limits) {
-    pars.best_by_late_days(menus, limits)
-  } else {
-    knapsack.best_by_late_days(menus, limits)
-  }
-
+  selections = best_selections(menus, limits, category.scoring, is_draft)
+  prove every selection in selections { is_proper_selection(selection, category, rules) }
   menu = selections.map(selection => category_offer(selection, category, rules))
-
+  prove every at, selection in selections { is_offer_of(menu[at], selection, category) }
   prove every other: CategoryGrade {
     if most_waivers is none
         and is_proper(other, category, rules)
@@ -307,9 +335,29 @@ fn category_menu(
     }
   } by {
     plan_competes(other, menus, limits, category, rules)
+    best_outscores(other, menu, selections, menus, limits, category, rules)
   }
 
   menu
+}
+
+fn best_selections(
+  menus: [Menu<Treatment>],
+  limits: Limits,
+  scoring: Scoring,
+  is_draft: Bool,
+) -> List<Selection<Treatment>> {
+  proved require limits.par is none
+  claim pars.are_best_above(result, -1, menus, limits)
+
+  // By points, nearly every choice of drops and waivers can leave a different size.
+  is_by_pars = scoring == :points
+    and (pars.is_quicker(menus, limits) or (is_draft and pars.has_many_late_days(menus, limits)))
+  if is_by_pars {
+    pars.best_by_late_days(menus, limits)
+  } else {
+    knapsack.best_by_late_days(menus, limits)
+  }
 }
 
 spec fn is_proper_selection(
@@ -327,6 +375,16 @@ spec fn is_proper_selection(
     and selection.tally.drops <= category.drop_lowest
 }
 
+spec fn is_offer_of(
+  offer: Offer<CategoryGrade>,
+  selection: Selection<Treatment>,
+  category: Category,
+) -> Bool {
+  offer.item.score.value() == knapsack.score_of(selection.tally)
+    and offer.tally.late_days == selection.tally.late_days
+    and (category.takes_late_days or offer.tally.late_days == 0)
+}
+
 fn category_offer(
   selection: Selection<Treatment>,
   category: Category,
@@ -335,9 +393,7 @@ fn category_offer(
   proved require is_proper_selection(selection, category, rules)
   claim is_proper(result.item, category, rules) and is_weighted(result, category)
   claim result.item.treatments == selection.offers.map(offer => offer.item)
-  claim result.item.score.value() == knapsack.score_of(selection.tally)
-  claim result.tally.late_days == selection.tally.late_days
-  claim category.takes_late_days or result.tally.late_days == 0
+  claim is_offer_of(result, selection, category)
 
   score = selection.tally.score()
   item = CategoryGrade { score, treatments: selection.offers.map(offer => offer.item) }

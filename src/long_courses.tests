@@ -1,7 +1,7 @@
 // Courses that are far too long for the model. Each has to be regraded within a test's time limit,
 // however its points, drops, late days, voids and excuses combine.
 import random
-import ./amendments { Amendment, Excuse, WholeQuestion }
+import ./amendments { Amendment, Excuse, NewMark, WholeQuestion }
 import ./fraction { Fraction, whole }
 import ./marks { Student, Submission }
 import ./regrading { regrade }
@@ -79,4 +79,50 @@ test "a long course is regraded in time, and uses the drops and late days that h
   treatments = grade.categories[0].treatments
   expect treatments.count(treatment => treatment.is_dropped) == drops
   expect treatments.sum(treatment => treatment.late_days_spent) == allowance
+}
+
+test "with many late days, a corrected mark gives the same plan as if it had been published" {
+  set_time_limit(120s)
+  for seed in 0..150 {
+    var rng = random.new(u64(seed))
+    var assignments = List<Assignment>(), student = Student { name: "Ann", work: Map() }
+
+    // The numbers are small, so that many plans tie.
+    for at in 0..7 {
+      points = 1 + rng.below(3)
+      questions = Map.of_pairs([(Text("a"), whole(points))])
+      assignments.push(Assignment { name: "t{at}", questions })
+      marks = Map.of_pairs([(Text("a"), whole(rng.below(2)))])
+      student.work["t{at}"] = Submission { marks, days_late: 2 + rng.below(5) }
+    }
+
+    category = Category {
+      name: "all",
+      weight: whole(100),
+      assignments,
+      scoring: :points,
+      drop_lowest: rng.below(4),
+      takes_late_days: true,
+    }
+
+    rules = Syllabus {
+      categories: [category],
+      letters: [Letter { name: "P", from: whole(0) }],
+      free_late_days: 12 + rng.below(6),
+      late_penalty_per_day: whole(10),
+    }
+
+    var mistaken = copy student
+    mistaken.work["t0"].marks["a"] = number("1/2")
+    change = NewMark { student: "Ann", question: "a", points: student.work["t0"].marks["a"] }
+    fix = Amendment {
+      name: "fix",
+      assignment: "t0",
+      change: :correct_mark(change),
+      harmless: false,
+    }
+
+    expect regrade(rules, [mistaken], [fix])[0].computed.amended
+      == regrade(rules, [student], [])[0].computed.published
+  }
 }

@@ -14,7 +14,8 @@ import ./rivals { Pick, Rival, competes }
 // Each number of late days takes rounds of its own, which cost about as much as this many sizes.
 const sizes_per_late_day = 4.0
 
-// Estimates whether this is quicker than keeping sizes apart. Both give the same scores.
+// Estimates whether this is quicker than keeping sizes apart. Both give the same scores, but they
+// may choose different ones of the plans that tie, so changing this would change some reports.
 pub fn is_quicker<T: Owned>(menus: [Menu<T>], limits: Limits) -> Bool {
   var sizes = F64(menus.size).powi(min(limits.drops, menus.size))
   for menu in menus { sizes *= F64(kept_sizes(menu)) }

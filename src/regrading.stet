@@ -214,6 +214,7 @@ fn compute(student: Student, rules: Syllabus, corrections: [Amendment]) -> Compu
     history.push(Standing.of(amended))
   }
 
+  amended = grader.without_drafts(amended)
   amended = grader.without_idle_waivers(amended)
 
   // The best of all grades is also the best of those with the same marks.
