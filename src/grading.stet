@@ -281,6 +281,10 @@ fn best_grade(menus: [Menu<CategoryGrade>], rules: Syllabus, allowance: Size) ->
     == rules.categories.map(category => category.weight.value())
   prove best.offers.map(offer => offer.tally.gain.value())
     == scores.weighted(categories.map(part => part.score), rules)
+
+  // Each offer's tally has its category's late days, so together they're within the allowance.
+  prove best.offers.map(offer => offer.tally.late_days)
+    == categories.map(part => late_days_spent(part))
   rank = letters.best_rank(rules, total, categories.map(part => part.score))
   Grade { total, rank, categories }
 }

@@ -466,6 +466,10 @@ fn Work.add_up(self, parts: [Marks]) -> Marks {
   claim result.earned.value() == sum_of(parts.map(part => part.earned.value()))
   claim @can_have(result.points()) by { prove rival.sum() == result.points() }
 
+  // The rival's sizes and gains are the very numbers that are added up.
+  prove rival.picks.map(pick => pick.size) == parts.map(part => part.possible.value())
+    and rival.picks.map(pick => pick.gain) == parts.map(part => part.earned.value())
+
   Marks {
     earned: fraction.sum(parts.map(part => part.earned)),
     possible: fraction.sum(parts.map(part => part.possible)),
