@@ -68,34 +68,17 @@ fn leaders<T: Owned>(found: [Selection<T>], limits: Limits, pars: Span) -> List<
   kinds = List.filled_by(found.size, at => Size(at)).group_by(at => found[at].tally.kind(any_size))
   var kept = List<Selection<T>>()
   for kind, group in kinds {
-    invariant every leader in kept {
-      any selection in found { identical(selection, leader) }
-    }
-
     invariant every selection in found {
       _rest.has(selection.tally.kind(any_size)) or has_stand_ins(selection, kept, limits, pars)
     }
 
     prove every at in group { at < found.size and found[at].tally.kind(any_size) == kind }
-    prove every at, selection in found {
-      if selection.tally.kind(any_size) == kind { group.has(at) }
-    }
 
     positions = envelope(group, found, pars)
-    spec before = kept
     kept.append(positions.map(at => found[at]))
-    prove every at in positions {
-      any leader in kept { identical(leader, found[at]) }
-    }
 
     prove every at in group { has_stand_ins(found[at], kept, limits, pars) } by {
       leaders_stand_in(at, positions, found, kept, limits, pars)
-    }
-
-    prove every selection in found {
-      if has_stand_ins(selection, before, limits, pars) {
-        has_stand_ins(selection, kept, limits, pars)
-      }
     }
   }
 
@@ -111,13 +94,9 @@ fn envelope<T: Owned>(group: [Size], found: [Selection<T>], pars: Span) -> List<
   var by_size = copy group, kept = List<Size>()
   by_size.sort_with((a, b) => not found[a].tally.size.is_at_least(found[b].tally.size))
   for done, next in by_size {
-    invariant every at in kept { group.has(at) }
     invariant are_led(by_size[..done], kept, found, pars)
 
-    if kept.last() is some(last) and not ever_overtakes(found[next], found[last], pars) {
-      prove is_led(next, kept, found, pars)
-      continue
-    }
+    if kept.last() is some(last) and not ever_overtakes(found[next], found[last], pars) { continue }
 
     proof members_lead(kept, kept + [next], found, pars)
     proof leading_passes_on(by_size[..done], kept, kept + [next], found, pars)
@@ -128,7 +107,8 @@ fn envelope<T: Owned>(group: [Size], found: [Selection<T>], pars: Span) -> List<
       spec before = kept + [next]
       _ = kept.pop()
       proof members_lead(kept + [next], kept + [next], found, pars)
-      prove are_led(before, kept + [next], found, pars)
+
+      // Whatever the hidden one led is led by those that hide it.
       proof leading_passes_on(by_size[..done], before, kept + [next], found, pars)
     }
 
@@ -136,11 +116,10 @@ fn envelope<T: Owned>(group: [Size], found: [Selection<T>], pars: Span) -> List<
     proof members_lead([next], kept, found, pars)
   }
 
+  // The next menu is tried on them in this order, which settles its ties as a single par would.
   spec in_order_of_size = kept
-  prove are_led(group, kept, found, pars)
   kept.sort_by(at => found[at].turn)
   proof members_lead(in_order_of_size, kept, found, pars)
-  proof leading_passes_on(group, in_order_of_size, kept, found, pars)
   kept
 }
 
@@ -169,7 +148,7 @@ fn is_last_hidden<T: Owned>(kept: [Size], next: Size, found: [Selection<T>], par
     loses_tie = loses_tie or wins_ties(before, last)
   }
 
-  // It leads between those two pars.
+  // The last one leads only from the first of those pars to the second.
   order = from.compare(to)
   prove every par: Fraction {
     if order >= 0 and pars.covers(par) {
@@ -180,8 +159,6 @@ fn is_last_hidden<T: Owned>(kept: [Size], next: Size, found: [Selection<T>], par
     ratios.reaching_is_an_order(from.value(), par.value())
   }
 
-  spec others = kept[..kept.size - 1] + [next]
-  prove others.has(next) and if kept.size > 1 { others.has(kept[kept.size - 2]) }
   order > 0 or (order == 0 and loses_tie)
 }
 

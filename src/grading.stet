@@ -329,7 +329,6 @@ fn category_menu(
   selections = best_selections(menus, limits, category.scoring, is_draft)
   prove every selection in selections { is_proper_selection(selection, category, rules) }
   menu = selections.map(selection => category_offer(selection, category, rules))
-  prove every at, selection in selections { is_offer_of(menu[at], selection, category) }
   prove every other: CategoryGrade {
     if most_waivers is none
         and is_proper(other, category, rules)

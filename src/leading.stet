@@ -66,10 +66,6 @@ spec fn are_led<T: Owned>(all: [Size], kept: [Size], found: [Selection<T>], pars
 proof fn members_lead<T: Owned>(all: [Size], kept: [Size], found: [Selection<T>], pars: Span) {
   require every at in all { at < found.size and kept.has(at) }
   claim are_led(all, kept, found, pars)
-
-  prove every at in all {
-    every par: Fraction { leads_at(at, at, found, par) }
-  }
 }
 
 proof fn leading_passes_on<T: Owned>(
@@ -119,13 +115,6 @@ proof fn leaders_stand_in<T: Owned>(
   prove every par: Fraction {
     if pars.covers(par) {
       is_matched(Pick.of(found[at].tally), kept, Limits { ..limits, par })
-    }
-  } by {
-    if positions.first_where(each => leads_at(each, at, found, par)) is some(leader) {
-      prove rivals.stands_in(found[leader].tally, Pick.of(found[at].tally), Limits {
-        ..limits,
-        par,
-      })
     }
   }
 }

@@ -93,6 +93,8 @@ pub proof fn lines_cross(smaller: Pick, larger: Pick, par: Ratio) {
   start = smaller.gain.plus(due)
   ratios.plus_swaps(due, smaller.gain, extra_due)
   prove smaller.gain.plus(par.times(larger.size)) == start.plus(extra_due)
+
+  // So the larger one leads just while its extra gain covers its extra due.
   if larger.gain.reaches(smaller.gain) {
     ratios.subtracting_is_undone(larger.gain, smaller.gain)
     ratios.plus_swaps(smaller.gain, extra_gain, due)

@@ -83,13 +83,11 @@ proof fn all_picks_add_up(questions: [Question], is_handed_in: Bool, picks: [Pic
 
   if questions.last() is some(last) {
     earlier = questions[..questions.size - 1]
-    prove open_among(questions) == open_among(earlier) + if last.is_open() { [last] } else { [] }
     rest = if last.is_open() { picks[..picks.size - 1] } else { picks }
     taken = if last.is_open() { picks[picks.size - 1] } else { last.only_points(is_handed_in) }
     all_picks_add_up(earlier, is_handed_in, rest)
     rivals.one_more_pick(all_picks(earlier, is_handed_in, rest), taken)
     rivals.one_more_pick(rest, taken)
-    prove if last.is_open() { rest + [taken] == picks }
     rivals.picks_regroup(settled_among(earlier, is_handed_in), Rival { picks: rest }.sum(), taken)
   }
 }

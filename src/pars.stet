@@ -54,7 +54,8 @@ pub fn best_by_late_days<T: Owned>(menus: [Menu<T>], limits: Limits) -> List<Sel
   }
 }
 
-// They all spend more than this many late days, and no rival that does outscores them all.
+// They all spend more than this many late days. For each rival that does too, one of them scores as
+// much with no more.
 pub spec fn are_best_above<T: Owned>(
   winners: [Selection<T>],
   late_days: Int,

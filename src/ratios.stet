@@ -169,6 +169,8 @@ pub proof fn a_sum_has_its_parts(parts: [Ratio], at: Int) {
 
   earlier = parts[..parts.size - 1]
   if at < earlier.size { a_sum_has_its_parts(earlier, at) }
+
+  // Either the earlier parts or the last one isn't 0.
   only_zeros_add_to_zero(sum_of(earlier), parts[earlier.size])
 }
 

@@ -387,9 +387,7 @@ fn Work.settled_marks(self) -> Marks {
   claim result.points() == settled_among(@questions, @is_handed_in)
 
   var sum = Marks { earned: whole(0), possible: whole(0) }
-  for at, question in @questions {
-    invariant sum.points() == settled_among(@questions[..at], @is_handed_in)
-
+  for question in @questions {
     if question.is_open() { continue }
     marks = question.readings[0].counted(@is_handed_in)
     sum.earned = sum.earned.plus(marks.earned)
