@@ -95,6 +95,14 @@ A student whose published or amended grade isn't the computed one always has a b
 
 For a student with `posted`, `--explain` heads its working `Computed before:` and `Computed after:`, and `--json` adds `computed`.
 
+## Limits that could mislead you
+
+- **`posted` is the grade from before every amendment in the list.** Giving a later posting there can hide a correction downward.
+- **A posted curve or bonus is a floor,** and isn't added on top of a correction. A student with 82 who was posted as 87 stays at 87 when full credit adds 5.
+- **A grade that was lowered on purpose has to be locked,** or the recount raises it.
+- **Extensions add up.** With 2 days for the class and 3 for Ann, she has 5.
+- **A mark of `"81/90"` is 0.9 of a point,** and not 81 out of 90.
+
 NOTES.md has the finer rules.
 
 ## The library
@@ -121,7 +129,30 @@ pub fn print_causes(syllabus_json: Str, marks_json: Str, amendments_json: Str) {
 }
 ```
 
-A class of 1,000, with 33 assignments and 20 amendments, takes 8 to 25 seconds, depending on the machine. With 3,200 excuses as well, it takes twice as long, and about 700 MB. Many drops by points cost more: with 40 labs, 5 drops and 10 late days, a student takes 0.15 seconds. Harmless voids cost the most: with 60 of them on the exams, a student takes up to 0.5 seconds. If one assignment's harmless voids are all worth different fractions of a point, each can double the time, and 16 of them take 1 to 20 seconds a student.
+## How long it takes
+
+These times are from one machine, and another may take two or three times as long. A class of 1,000, with 33 assignments and 20 amendments, takes 7 seconds. With 3,200 excuses as well, it takes 11, and about 700 MB.
+
+The times below are for one student. Each lab course is scored by points and has 20 amendments to its labs, and its student has 999 free late days.
+
+| The course | Seconds |
+|-|-|
+| 60 harmless voids on three exams | 0.1 |
+| 100 harmless voids among one assignment's 500 questions | 0.2 |
+| 30 labs that are each 7 days late, with 3 drops | 0.5 |
+| The same with uneven points, whole or in hundredths | 1 or 2 |
+| The same 14 days late, with even, uneven or hundredths of points | 1, 2 or 4 |
+
+These are still slow:
+
+| The course | Seconds |
+|-|-|
+| 300 harmless voids on one assignment. Twice as many take about eight times as long | 10 |
+| 16 harmless voids on one assignment, all worth different fractions of a point. Each one more can double the time | 0.5 or more |
+| 30 labs in hundredths of a point, each 7 days late, with 3 drops and a harmless void on 20 of them | 7 |
+| 30 labs in hundredths of a point, each 14 days late, with just 2 drops. It takes 300 MB | 10 |
+| 60 uneven labs, each 14 days late, with 5 drops | 18 |
+| The best 50 of 100 uneven labs, each a day late | 26 |
 
 ## What's proved
 
@@ -163,4 +194,4 @@ Much of what isn't proved is compared with a model that tries every plan. Its 4,
 - Voids and excuses that leave a student's category with no points are refused.
 - Valid input is accepted, and gets a result. The library still panics if an assumption about checked input fails, such as that each category has points to earn, and it isn't proved that none can.
 
-Long courses test that drops, late days, voids and excuses are chosen in time. Random courses also test that nobody would be better off without a harmless amendment, that other marks or lateness on work that stays excused give the same computed grade, that excuses don't change which answers are unchecked, that the text report lists and counts every amendment's changes and waivers, that the registrar's list names the right causes, that `--registrar` warns of just those whom the text report names as unchecked, and that the text report names whoever might have gained by a second answer and wasn't marked again. Examples test which inputs are refused, how numbers are read and printed, the report's lines for the recount and the computed grades, CSV quoting, `--explain` and `--json`.
+Long courses test that drops, late days, voids and excuses are chosen in time, and test/speed.py times many voids and many late days. The quicker searches for those are tested to choose the same plans as the plain ones, even in a tie. Random courses also test that nobody would be better off without a harmless amendment, that other marks or lateness on work that stays excused give the same computed grade, that excuses don't change which answers are unchecked, that the text report lists and counts every amendment's changes and waivers, that the registrar's list names the right causes, that `--registrar` warns of just those whom the text report names as unchecked, and that the text report names whoever might have gained by a second answer and wasn't marked again. Random amendments test that their JSON reads back the same, and is refused if `student` is null or misspelled. Examples test which inputs are refused, how numbers are read and printed, the report's lines for the recount and the computed grades, CSV quoting, `--explain` and `--json`.
