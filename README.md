@@ -147,7 +147,7 @@ These are still slow:
 
 | The course | Seconds |
 |-|-|
-| 300 harmless voids on one assignment. Twice as many take about eight times as long | 10 |
+| 300 harmless voids on one assignment. Twice as many take about ten times as long | 10 |
 | 16 harmless voids on one assignment, all worth different fractions of a point. Each one more can double the time | 0.5 or more |
 | 30 labs in hundredths of a point, each 7 days late, with 3 drops and a harmless void on 20 of them | 7 |
 | 30 labs in hundredths of a point, each 14 days late, with just 2 drops. It takes 300 MB | 10 |

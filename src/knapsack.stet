@@ -123,7 +123,7 @@ pub fn extend<T: Owned>(
   best.values()
 }
 
-pub spec fn is_extension<T: Owned>(
+spec fn is_extension<T: Owned>(
   longer: Selection<T>,
   found: [Selection<T>],
   menu: Menu<T>,
