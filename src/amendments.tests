@@ -1,43 +1,34 @@
 import ./courses { random_course, with_excuses }
-import ./samples { amendment, perfect, sample_syllabus }
+import ./sample_amendments {
+  accept, binding, correction, excuse, extension, full_credit, named, void,
+}
+import ./samples { perfect, sample_syllabus }
 
 fn reason(amendments: [Amendment]) -> Text? {
   check(amendments, sample_syllabus(), [perfect("Ann")]) catch refusal { return refusal.reason }
   none
 }
 
-fn void(question: Str) -> Amendment {
-  Amendment {
-    name: question,
-    assignment: "final",
-    change: :void_question(WholeQuestion { question }),
-    harmless: true,
-  }
-}
-
 test "an amendment has to name things that exist" {
-  expect reason([Amendment { ..void("q1"), assignment: "quiz" }])
-    == "q1: there's no assignment named quiz"
-  expect reason([void("q9")]) == "q9: final has no question named q9"
-  expect reason([amendment("x", "hw1", `{"type": "extend_deadline", "days": 1, "student": "Al"}`)])
-    == "x: there's no student named Al"
+  expect reason([void("quiz", "q1")]) == "void-q1: there's no assignment named quiz"
+  expect reason([void("final", "q9")]) == "void-q9: final has no question named q9"
+  expect reason([binding(extension("hw1", 1, "Al"))]) == "extend-hw1: there's no student named Al"
 }
 
 test "a corrected mark can't be over the question's points" {
-  mark = `{"type": "correct_mark", "student": "Ann", "question": "q3", "points": 20}`
-  expect reason([amendment("x", "final", mark)]) is none
-  expect reason([amendment("x", "final", mark.replace("20", "20.5"))])
-    == "x: q3 is only worth 20 points"
+  expect reason([binding(correction("final", "Ann", "q3", "20"))]) is none
+  expect reason([binding(correction("final", "Ann", "q3", "20.5"))])
+    == "ann-q3: q3 is only worth 20 points"
 }
 
 test "amendments need different names, so that a report can tell them apart" {
-  expect reason([void("q1"), void("q1")]) == "two amendments are named q1"
+  expect reason([void("final", "q1"), void("final", "q1")]) == "two amendments are named void-q1"
 }
 
 test "a category can't lose all its points" {
-  expect reason([void("q1"), void("q2")]) is none
-  expect reason([void("q1"), void("q2"), void("q3")])
-    == "q3: it would leave exams with no points to earn"
+  expect reason([void("final", "q1"), void("final", "q2")]) is none
+  expect reason([void("final", "q1"), void("final", "q2"), void("final", "q3")])
+    == "void-q3: it would leave exams with no points to earn"
 }
 
 // Makes the final required, and gives its three questions these points.
@@ -55,22 +46,41 @@ fn reason_if_required(points: [Size], amendments: [Amendment]) -> Text? {
 }
 
 test "the refusal names required work and the void that takes its last points" {
-  voids = [void("q1"), void("q2"), void("q3")]
+  voids = [void("final", "q1"), void("final", "q2"), void("final", "q3")]
   emptied = "it would leave final, which is required, with no points to earn"
   expect reason_if_required([1, 1, 1], voids[..2]) is none
-  expect reason_if_required([1, 1, 1], voids) == "q3: {emptied}"
-  expect reason_if_required([0, 1, 0], voids) == "q2: {emptied}"
+  expect reason_if_required([1, 1, 1], voids) == "void-q3: {emptied}"
+  expect reason_if_required([0, 1, 0], voids) == "void-q2: {emptied}"
 }
 
 test "required work that the syllabus gives no points may be voided" {
-  expect reason_if_required([0, 0, 0], [void("q1"), void("q2"), void("q3")]) is none
+  expect reason_if_required(
+    [0, 0, 0],
+    [void("final", "q1"), void("final", "q2"), void("final", "q3")],
+  ) is none
 }
 
 test "required work can't be excused, since it's never dropped" {
-  change: Change = :excuse(Excuse { student: each<Text?>("Ann", none) })
-  expect reason([
-    Amendment { name: "x", assignment: "project", change, harmless: each(false, true) },
-  ]) == "x: project is required, so it can't be excused"
+  ill = named("x", excuse("project", each<Text?>("Ann", none)))
+  expect reason([each(binding(ill), ill)]) == "x: project is required, so it can't be excused"
+}
+
+test "each kind of change is read from the JSON that README.md describes" {
+  for (text, amendment) in [
+    (`{"type": "void_question", "question": "q"}`, void("t", "q")),
+    (`{"type": "full_credit", "question": "q"}`, full_credit("t", "q")),
+    (`{"type": "accept_answer", "question": "q", "answer": "B"}`, accept("t", "q", "B")),
+    (
+      `{"type": "correct_mark", "student": "Al", "question": "q", "points": 20.5}`,
+      correction("t", "Al", "q", "20.5"),
+    ),
+    (`{"type": "extend_deadline", "days": 2}`, extension("t", 2)),
+    (`{"type": "extend_deadline", "days": 2, "student": "Al"}`, extension("t", 2, "Al")),
+    (`{"type": "excuse"}`, excuse("t")),
+    (`{"type": "excuse", "student": "Al"}`, excuse("t", "Al")),
+  ] {
+    expect json.decode_strict<Change>(text) == amendment.change
+  }
 }
 
 // These have every kind of change, for one student and for everyone.

@@ -1,11 +1,12 @@
 // Excuses, in a course with four pieces of homework and two exams.
-import ./amendments { Amendment, Excuse, NewMark, WholeQuestion }
+import ./amendments { Amendment }
 import ./explanation
 import ./fraction { Fraction, whole }
 import ./marks { Posted, Student, Submission }
 import ./registrar
 import ./regrading { Outcome, regrade }
 import ./report
+import ./sample_amendments { binding, correction, excuse, named, void }
 import ./syllabus { Assignment, Category, Letter, Syllabus }
 
 fn only(name: Str, number: Size) -> Map<Text, Fraction> {
@@ -64,27 +65,6 @@ fn cy() -> Student {
 fn di() -> Student { student("Di", "10 10 10 10 - 48") }
 fn class() -> List<Student> { [ann(), bo(), cy(), di()] }
 
-fn excuse(name: Str, assignment: Str, student: Text? = none) -> Amendment {
-  Amendment { name, assignment, change: :excuse(Excuse { student }), harmless: true }
-}
-
-fn binding(take amendment: Amendment) -> Amendment { Amendment { ..amendment, harmless: false } }
-
-fn mark_hw4(name: Str, student: Str, points: Size) -> Amendment {
-  change = NewMark { student, question: "all", points: whole(points) }
-  Amendment { name, assignment: "hw4", change: :correct_mark(change), harmless: true }
-}
-
-fn void_final() -> Amendment {
-  change = WholeQuestion { question: "all" }
-  Amendment {
-    name: "void-final",
-    assignment: "final",
-    change: :void_question(change),
-    harmless: true,
-  }
-}
-
 fn outcome(of: Student, corrections: [Amendment]) -> Outcome {
   regrade(rules(), [of], corrections)[0]
 }
@@ -108,7 +88,7 @@ fn homework(of: Student, corrections: [Amendment]) -> Text {
 }
 
 test "an excuse for missing work leaves the drop for another score" {
-  corrections = [excuse("ann-ill", "hw4", "Ann")]
+  corrections = [excuse("hw4", "Ann")]
   outcomes = regrade(rules(), class(), corrections)
   expect homework(ann(), corrections) == "0 0 dropped excused"
   expect report.summary(outcomes, rules(), corrections) == """
@@ -124,7 +104,7 @@ test "an excuse for missing work leaves the drop for another score" {
 }
 
 test "a harmless excuse for everyone is waived for those whom it would hurt" {
-  corrections = [excuse("no-hw4", "hw4")]
+  corrections = [excuse("hw4")]
   expect report.summary(regrade(rules(), class(), corrections), rules(), corrections) == """
     Ann: 76.66 C -> 85.00 B
       no-hw4: 76.66 C -> 85.00 B
@@ -142,26 +122,28 @@ test "a harmless excuse for everyone is waived for those whom it would hurt" {
 }
 
 test "an excuse that isn't harmless may lower a grade, and outlasts later amendments" {
-  later = each(binding(mark_hw4("cut", "Bo", 0)), mark_hw4("cut", "Bo", 0), excuse("again", "hw4"))
-  expect block(bo(), [binding(excuse("no-hw4", "hw4")), later])
+  cut = correction("hw4", "Bo", "all", "0")
+  later = each(binding(cut), cut, named("again", excuse("hw4")))
+  expect block(bo(), [binding(excuse("hw4")), later])
     == ["Bo: 85.00 B -> 82.50 B", "  no-hw4: 85.00 B -> 82.50 B"]
 }
 
 test "an excuse for late work leaves the late days for other work" {
-  corrections = [excuse("cy-ill", "hw1", "Cy")]
+  corrections = [excuse("hw1", "Cy")]
   expect block(cy(), corrections) == ["Cy: 85.00 B -> 87.50 B", "  cy-ill: 85.00 B -> 87.50 B"]
   expect homework(cy(), corrections) == "excused 2 0 dropped"
 }
 
 test "a minimum is measured on the rest of the category, and a locked grade stays" {
-  corrections = [excuse("di-ill", "midterm", "Di")]
+  corrections = [excuse("midterm", "Di")]
   expect block(di(), corrections) == ["Di: 74.00 D -> 90.00 A", "  di-ill: 74.00 D -> 90.00 A"]
   expect block(Student { ..di(), posted: Posted { letter: "D", locked: true } }, corrections)
     == ["Di: stays at 74.00 D", "  by the syllabus: 74.00 D -> 90.00 A"]
 }
 
 test "a harmless excuse is waived once the work turns out to help" {
-  expect block(ann(), [excuse("ann-ill", "hw4", "Ann"), mark_hw4("found", "Ann", 10)]) == [
+  found = named("found", correction("hw4", "Ann", "all", "10"))
+  expect block(ann(), [excuse("hw4", "Ann"), found]) == [
     "Ann: 76.66 C -> 86.66 B",
     "  ann-ill: 76.66 C -> 85.00 B",
     "  found: 85.00 B -> 86.66 B",
@@ -170,14 +152,14 @@ test "a harmless excuse is waived once the work turns out to help" {
 }
 
 test "work that's excused twice only counts if both excuses can be waived" {
-  (first, second) = (excuse("first", "hw4", "Bo"), excuse("second", "hw4"))
+  (first, second) = (named("first", excuse("hw4", "Bo")), named("second", excuse("hw4")))
   expect outcome(bo(), [first, second]).waived() == ["first", "second"]
   expect block(bo(), [first, binding(second)])
     == ["Bo: 85.00 B -> 82.50 B", "  second: 85.00 B -> 82.50 B"]
 }
 
 test "a category keeps its last score, even if a drop is left" {
-  corrections = ["hw1", "hw2", "hw3"].map(name => binding(excuse("no-{name}", name, "Ann")))
+  corrections = ["hw1", "hw2", "hw3"].map(name => named("no-{name}", binding(excuse(name, "Ann"))))
   expect block(ann(), corrections) == [
     "Ann: 76.66 C -> 40.00 F",
     "  no-hw1: 76.66 C -> 70.00 C",
@@ -193,14 +175,14 @@ fn working(of: Student, corrections: [Amendment]) -> List<Text> {
 }
 
 test "the working tells excused work from dropped work, and shows a waived excuse" {
-  expect working(cy(), [excuse("cy-ill", "hw1", "Cy")]) == [
+  expect working(cy(), [excuse("hw1", "Cy")]) == [
     "hw1      10 of 10   80.00  excused, 2 days late",
     "hw2      10 of 10  100.00  2 days late, 2 late days spent",
     "hw3       9 of 10   90.00",
     "hw4       5 of 10   50.00  dropped",
   ]
 
-  no_hw4 = [excuse("no-hw4", "hw4")]
+  no_hw4 = [excuse("hw4")]
   expect working(ann(), no_hw4)[3] == "hw4       0 of 10    0.00  excused"
   expect working(bo(), no_hw4)[3] == "hw4      10 of 10  100.00  no-hw4 waived"
 }
@@ -211,31 +193,29 @@ fn reason(students: [Student], corrections: [Amendment]) -> Text? {
 }
 
 test "an excuse for an unknown student is refused" {
-  expect reason(class(), [excuse("zed-ill", "hw1", "Zed")])
-    == "zed-ill: there's no student named Zed"
+  expect reason(class(), [excuse("hw1", "Zed")]) == "zed-ill: there's no student named Zed"
 }
 
 test "excuses and voids can't take all of a student's points in a category" {
-  di_ill = excuse("di-ill", "midterm", "Di")
+  di_ill = excuse("midterm", "Di")
   students: List<Student> = each(class(), [di()])
   no_points = "it would leave exams with no points for Di to earn"
-  expect reason(students, [di_ill, void_final()]) == "void-final: {no_points}"
-  expect reason(students, [void_final(), di_ill]) == "di-ill: {no_points}"
-  expect reason(students, [di_ill, excuse("x", "final", each<Text?>("Di", none))])
+  expect reason(students, [di_ill, void("final", "all")]) == "void-all: {no_points}"
+  expect reason(students, [void("final", "all"), di_ill]) == "di-ill: {no_points}"
+  expect reason(students, [di_ill, named("x", excuse("final", each<Text?>("Di", none)))])
     == "x: {no_points}"
 }
 
 test "the refusal names nobody if it's so for everyone" {
-  no_points = "void-final: it would leave exams with no points to earn"
-  (for_all, for_di) = (excuse("x", "midterm"), excuse("di-ill", "midterm", "Di"))
-  expect reason(each<List<Student>>(class(), []), [for_all, void_final()]) == no_points
-  expect reason(class(), [for_di, for_all, void_final()]) == no_points
-  expect reason([bo(), di()], [for_di, excuse("bo-ill", "midterm", "Bo"), void_final()])
-    == no_points
+  no_points = "void-all: it would leave exams with no points to earn"
+  (for_all, for_di) = (excuse("midterm"), excuse("midterm", "Di"))
+  expect reason(each<List<Student>>(class(), []), [for_all, void("final", "all")]) == no_points
+  expect reason(class(), [for_di, for_all, void("final", "all")]) == no_points
+  expect reason([bo(), di()], [for_di, excuse("midterm", "Bo"), void("final", "all")]) == no_points
 }
 
 test "different students' excuses don't add up" {
-  corrections = [excuse("di-ill", "midterm", "Di"), excuse("bo-ill", "final", "Bo")]
+  corrections = [excuse("midterm", "Di"), excuse("final", "Bo")]
   expect report.student_lines(regrade(rules(), class(), corrections)[1], rules(), corrections)
     == ["Bo: stays at 85.00 B"]
 }

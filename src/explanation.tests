@@ -1,15 +1,12 @@
 import ./regrading { regrade }
-import ./samples { amendment, handing_in, harmless, number, perfect, sample_syllabus }
+import ./sample_amendments { binding, named, void }
+import ./samples { handing_in, number, perfect, sample_syllabus }
 
 test "the working shows drops, late days, voids, waivers and a missed minimum" {
   var ann = handing_in(perfect("Ann"), "hw1", `{"marks": {"a": 2.5, "b": 0}}`)
   ann = handing_in(ann, "project", `{"marks": {"a": 50}, "days_late": 3}`)
   ann = handing_in(ann, "final", `{"marks": {"q1": 10, "q2": 10, "q3": 20}}`)
-  corrections = [
-    amendment("no-hw2", "hw2", `{"type": "void_question", "question": "a"}`),
-    harmless(amendment("no-q3", "final", `{"type": "void_question", "question": "q3"}`)),
-  ]
-
+  corrections = [named("no-hw2", binding(void("hw2", "a"))), named("no-q3", void("final", "q3"))]
   outcomes = regrade(sample_syllabus(), [ann], corrections)
   expect explain(outcomes[0], sample_syllabus(), corrections) == """
     Ann: 73.00 F -> 70.00 F

@@ -1,15 +1,20 @@
 // Work that the marks don't list, and that's entered later by corrections.
 import ./amendments { Amendment }
 import ./courses { Course, course_with_a_found_paper, with_postings }
-import ./one_exam { correction, exam_report, q3_free, sitting, unlisted }
+import ./one_exam { exam_report, q3_free, sitting, unlisted }
 import ./regrading { Outcome, regrade }
+import ./sample_amendments { binding, correction }
 
 fn report_on(corrections: [Amendment]) -> Text {
   exam_report([sitting("Ann", 0), unlisted("Eve"), unlisted("Fay")], corrections)
 }
 
 test "a paper's first correction brings the full credit that was given before it" {
-  expect report_on([q3_free(), correction("Eve", "q1", 36), correction("Eve", "q2", 30)]) == """
+  expect report_on([
+    q3_free(),
+    correction("final", "Eve", "q1", "36"),
+    correction("final", "Eve", "q2", "30"),
+  ]) == """
     Ann: 66.00 D -> 86.00 B
       q3-free: 66.00 D -> 86.00 B
 
@@ -26,7 +31,11 @@ test "a paper's first correction brings the full credit that was given before it
 }
 
 test "full credit reaches a paper that was found before it" {
-  expect report_on([correction("Eve", "q1", 36), correction("Eve", "q2", 30), q3_free()]) == """
+  expect report_on([
+    correction("final", "Eve", "q1", "36"),
+    correction("final", "Eve", "q2", "30"),
+    q3_free(),
+  ]) == """
     Ann: 66.00 D -> 86.00 B
       q3-free: 66.00 D -> 86.00 B
 
@@ -44,7 +53,7 @@ test "full credit reaches a paper that was found before it" {
 }
 
 test "a paper stays handed in where its only correction is waived" {
-  expect report_on([q3_free(), correction("Eve", "q3", 5)]).contains("""
+  expect report_on([q3_free(), correction("final", "Eve", "q3", "5")]).contains("""
     Eve: 0.00 F -> 20.00 F
       eve-q3: 0.00 F -> 20.00 F
       eve-q3: waived, since it would have hurt
@@ -53,8 +62,7 @@ test "a paper stays handed in where its only correction is waived" {
 }
 
 test "a correction that isn't harmless replaces the full credit before it" {
-  binding = Amendment { ..correction("Eve", "q3", 5), harmless: false }
-  report = report_on([q3_free(), binding])
+  report = report_on([q3_free(), binding(correction("final", "Eve", "q3", "5"))])
   expect report.contains("Eve: 0.00 F -> 5.00 F\n") and not report.contains("waived")
 }
 

@@ -1,10 +1,11 @@
 // Courses that are far too long for the model. Each has to be regraded within a test's time limit,
 // however its points, drops, late days, voids and excuses combine.
 import random
-import ./amendments { Amendment, Excuse, NewMark, WholeQuestion }
+import ./amendments { Amendment }
 import ./fraction { Fraction, whole }
 import ./marks { Student, Submission }
 import ./regrading { regrade }
+import ./sample_amendments { binding, correction, excuse, named, void }
 import ./samples { number }
 import ./syllabus { Assignment, Category, Letter, Scoring, Syllabus }
 
@@ -31,16 +32,10 @@ fn random_submission(edit rng: random.Rng, assignment: Assignment) -> Submission
   Submission { marks, days_late: if rng.below(4) == 0 { 1 + rng.below(3) } else { 0 } }
 }
 
-fn harmless_void(at: Int) -> Amendment {
-  change = WholeQuestion { question: "a" }
-  Amendment { name: "v{at}", assignment: "t{at}", change: :void_question(change), harmless: true }
-}
+fn nth_void(at: Int) -> Amendment { named("v{at}", void("t{at}", "a")) }
 
 // These start from the last assignment, and the voids from the first.
-fn harmless_excuse(at: Int) -> Amendment {
-  assignment = "t{assignment_count - 1 - at}"
-  Amendment { name: "e{at}", assignment, change: :excuse(Excuse {}), harmless: true }
-}
+fn nth_excuse(at: Int) -> Amendment { excuse("t{assignment_count - 1 - at}") }
 
 test "a long course is regraded in time, and uses the drops and late days that help" {
   var rng = random.new(u64(each(0..2)))
@@ -74,7 +69,7 @@ test "a long course is regraded in time, and uses the drops and late days that h
     late_penalty_per_day: whole(10),
   }
 
-  corrections = List.filled_by(voids, harmless_void) + List.filled_by(excuses, harmless_excuse)
+  corrections = List.filled_by(voids, nth_void) + List.filled_by(excuses, nth_excuse)
   grade = regrade(rules, [student], corrections)[0].computed.amended
   treatments = grade.categories[0].treatments
   expect treatments.count(treatment => treatment.is_dropped) == drops
@@ -114,14 +109,7 @@ test "with many late days, a corrected mark gives the same plan as if it had bee
 
     var mistaken = copy student
     mistaken.work["t0"].marks["a"] = number("1/2")
-    change = NewMark { student: "Ann", question: "a", points: student.work["t0"].marks["a"] }
-    fix = Amendment {
-      name: "fix",
-      assignment: "t0",
-      change: :correct_mark(change),
-      harmless: false,
-    }
-
+    fix = binding(correction("t0", "Ann", "a", "{student.work["t0"].marks["a"]}"))
     expect regrade(rules, [mistaken], [fix])[0].computed.amended
       == regrade(rules, [student], [])[0].computed.published
   }

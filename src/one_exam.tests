@@ -1,10 +1,11 @@
 // A course whose only assignment is its final, for tests that follow one paper through a report.
 import json
-import ./amendments { Amendment, NewMark, SecondAnswer, WholeQuestion }
+import ./amendments { Amendment }
 import ./fraction { Fraction, whole }
 import ./marks { Posted, Student, Submission }
 import ./regrading { regrade }
 import ./report
+import ./sample_amendments { accept, correction, full_credit }
 import ./samples { number }
 import ./syllabus { Assignment, Category, Letter, Syllabus }
 
@@ -54,41 +55,9 @@ pub fn eve(posted_total: Str) -> Student {
   marked("Eve", "40 40 29/3", "\{\"total\": {posted_total}, \"letter\": \"B\"}")
 }
 
-pub fn void_q3(harmless: Bool) -> Amendment {
-  change = WholeQuestion { question: "q3" }
-  Amendment { name: "void-q3", assignment: "final", change: :void_question(change), harmless }
-}
-
-// It raises Ann's q1 to 37.2.
-pub fn ann_q1() -> Amendment {
-  change = NewMark { student: "Ann", question: "q1", points: number("37.2") }
-  Amendment { name: "ann-q1", assignment: "final", change: :correct_mark(change), harmless: true }
-}
-
-pub fn q3_free() -> Amendment {
-  change = WholeQuestion { question: "q3" }
-  Amendment { name: "q3-free", assignment: "final", change: :full_credit(change), harmless: true }
-}
-
-pub fn accept_c() -> Amendment {
-  change = SecondAnswer { question: "q3", answer: "C" }
-  Amendment {
-    name: "accept-C",
-    assignment: "final",
-    change: :accept_answer(change),
-    harmless: true,
-  }
-}
-
-// It's given a name such as eve-q1.
-pub fn correction(student: Str, question: Str, points: Size) -> Amendment {
-  Amendment {
-    name: "{student.lower_ascii()}-{question}",
-    assignment: "final",
-    change: :correct_mark(NewMark { student, question, points: whole(points) }),
-    harmless: true,
-  }
-}
+pub fn ann_q1() -> Amendment { correction("final", "Ann", "q1", "37.2") }
+pub fn q3_free() -> Amendment { full_credit("final", "q3") }
+pub fn accept_c() -> Amendment { accept("final", "q3", "C") }
 
 pub fn exam_report(students: [Student], corrections: [Amendment]) -> Text {
   report.summary(regrade(exam_rules(), students, corrections), exam_rules(), corrections)

@@ -4,10 +4,9 @@ import ./amendments { Amendment }
 import ./explanation
 import ./json_report
 import ./marks { Student }
-import ./one_exam {
-  accept_c, ann, ann_q1, bo, cy, di, eve, exam_report, exam_rules, q3_free, void_q3,
-}
+import ./one_exam { accept_c, ann, ann_q1, bo, cy, di, eve, exam_report, exam_rules, q3_free }
 import ./regrading { regrade }
+import ./sample_amendments { binding, void }
 
 test "the report is of the grades that stand, with the computed ones where they differ" {
   expect exam_report([ann(), bo(), cy(), di()], [q3_free()]) == """
@@ -34,7 +33,7 @@ test "the report is of the grades that stand, with the computed ones where they 
 }
 
 test "the computed grades follow any waivers, and a recount that changed nothing is counted" {
-  expect exam_report([ann()], [void_q3(harmless: true)]) == """
+  expect exam_report([ann()], [void("final", "q3")]) == """
     Ann: stays at 89.60 A
       void-q3: waived, since it would have hurt
       by the syllabus: stays at 89.60 B
@@ -52,13 +51,13 @@ fn block(student: Student, corrections: [Amendment]) -> List<Text> {
 }
 
 test "losing protection and regaining it are both reported" {
-  expect block(ann(), [void_q3(harmless: false)]) == [
+  expect block(ann(), [binding(void("final", "q3"))]) == [
     "Ann: 89.60 A -> 88.25 B",
     "  void-q3: 89.60 A -> 88.25 B",
     "  by the syllabus: 89.60 B -> 88.25 B",
   ]
 
-  expect block(ann(), [void_q3(harmless: false), ann_q1()]) == [
+  expect block(ann(), [binding(void("final", "q3")), ann_q1()]) == [
     "Ann: 89.60 A -> 89.75 A",
     "  void-q3: 89.60 A -> 88.25 B",
     "  ann-q1: 88.25 B -> 89.75 A",

@@ -1,8 +1,9 @@
 import csv
 import ./courses { random_course, with_postings }
 import ./marks { Student }
-import ./one_exam { ann, ann_q1, bo, correction, cy, di, exam_rules, marked, q3_free, void_q3 }
+import ./one_exam { ann, ann_q1, bo, cy, di, exam_rules, marked, q3_free }
 import ./regrading { regrade }
+import ./sample_amendments { binding, correction, named, void }
 
 const header = "student,published,amended,cause\n"
 
@@ -14,21 +15,21 @@ test "only changed letters are listed, in the order of the marks, with what chan
   expect csv_for([ann(), bo(), cy(), di()], [q3_free()])
     == "{header}Bo,C,B,recount\nDi,C,B,q3-free\n"
   expect csv_for([di(), bo()], [q3_free()]) == "{header}Di,C,B,q3-free\nBo,C,B,recount\n"
-  expect csv_for([ann()], [void_q3(harmless: true)]) == header
+  expect csv_for([ann()], [void("final", "q3")]) == header
   expect csv_for([], []) == header
 }
 
 test "a letter that falls is listed, unless it comes back" {
-  expect csv_for([ann()], [void_q3(harmless: false)]) == "{header}Ann,A,B,void-q3\n"
-  expect csv_for([ann()], [void_q3(harmless: false), ann_q1()]) == header
+  expect csv_for([ann()], [binding(void("final", "q3"))]) == "{header}Ann,A,B,void-q3\n"
+  expect csv_for([ann()], [binding(void("final", "q3")), ann_q1()]) == header
 }
 
 test "every change to the letter is a cause, even one that's undone" {
-  di_q1 = Amendment { ..correction("Lee, Di", "q1", 40), name: "di-q1" }
+  di_q1 = named("di-q1", correction("final", "Lee, Di", "q1", "40"))
   expect csv_for([marked("Lee, Di", "30 30 10")], [di_q1, q3_free()])
     == "{header}\"Lee, Di\",C,A,di-q1; q3-free\n"
 
-  cut = Amendment { ..correction("Bo", "q1", 35), harmless: false }
+  cut = binding(correction("final", "Bo", "q1", "35"))
   expect csv_for([bo()], [cut, q3_free()]) == "{header}Bo,C,B,recount; bo-q1; q3-free\n"
 }
 

@@ -1,10 +1,10 @@
 import ./courses { random_course, with_excuses, with_postings }
 import ./regrading { regrade }
-import ./samples { amendment, handing_in, number, perfect, sample_syllabus }
+import ./sample_amendments { binding, correction, named }
+import ./samples { handing_in, number, perfect, sample_syllabus }
 
 fn mark(name: Str, points: Str) -> Amendment {
-  change = `{"type": "correct_mark", "student": "Ann", "question": "q3", "points": POINTS}`
-  amendment(name, "final", change.replace("POINTS", points))
+  named(name, binding(correction("final", "Ann", "q3", points)))
 }
 
 fn report_on(corrections: [Amendment]) -> List<Text> {

@@ -1,6 +1,5 @@
 // Helpers that the tests of several modules share.
 import json
-import ./amendments { Amendment, Change }
 import ./fraction { Fraction }
 import ./marks { Student, Submission }
 import ./syllabus { Syllabus }
@@ -52,11 +51,3 @@ pub fn handing_in(take student: Student, assignment: Str, submission: Str) -> St
 
   student
 }
-
-// Makes an amendment to an assignment from the JSON of its change.
-pub fn amendment(name: Str, assignment: Str, change: Str) -> Amendment {
-  decoded = json.decode_strict<Change>(change) catch _ { panic("that's a change") }
-  Amendment { name, assignment, change: decoded, harmless: false }
-}
-
-pub fn harmless(take binding: Amendment) -> Amendment { Amendment { ..binding, harmless: true } }

@@ -1,51 +1,50 @@
 import random
-import ./amendments { NewMark, WholeQuestion }
 import ./grading { Grader }
-import ./samples { amendment, handing_in, number, perfect, sample_syllabus }
+import ./sample_amendments { accept, binding, correction, extension, full_credit, named, void }
+import ./samples { handing_in, number, perfect, sample_syllabus }
 
 const final = `{"marks": {"q1": 40, "q2": 20, "q3": 0}, "answers": {"q3": "B"}, "days_late": 2}`
 
-// Returns the student's exam score after these changes to the final.
-fn exam_score(student: Student, changes: [Str]) -> Fraction {
+// Returns the student's exam score after these amendments, none of which may be waived.
+fn exam_score(student: Student, amendments: [Amendment]) -> Fraction {
   rules = sample_syllabus()
   var grader = Grader.new(student, rules)
-  for change in changes { _ = grader.amend(amendment("x", "final", change)) }
+  for amendment in amendments { _ = grader.amend(binding(amendment)) }
   grader.grade().categories[1].score
 }
 
-fn anns_score(changes: [Str]) -> Fraction {
-  exam_score(handing_in(perfect("Ann"), "final", final), changes)
+fn anns_score(amendments: [Amendment]) -> Fraction {
+  exam_score(handing_in(perfect("Ann"), "final", final), amendments)
 }
 
 test "a void question leaves the points earned and the points possible" {
   expect anns_score([]) == whole(48)
-  expect anns_score([`{"type": "void_question", "question": "q3"}`]) == whole(60)
-  expect anns_score([`{"type": "void_question", "question": "q1"}`]) == number("80/3")
+  expect anns_score([void("final", "q3")]) == whole(60)
+  expect anns_score([void("final", "q1")]) == number("80/3")
 }
 
 test "a second answer earns the points for those who gave it" {
-  expect anns_score([`{"type": "accept_answer", "question": "q3", "answer": "B"}`]) == whole(64)
-  expect anns_score([`{"type": "accept_answer", "question": "q3", "answer": "b"}`]) == whole(48)
-  expect anns_score([`{"type": "accept_answer", "question": "q2", "answer": "B"}`]) == whole(48)
+  expect anns_score([accept("final", "q3", "B")]) == whole(64)
+  expect anns_score([accept("final", "q3", "b")]) == whole(48)
+  expect anns_score([accept("final", "q2", "B")]) == whole(48)
 }
 
 test "full credit is only for work that was handed in" {
-  credit = `{"type": "full_credit", "question": "q2"}`
+  credit = full_credit("final", "q2")
   expect anns_score([credit]) == whole(64)
   expect exam_score(Student { name: "Bo", work: Map() }, [credit]) == whole(0)
 }
 
 test "a corrected mark is for one student" {
-  mark = `{"type": "correct_mark", "student": "Ann", "question": "q1", "points": 30}`
-  expect anns_score([mark]) == whole(40)
-  expect anns_score([mark.replace("Ann", "Bo")]) == whole(48)
+  expect anns_score([correction("final", "Ann", "q1", "30")]) == whole(40)
+  expect anns_score([correction("final", "Bo", "q1", "30")]) == whole(48)
 }
 
 test "extensions add up, and early work earns no bonus" {
-  one_day = `{"type": "extend_deadline", "days": 1}`
+  one_day = extension("final", 1)
   expect anns_score([one_day]) == whole(54)
   expect anns_score([one_day, one_day, one_day]) == whole(60)
-  expect anns_score([`{"type": "extend_deadline", "days": 1, "student": "Bo"}`]) == whole(48)
+  expect anns_score([extension("final", 1, "Bo")]) == whole(48)
 }
 
 // The numbers are small, so that versions often tie.
@@ -59,13 +58,13 @@ fn randomly_amended(edit rng: random.Rng) -> Work {
   var work = Work { is_handed_in: rng.below(5) > 0, days_late: 0, questions }
   for at in 0..rng.below(8) {
     question = "q{rng.below(work.questions.size)}"
-    change: Change = match rng.below(4) {
-      0 => :full_credit(WholeQuestion { question })
-      1 => :correct_mark(NewMark { student: "Ann", question, points: whole(0) })
-      else => :void_question(WholeQuestion { question })
-    }
+    amendment = named("f{at}", match rng.below(4) {
+      0 => full_credit("t", question)
+      1 => correction("t", "Ann", question, "0")
+      else => void("t", question)
+    })
 
-    work.amend(Amendment { name: "f{at}", assignment: "t", change, harmless: rng.below(4) > 0 })
+    work.amend(if rng.below(4) > 0 { amendment } else { binding(amendment) })
   }
 
   work

@@ -1,9 +1,10 @@
 import ./amendments { Amendment }
 import ./marks { Student }
-import ./one_exam { ann, ann_q1, bo, correction, cy, di, eve, exam_rules, marked, q3_free, void_q3 }
+import ./one_exam { ann, ann_q1, bo, cy, di, eve, exam_rules, marked, q3_free }
 import ./refusal { Refusal }
 import ./regrading { regrade }
 import ./report { describe }
+import ./sample_amendments { binding, correction, named, void }
 import ./samples { number }
 
 // Gives the published grade, and then each change to it.
@@ -19,7 +20,7 @@ fn story(student: Student, corrections: [Amendment], rules: Syllabus = exam_rule
 
 test "a letter that was raised by hand is kept" {
   expect story(ann(), [q3_free()]) == ["89.60 A", "q3-free: 90.60 A"]
-  expect story(ann(), [void_q3(harmless: true)]) == ["89.60 A"]
+  expect story(ann(), [void("final", "q3")]) == ["89.60 A"]
 }
 
 test "a grade that was posted too low rises before the first amendment" {
@@ -35,15 +36,15 @@ test "a posted total earns no letter, and may exceed 100" {
 test "a locked grade neither rises nor falls" {
   expect story(cy(), [q3_free()]) == ["66.00 F"]
   expect story(bo(`{"total": 95, "letter": "A", "locked": true}`), [
-    void_q3(harmless: false),
+    binding(void("final", "q3")),
     cut_q1(),
   ]) == ["95.00 A"]
 }
 
-fn cut_q1() -> Amendment { Amendment { ..correction("Bo", "q1", 0), harmless: false } }
+fn cut_q1() -> Amendment { binding(correction("final", "Bo", "q1", "0")) }
 
 test "protection ends while the computed total is lower, and can return" {
-  expect story(ann(), [void_q3(harmless: false), ann_q1()])
+  expect story(ann(), [binding(void("final", "q3")), ann_q1()])
     == ["89.60 A", "void-q3: 88.25 B", "ann-q1: 89.75 A"]
 }
 
@@ -79,7 +80,7 @@ test "a posted letter has to be in the syllabus, even if it's locked" {
 }
 
 test "an amendment may only be named recount if nobody has a posted grade" {
-  recount = Amendment { ..q3_free(), name: "recount" }
+  recount = named("recount", q3_free())
   expect story(di(), [recount]) == ["70.00 C", "recount: 80.00 B"]
   expect regrade(exam_rules(), [di(), cy()], [recount]) fails Refusal {
     input: :amendments,

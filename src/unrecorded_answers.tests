@@ -1,12 +1,12 @@
 // Papers that a second answer passes over, since what they answered was never recorded.
 import json
-import ./amendments { WholeQuestion }
 import ./courses { Course, Fix, Pupil, course_with_a_found_paper, random_course }
 import ./explanation
 import ./json_report
-import ./one_exam { accept_c, correction, exam_report, exam_rules, q3_free, sitting, unlisted }
+import ./one_exam { accept_c, exam_report, exam_rules, q3_free, sitting, unlisted }
 import ./regrading { Outcome, regrade }
 import ./report
+import ./sample_amendments { binding, correction, void }
 
 fn class() -> List<Student> {
   [
@@ -31,14 +31,15 @@ test "the report names whose paper to check, and gives them no block of their ow
 }
 
 test "a corrected mark only shows that the paper was checked if it comes afterwards" {
-  expect not exam_report(class(), [accept_c(), correction("Bo", "q3", 0)]).contains("No answer")
-  report = exam_report(class(), [correction("Bo", "q3", 5), accept_c()])
+  expect not exam_report(class(), [accept_c(), correction("final", "Bo", "q3", "0")])
+    .contains("No answer")
+  report = exam_report(class(), [correction("final", "Bo", "q3", "5"), accept_c()])
   expect report.contains("Bo: 66.00 D -> 71.00 C\n")
   expect report.contains("\n  No answer is recorded for Bo. Check by hand.\n")
 }
 
 test "a paper that's found after the second answer has to be checked too" {
-  expect exam_report(class(), [accept_c(), correction("Eve", "q1", 36)]) == """
+  expect exam_report(class(), [accept_c(), correction("final", "Eve", "q1", "36")]) == """
     Ann: 66.00 D -> 86.00 B
       accept-C: 66.00 D -> 86.00 B
 
@@ -69,7 +70,7 @@ fn explain_bo(corrections: [Amendment]) -> Text {
 test "the working lists unchecked amendments after any waivers" {
   expect explain_bo([accept_c()])
     .starts_with("Bo: stays at 66.00 D\n  accept-C: unchecked, since no answer is recorded\n\n")
-  expect explain_bo([accept_c(), correction("Bo", "q1", 0)]).lines()[1..3] == [
+  expect explain_bo([accept_c(), correction("final", "Bo", "q1", "0")]).lines()[1..3] == [
     "  bo-q1: waived, since it would have hurt",
     "  accept-C: unchecked, since no answer is recorded",
   ]
@@ -152,12 +153,11 @@ fn unchecked_for(student: Student, corrections: [Amendment]) -> List<Text> {
 
 test "the last mark that was entered decides, whatever is waived, voided or credited" {
   (bo, cy) = (sitting("Bo", 0), sitting("Cy", 20))
-  void = Amendment { ..q3_free(), change: :void_question(WholeQuestion { question: "q3" }) }
   expect unchecked_for(bo, [q3_free(), accept_c()]) == ["accept-C"]
-  expect unchecked_for(bo, [Amendment { ..void, harmless: false }, accept_c()]) == ["accept-C"]
-  expect unchecked_for(bo, [correction("Bo", "q3", 20), accept_c()]).is_empty()
+  expect unchecked_for(bo, [binding(void("final", "q3")), accept_c()]) == ["accept-C"]
+  expect unchecked_for(bo, [correction("final", "Bo", "q3", "20"), accept_c()]).is_empty()
 
   // These corrections are waived.
-  expect unchecked_for(cy, [correction("Cy", "q3", 5), accept_c()]) == ["accept-C"]
-  expect unchecked_for(bo, [q3_free(), accept_c(), correction("Bo", "q3", 5)]).is_empty()
+  expect unchecked_for(cy, [correction("final", "Cy", "q3", "5"), accept_c()]) == ["accept-C"]
+  expect unchecked_for(bo, [q3_free(), accept_c(), correction("final", "Bo", "q3", "5")]).is_empty()
 }
