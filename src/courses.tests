@@ -4,6 +4,7 @@ import random
 import ./amendments { Amendment, Change, Excuse, Extension, NewMark, SecondAnswer, WholeQuestion }
 import ./fraction { Fraction }
 import ./marks { Posted, Student, Submission }
+import ./regrading { Outcome, regrade }
 import ./samples { number }
 import ./syllabus { Assignment, Category, Letter, Syllabus }
 
@@ -291,4 +292,11 @@ pub fn Course.amendments(self) -> List<Amendment> {
 
     Amendment { name: fix.name, assignment: "t{fix.task}", change, harmless: fix.harmless }
   })
+}
+
+// Fails if the course is refused, as some are. The model checks which ones.
+pub fn Course.outcomes(self) -> List<Outcome> { regrade(@syllabus(), @students(), @amendments()) }
+
+pub fn Course.without_fix(self, at: Size) -> Course {
+  Course { ..self, fixes: @fixes[..at] + @fixes[at + 1..] }
 }

@@ -2,7 +2,6 @@
 import ./amendments { Amendment }
 import ./courses { Course, course_with_a_found_paper, with_postings }
 import ./one_exam { exam_report, q3_free, sitting, unlisted }
-import ./regrading { Outcome, regrade }
 import ./sample_amendments { binding, correction }
 
 fn report_on(corrections: [Amendment]) -> Text {
@@ -66,35 +65,27 @@ test "a correction that isn't harmless replaces the full credit before it" {
   expect report.contains("Eve: 0.00 F -> 5.00 F\n") and not report.contains("waived")
 }
 
-// Returns none if the course is refused. The model checks which ones are.
-fn first_outcome(course: Course) -> Outcome? {
-  outcomes = regrade(course.syllabus(), course.students(), course.amendments()) catch _ {
-    return none
-  }
-
-  outcomes[0]
-}
-
 test "from its first correction, a paper counts as if the marks had listed it with zeros" {
   is_posted = each(false, true)
   for seed in 0..500 {
     (plain, task) = course_with_a_found_paper(u64(seed))
     course = if is_posted { with_postings(plain, u64(seed)) } else { plain }
-    found = first_outcome(course) else continue
+    outcomes = course.outcomes() catch _ { continue }
+    found = outcomes[0]
     var with_zeros = copy course
     with_zeros.pupils[0].tasks[task].is_handed_in = true
     first = course.fixes.find_where(fix => {
       fix.kind == :mark and fix.task == task and fix.only_for == found.student
     }) else panic("the paper is corrected")
 
-    expect first_outcome(with_zeros) is some(listed)
-      and found.history[first + 1..] == listed.history[first + 1..]
+    listed = with_zeros.outcomes()[0]
+    expect found.history[first + 1..] == listed.history[first + 1..]
       and found.amended == listed.amended
       and found.computed.amended == listed.computed.amended
 
     // The grades before that don't depend on whether the paper will be found.
-    expect first_outcome(Course { ..course, fixes: course.fixes[..first] }) is some(missing)
-      and found.history[..first + 1] == missing.history
+    missing = Course { ..course, fixes: course.fixes[..first] }.outcomes()[0]
+    expect found.history[..first + 1] == missing.history
       and found.published == missing.published
       and found.computed.published == missing.computed.published
   }

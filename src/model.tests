@@ -6,7 +6,7 @@ import ./courses {
 }
 import ./fraction { Fraction }
 import ./grading { Grade }
-import ./regrading { Outcome, regrade }
+import ./regrading { Outcome }
 import ./standings { Standing }
 
 // What's done with a task.
@@ -217,7 +217,7 @@ fn is_refused(course: Course) -> Bool {
 }
 
 fn compare_with_model(course: Course) {
-  outcomes = regrade(course.syllabus(), course.students(), course.amendments()) catch refusal {
+  outcomes = course.outcomes() catch refusal {
     expect is_refused(course) and refusal.input == :amendments
     return
   }
@@ -274,11 +274,10 @@ test "nobody would be better off without a harmless amendment" (seed: u64) {
     with_excuses(with_postings(random_course(seed), seed), seed),
   )
   if is_refused(course) { return }
-  all = course.amendments()
-  outcomes = regrade(course.syllabus(), course.students(), all)
-  for at, amendment in all {
-    if not amendment.harmless { continue }
-    for student, other in regrade(course.syllabus(), course.students(), all[..at] + all[at + 1..]) {
+  outcomes = course.outcomes()
+  for at, fix in course.fixes {
+    if not fix.harmless { continue }
+    for student, other in course.without_fix(at).outcomes() {
       given = outcomes[student].amended
       expect given.total.is_at_least(other.amended.total) and given.rank <= other.amended.rank
     }

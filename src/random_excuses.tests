@@ -2,13 +2,7 @@
 import random
 import ./courses { Course, Item, Task, random_course, with_excuses, with_postings }
 import ./grading { Grade }
-import ./regrading { Outcome, regrade }
 
-fn outcomes_of(course: Course) -> List<Outcome> {
-  regrade(course.syllabus(), course.students(), course.amendments())
-}
-
-// Leaves out those that are refused. The model checks which ones are.
 fn accepted_courses() -> List<Course> {
   List
     .filled_by(1_000, at => with_excuses(with_postings(random_course(u64(at)), u64(at)), u64(at)))
@@ -16,7 +10,7 @@ fn accepted_courses() -> List<Course> {
 }
 
 fn is_accepted(course: Course) -> Bool {
-  _ = outcomes_of(course) catch _ { return false }
+  _ = course.outcomes() catch _ { return false }
   true
 }
 
@@ -33,12 +27,12 @@ test "marks and lateness on excused work make no difference to the computed grad
   set_time_limit(120s)
   var rng = random.new(0), compared = 0, waived = 0
   for course in accepted_courses() {
-    grade = outcomes_of(course)[0].computed.amended
+    grade = course.outcomes()[0].computed.amended
     for at, task in course.pupils[0].tasks {
       if not is_excused(grade, at) { continue }
       var changed = copy course
       changed.pupils[0].tasks[at] = done_again(edit rng, task)
-      other = outcomes_of(changed)[0].computed.amended
+      other = changed.outcomes()[0].computed.amended
       if is_excused(other, at) {
         expect other.total == grade.total and other.rank == grade.rank
         compared += 1
@@ -58,11 +52,10 @@ test "an excuse for one student changes nothing in anyone else's outcome" {
   set_time_limit(120s)
   var compared = 0
   for course in accepted_courses() {
-    outcomes = outcomes_of(course)
+    outcomes = course.outcomes()
     for at, fix in course.fixes {
       if fix.kind != :excuse or fix.only_for is none { continue }
-      without = Course { ..course, fixes: course.fixes[..at] + course.fixes[at + 1..] }
-      for student, other in outcomes_of(without) {
+      for student, other in course.without_fix(at).outcomes() {
         if fix.only_for == other.student { continue }
         var expected = copy other
         expected.history.insert(at, other.history[at])
@@ -81,8 +74,8 @@ test "excuses make no difference to which answers are unchecked" {
   var compared = 0
   for course in accepted_courses() {
     without = Course { ..course, fixes: course.fixes.filter(fix => fix.kind != :excuse) }
-    unchecked = outcomes_of(course).map(outcome => outcome.unchecked)
-    expect unchecked == outcomes_of(without).map(outcome => outcome.unchecked)
+    unchecked = course.outcomes().map(outcome => outcome.unchecked)
+    expect unchecked == without.outcomes().map(outcome => outcome.unchecked)
     if without != course and unchecked.any(names => not names.is_empty()) { compared += 1 }
   }
 

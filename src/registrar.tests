@@ -50,9 +50,7 @@ test "the list has just those whose letter ends up different, and each change of
   for seed in 0..500 {
     course = with_postings(random_course(u64(seed)), u64(seed))
     (rules, students, corrections) = (course.syllabus(), course.students(), course.amendments())
-
-    // The model checks which courses are refused.
-    outcomes = regrade(rules, students, corrections) catch _ { continue }
+    outcomes = course.outcomes() catch _ { continue }
     names = [Text("recount")] + corrections.map(amendment => amendment.name)
     var expected = List<List<Text>>()
     for at, student in students {

@@ -53,9 +53,7 @@ test "every change and waiver is listed under its student, and counted" (seed: u
     with_excuses(random_course(seed), seed),
   )
   (rules, corrections) = (course.syllabus(), course.amendments())
-
-  // The model checks which courses are refused.
-  outcomes = regrade(rules, course.students(), corrections) catch _ { return }
+  outcomes = course.outcomes() catch _ { return }
   report = summary(outcomes, rules, corrections)
   for at, amendment in corrections {
     var totals = 0, letters = 0, waivers = 0

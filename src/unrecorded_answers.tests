@@ -4,7 +4,7 @@ import ./courses { Course, Fix, Pupil, course_with_a_found_paper, random_course 
 import ./explanation
 import ./json_report
 import ./one_exam { accept_c, exam_report, exam_rules, q3_free, sitting, unlisted }
-import ./regrading { Outcome, regrade }
+import ./regrading { regrade }
 import ./report
 import ./sample_amendments { binding, correction, void }
 
@@ -111,18 +111,13 @@ fn might_have_gained(course: Course, pupil_at: Size, fix_at: Size) -> Bool {
 
   task.items[second.item].answer = :accepted
   if course.fixes.any(fix => marks_paper(fix, pupil, second.task)) { task.is_handed_in = true }
-  outcomes_of(lucky)[pupil_at].computed.amended != outcomes_of(course)[pupil_at].computed.amended
-}
-
-fn outcomes_of(course: Course) -> List<Outcome> {
-  regrade(course.syllabus(), course.students(), course.amendments())
+  lucky.outcomes()[pupil_at].computed.amended != course.outcomes()[pupil_at].computed.amended
 }
 
 test "whoever might have gained by a second answer is named, unless they were marked again" {
   var gains = 0
   for course in List.filled_by(300, courses_from).flat_map(courses => courses) {
-    // The model checks which courses are refused.
-    outcomes = outcomes_of(course) catch _ { continue }
+    outcomes = course.outcomes() catch _ { continue }
     summary = report.summary(outcomes, course.syllabus(), course.amendments())
     for fix_at, fix in course.fixes {
       for pupil_at, pupil in course.pupils {
@@ -138,7 +133,7 @@ test "whoever might have gained by a second answer is named, unless they were ma
 
 test "each amendment's line names just those for whom it's unchecked, in order" {
   for course in List.filled_by(300, courses_from).flat_map(courses => courses) {
-    outcomes = outcomes_of(course) catch _ { continue }
+    outcomes = course.outcomes() catch _ { continue }
     summary = report.summary(outcomes, course.syllabus(), course.amendments())
     for fix in course.fixes {
       expect named_under(summary, fix.name)
