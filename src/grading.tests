@@ -1,7 +1,7 @@
 import ./fraction { whole }
 import ./marks { Student, Submission }
-import ./samples { handing_in, perfect, sample_syllabus }
-import ./syllabus { Assignment, Letter, Scoring }
+import ./samples { handing_in, one_category, perfect, sample_syllabus }
+import ./syllabus { Assignment, Scoring }
 
 data Task { earned: Size, points: Size = 100, days_late: Size = 0, required: Bool = false }
 
@@ -16,22 +16,7 @@ fn plan(tasks: [Task], drops: Size = 0, allowance: Size = 0, scoring: Scoring = 
     student.work["t{at}"] = Submission { marks, days_late: task.days_late }
   }
 
-  category = Category {
-    name: "all",
-    weight: whole(100),
-    assignments,
-    scoring,
-    drop_lowest: drops,
-    takes_late_days: true,
-  }
-
-  rules = Syllabus {
-    categories: [category],
-    letters: [Letter { name: "P", from: whole(0) }],
-    free_late_days: allowance,
-    late_penalty_per_day: whole(10),
-  }
-
+  rules = one_category(assignments, scoring, drops, allowance)
   found = Grader.new(student, rules).grade()
   uses = found.categories[0].treatments.map(each => {
     if each.is_dropped { Text("x") } else { "{each.late_days_spent}" }

@@ -6,8 +6,8 @@ import ./fraction { Fraction, whole }
 import ./marks { Student, Submission }
 import ./regrading { regrade }
 import ./sample_amendments { binding, correction, excuse, named, void }
-import ./samples { number }
-import ./syllabus { Assignment, Category, Letter, Scoring, Syllabus }
+import ./samples { number, one_category }
+import ./syllabus { Assignment, Scoring }
 
 const assignment_count = 36
 const void_count = 18
@@ -53,22 +53,7 @@ test "a long course is regraded in time, and uses the drops and late days that h
     student.work[assignment.name] = random_submission(edit rng, assignment)
   }
 
-  category = Category {
-    name: "all",
-    weight: whole(100),
-    assignments,
-    scoring: each(Scoring.all),
-    drop_lowest: drops,
-    takes_late_days: true,
-  }
-
-  rules = Syllabus {
-    categories: [category],
-    letters: [Letter { name: "P", from: whole(0) }],
-    free_late_days: allowance,
-    late_penalty_per_day: whole(10),
-  }
-
+  rules = one_category(assignments, each(Scoring.all), drops, allowance)
   corrections = List.filled_by(voids, nth_void) + List.filled_by(excuses, nth_excuse)
   grade = regrade(rules, [student], corrections)[0].computed.amended
   treatments = grade.categories[0].treatments
@@ -91,22 +76,7 @@ test "with many late days, a corrected mark gives the same plan as if it had bee
       student.work["t{at}"] = Submission { marks, days_late: 2 + rng.below(5) }
     }
 
-    category = Category {
-      name: "all",
-      weight: whole(100),
-      assignments,
-      scoring: :points,
-      drop_lowest: rng.below(4),
-      takes_late_days: true,
-    }
-
-    rules = Syllabus {
-      categories: [category],
-      letters: [Letter { name: "P", from: whole(0) }],
-      free_late_days: 12 + rng.below(6),
-      late_penalty_per_day: whole(10),
-    }
-
+    rules = one_category(assignments, :points, drops: rng.below(4), allowance: 12 + rng.below(6))
     var mistaken = copy student
     mistaken.work["t0"].marks["a"] = number("1/2")
     fix = binding(correction("t0", "Ann", "a", "{student.work["t0"].marks["a"]}"))

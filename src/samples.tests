@@ -1,8 +1,8 @@
 // Helpers that the tests of several modules share.
 import json
-import ./fraction { Fraction }
+import ./fraction { Fraction, whole }
 import ./marks { Student, Submission }
-import ./syllabus { Syllabus }
+import ./syllabus { Assignment, Category, Letter, Scoring, Syllabus }
 
 pub fn number(text: Str) -> Fraction { Fraction.read(text) else panic("that's a number") }
 
@@ -50,4 +50,28 @@ pub fn handing_in(take student: Student, assignment: Str, submission: Str) -> St
   }
 
   student
+}
+
+// A course with one letter and one category, which takes late days. Its penalty is 10% a day.
+pub fn one_category(
+  take assignments: List<Assignment>,
+  scoring: Scoring,
+  drops: Size,
+  allowance: Size,
+) -> Syllabus {
+  category = Category {
+    name: "all",
+    weight: whole(100),
+    assignments,
+    scoring,
+    drop_lowest: drops,
+    takes_late_days: true,
+  }
+
+  Syllabus {
+    categories: [category],
+    letters: [Letter { name: "P", from: whole(0) }],
+    free_late_days: allowance,
+    late_penalty_per_day: whole(10),
+  }
 }
