@@ -2,7 +2,7 @@
 // writes new inputs with `json.encode`, and changes or damages a whole file with `replace`.
 import json
 import server/scenarios { CommandResult, run_command, write_file }
-import ../sample_amendments { excuse }
+import ../sample_amendments { excuse, named, void }
 
 const example_syllabus: Str = embed "../../example/syllabus.json"
 const example_marks: Str = embed "../../example/marks.json"
@@ -98,17 +98,30 @@ test "a posted grade is read from the marks, and refused if it doesn't fit" with
   })
 }
 
+fn without_anns_answer() -> Text { example_marks.replace(`, "answers": {"q2": "D"}`, "") }
+
 test "an unrecorded answer is in all three reports, and isn't a failure" with scenarios {
   with_example(() => {
-    write_file("m", example_marks.replace(`, "answers": {"q2": "D"}`, ""))
+    write_file("m", without_anns_answer())
     text = run_command("s m a")
     expect text.exit_code == 0 and text.stderr.is_empty()
     expect text.stdout.replace("  No answer is recorded for Ann. Check by hand.\n", "")
       == example_report
     expect text.stdout != example_report
-    expect run_command("s m a --json").stdout.count(`"unchecked":["accept-C"]`) == 1
-    expect run_command("s m a --explain Ann").stdout.lines()[2]
-      == "  accept-C: unchecked, since no answer is recorded"
+    (as_json, working) = (run_command("s m a --json"), run_command("s m a --explain Ann"))
+    expect as_json.stdout.count(`"unchecked":["accept-C"]`) == 1
+    expect working.stdout.lines()[2] == "  accept-C: unchecked, since no answer is recorded"
+    for ended in [as_json, working] { expect ended.exit_code == 0 and ended.stderr.is_empty() }
+  })
+}
+
+test "a line break in a name is quoted in the CSV, and replaced in a warning" with scenarios {
+  with_example(() => {
+    write_file("m", without_anns_answer().replace(`"Ann"`, `"Ann\nLee"`))
+    expect run_command("s m a --registrar") == CommandResult {
+      stdout: "{csv_header}\"Ann\nLee\",D,C,void-q3\nCy,B,A,cy-was-ill\n",
+      stderr: "regrade: accept-C: No answer is recorded for Ann\u{FFFD}Lee. Check by hand.\n",
+    }
   })
 }
 
@@ -130,6 +143,41 @@ test "an excuse is read with or without a student, and refused if it doesn't fit
     // A misspelled field mustn't excuse the whole class.
     write_file("a", json.encode([excuse("hw3", "Ann")]).replace(`"student"`, `"students"`))
     expect run_command("s m a").exit_code == 1
+  })
+}
+
+test "an unknown question is refused before voids that empty required work" with scenarios {
+  voids = [named("v1", void("compiler", "tests")), named("v2", void("compiler", "style"))]
+  with_example(() => {
+    write_amendments(voids + [named("v3", void("final", "q9"))])
+    expect run_command("s m a") == refused("amendments: v3: final has no question named q9")
+    write_amendments(voids)
+    expect run_command("s m a") == refused(
+      "amendments: v2: it would leave compiler, which is required, with no points to earn"
+    )
+  })
+}
+
+test "a refusal names the first student in the marks who has no points left" with scenarios {
+  with_example(() => {
+    write_amendments([excuse("midterm", "Di"), excuse("midterm", "Bo"), excuse("final")])
+    expect run_command("s m a")
+      == refused("amendments: no-final: it would leave exams with no points for Bo to earn")
+  })
+}
+
+test "an assignment's waived voids are listed before its waived excuses" with scenarios {
+  with_example(() => {
+    write_amendments([excuse("midterm"), void("midterm", "q2")])
+    expect run_command("s m a").stdout.contains("""
+      Bo: stays at 90.20 A
+        void-q2: waived, since it would have hurt
+        no-midterm: waived, since it would have hurt
+
+      """)
+    working = run_command("s m a --explain Bo").stdout
+    amended = working.split_text("\nAmended: ").list()[1]
+    expect amended.contains("  midterm     25 of 30  83.33  void-q2 waived, no-midterm waived\n")
   })
 }
 
