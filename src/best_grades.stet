@@ -88,7 +88,7 @@ proof fn best_outscores(
 ) {
   spec rival = other.as_rival(category, rules)
 
-  require pars.are_best_above(selections, -1, menus, limits), competes(rival, menus, limits)
+  require knapsack.are_best(selections, menus, limits), competes(rival, menus, limits)
   require rival.sum().score() == other.score.value(),
     rival.sum().late_days == late_days_spent(other)
   require menu.size == selections.size

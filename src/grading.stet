@@ -351,7 +351,7 @@ fn best_selections(
   is_draft: Bool,
 ) -> List<Selection<Treatment>> {
   proved require limits.par is none
-  claim pars.are_best_above(result, -1, menus, limits)
+  claim knapsack.are_best(result, menus, limits)
 
   // By points, nearly every choice of drops and waivers can leave a different size.
   is_by_pars = scoring == :points

@@ -236,23 +236,42 @@ fn Tally.gains_more_than(self, other: Tally, limits: Limits) -> Bool {
   if order != 0 { order > 0 } else { @waivers < other.waivers }
 }
 
+// What every search for the highest scores promises.
+pub spec fn are_best<T: Owned>(winners: [Selection<T>], menus: [Menu<T>], limits: Limits) -> Bool {
+  are_best_from(winners, fewest_late_days: 0, menus, limits)
+}
+
+// The winners are allowed, have scores and spend at least this many late days. For each rival that
+// does too, one of them scores as much with no more. A search that works down from the most late
+// days keeps this true as it goes.
+pub spec fn are_best_from<T: Owned>(
+  winners: [Selection<T>],
+  fewest_late_days: Int,
+  menus: [Menu<T>],
+  limits: Limits,
+) -> Bool {
+  (every winner in winners {
+    is_allowed(winner, menus, limits)
+      and winner.tally.size.value() != exactly(0)
+      and winner.tally.late_days >= fewest_late_days
+  })
+    and (every one in winners {
+      every other in winners {
+        if one.tally.late_days == other.tally.late_days { one.tally == other.tally }
+      }
+    })
+    and every rival: Rival {
+      if competes(rival, menus, limits) and rival.sum().late_days >= fewest_late_days {
+        any winner in winners { outscores(winner.tally, rival.sum()) }
+      }
+    }
+}
+
 // Returns the selection with the highest score for each number of late days. One whose size is 0
 // has no score, so it's never chosen.
 pub fn best_by_late_days<T: Owned>(menus: [Menu<T>], limits: Limits) -> List<Selection<T>> {
   proved require limits.par is none
-  claim every selection in result { is_allowed(selection, menus, limits) }
-  claim every selection in result { selection.tally.size.value() != exactly(0) }
-  claim every one in result {
-    every other in result {
-      if one.tally.late_days == other.tally.late_days { one.tally == other.tally }
-    }
-  }
-
-  claim every rival: Rival {
-    if competes(rival, menus, limits) {
-      any selection in result { outscores(selection.tally, rival.sum()) }
-    }
-  }
+  claim are_best(result, menus, limits)
 
   top_scorers(selections(menus, limits))
 }

@@ -6,7 +6,7 @@
 // days needs its own. So where there are many, one search covers all their pars (envelopes.stet).
 import ./envelopes { Span }
 import ./fraction { Fraction, whole }
-import ./knapsack { Limits, Menu, Offer, Selection, Tally, is_allowed, outscores, score_of }
+import ./knapsack { Limits, Menu, Offer, Selection, Tally, are_best, are_best_from, score_of }
 import ./margins
 import ./ratios { exactly }
 import ./rivals { Pick, Rival, competes }
@@ -45,7 +45,7 @@ fn spendable<T: Owned>(menus: [Menu<T>], limits: Limits) -> F64 {
 // Returns the selection with the highest score, then the best one with fewer late days, and so on.
 pub fn best_by_late_days<T: Owned>(menus: [Menu<T>], limits: Limits) -> List<Selection<T>> {
   proved require limits.par is none
-  claim are_best_above(result, -1, menus, limits)
+  claim are_best(result, menus, limits)
 
   if has_many_late_days(menus, limits) {
     by_envelope(menus, limits)
@@ -54,35 +54,10 @@ pub fn best_by_late_days<T: Owned>(menus: [Menu<T>], limits: Limits) -> List<Sel
   }
 }
 
-// They all spend more than this many late days. For each rival that does too, one of them scores as
-// much with no more.
-pub spec fn are_best_above<T: Owned>(
-  winners: [Selection<T>],
-  late_days: Int,
-  menus: [Menu<T>],
-  limits: Limits,
-) -> Bool {
-  (every winner in winners {
-    is_allowed(winner, menus, limits)
-      and winner.tally.size.value() != exactly(0)
-      and winner.tally.late_days > late_days
-  })
-    and (every one in winners {
-      every other in winners {
-        if one.tally.late_days == other.tally.late_days { one.tally == other.tally }
-      }
-    })
-    and every rival: Rival {
-      if competes(rival, menus, limits) and rival.sum().late_days > late_days {
-        any winner in winners { outscores(winner.tally, rival.sum()) }
-      }
-    }
-}
-
 // Returns just what `by_rounds` would, and leaves it only the scores that late days don't raise.
 fn by_envelope<T: Owned>(menus: [Menu<T>], limits: Limits) -> List<Selection<T>> {
   proved require limits.par is none
-  claim are_best_above(result, -1, menus, limits)
+  claim are_best(result, menus, limits)
 
   pars = Span {
     low: score_without_late_days(menus, limits),
@@ -93,7 +68,7 @@ fn by_envelope<T: Owned>(menus: [Menu<T>], limits: Limits) -> List<Selection<T>>
   tops = knapsack.top_scorers(found)
   var winners = List<Selection<T>>(), late_days = limits.late_days
   while highest(tops, late_days) is some(winner) and pars.has(winner.tally.score()) {
-    invariant late_days <= limits.late_days and are_best_above(winners, late_days, menus, limits)
+    invariant late_days <= limits.late_days and are_best_from(winners, late_days + 1, menus, limits)
 
     spec par = winner.tally.score()
     prove every rival: Rival {
@@ -123,11 +98,11 @@ fn at_no_cost<T: Owned>(menu: Menu<T>) -> Menu<Frozen<Offer<T>>> {
 }
 
 fn by_rounds<T: Owned>(menus: [Menu<T>], limits: Limits) -> List<Selection<T>> {
-  claim are_best_above(result, -1, menus, limits)
+  claim are_best(result, menus, limits)
 
   var winners = List<Selection<T>>(), late_days = limits.late_days, par = whole(0)
   loop {
-    invariant late_days <= limits.late_days and are_best_above(winners, late_days, menus, limits)
+    invariant late_days <= limits.late_days and are_best_from(winners, late_days + 1, menus, limits)
 
     found = knapsack.selections(menus, Limits { ..limits, late_days, par: copy par })
     winner = highest(found, late_days) else return winners
