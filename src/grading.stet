@@ -6,12 +6,12 @@ import ./fraction { Fraction }
 import ./knapsack { Limits, Menu, Offer, Selection, Tally }
 import ./letters
 import ./marks { Student }
-import ./pars
 import ./ratios { exactly, sum_of }
 import ./rivals { Pick, Rival, competes, is_offered, is_possible }
 import ./scores { category_score, course_total, gain_of, pick_of, size_of }
+import ./searches { Choice, Search }
 import ./sheet { Sheet, Work, suit }
-import ./syllabus { Category, Place, Scoring, Syllabus }
+import ./syllabus { Category, Place, Syllabus }
 import ./treatments { Treatment, is_honest }
 
 pub data Grade {
@@ -132,9 +132,7 @@ pub type Grader {
   pub readonly allowance: Size,
   pub readonly sheet: Sheet,
   menus: List<Menu<CategoryGrade>>,
-  // The categories whose menus are drafts. A draft has the best scores, and may be much quicker to
-  // find, but of two plans that tie it may not have the one that's reported.
-  drafts: Set<Size> = Set(),
+  drafts: Set<Size> = Set(),  // the categories whose menus are drafts (see searches.stet)
 }
   claim are_proper_menus(@menus, @rules) and @rules.minimums_take_no_late_days()
   claim @sheet.suits(@rules)
@@ -191,18 +189,11 @@ pub fn Grader.amend(edit self, amendment: Amendment) -> Bool {
 
   if not @sheet.amend(amendment, @rules) { return false }
   at = amendment.place(@rules).category
-  (works, category) = (@sheet.categories[at], @rules.categories[at])
-  is_draft = is_worth_a_draft(works, category, @allowance)
-  @menus[at] = category_menu(works, category, @rules, @allowance, is_draft: is_draft)
-  if is_draft { @drafts.add(at) }
+  options = Options.of(@sheet.categories[at], @rules.categories[at], @rules, @allowance)
+  choice = options.choose_search()
+  @menus[at] = options.menu(choice.quickest)
+  if choice.quickest == choice.for_reports { _ = @drafts.swap_remove(at) } else { @drafts.add(at) }
   true
-}
-
-fn is_worth_a_draft(works: [Work], category: Category, allowance: Size) -> Bool {
-  category.scoring == :points
-    and category.takes_late_days
-    and allowance > pars.few_late_days
-    and works.sum(work => i128(work.days_late)) > pars.few_late_days
 }
 
 // Replaces any drafts. Returns the grade to report, which has the same total and letter as `best`.
@@ -307,60 +298,80 @@ spec fn is_weighted(offer: Offer<CategoryGrade>, category: Category) -> Bool {
     and offer.tally.gain.value() == offer.item.score.value().times(category.weight.value())
 }
 
-// Lists the category's best grade for each number of late days that could be spent on it.
+// Lists the category's best grade for each number of late days, with plans that may be reported.
 fn category_menu(
   works: [Work],
   category: Category,
   rules: Syllabus,
   allowance: Size,
   most_waivers: Size? = none,
-  is_draft: Bool = false,
 ) -> Menu<CategoryGrade> {
   proved require suit(works, category)
   claim is_proper_menu(result, category, rules)
   claim every offer in result { offer.item.fits(works) }
   claim if most_waivers is none { is_full_menu(result, works, category, rules, allowance) }
 
+  options = Options.of(works, category, rules, allowance, most_waivers)
+  options.menu(options.choose_search().for_reports)
+}
+
+// The ways in which each of a category's assignments could count, ready to be searched.
+type Options {
+  works: [Work],
+  category: read Category,
+  rules: read Syllabus,
+  limits: Limits,
+  menus: List<Menu<Treatment>>,
+}
+  claim @limits.par is none and @limits.drops == @category.drop_lowest
+  claim @works.size == @category.assignments.size and @menus.size == @works.size
+  claim every at, assignment in @category.assignments {
+    treatments.is_menu_for(@menus[at], @works[at], assignment, @category, @rules, @limits)
+  }
+
+fn Options.of(
+  works: [Work],
+  category: Category,
+  rules: Syllabus,
+  allowance: Size,
+  most_waivers: Size? = none,
+) -> Options {
+  proved require suit(works, category)
+
   limits = Limits { late_days: allowance, drops: category.drop_lowest, waivers: most_waivers }
   menus = List.filled_by(category.assignments.size, at => {
     treatments.menu(works[at], category.assignments[at], category, rules, limits)
   })
 
-  selections = best_selections(menus, limits, category.scoring, is_draft)
-  prove every selection in selections { is_proper_selection(selection, category, rules) }
-  menu = selections.map(selection => category_offer(selection, category, rules))
+  Options { works, category, rules, limits, menus }
+}
+
+fn Options.choose_search(self) -> Choice { searches.choose(@menus, @limits, @category.scoring) }
+
+// Lists the category's best grade for each number of late days that could be spent on it.
+fn Options.menu(self, search: Search) -> Menu<CategoryGrade> {
+  claim is_proper_menu(result, @category, @rules)
+  claim every offer in result { offer.item.fits(@works) }
+  claim if @limits.waivers is none {
+    is_full_menu(result, @works, @category, @rules, @limits.late_days)
+  }
+
+  selections = search.run(@menus, @limits)
+  prove every selection in selections { is_proper_selection(selection, @category, @rules) }
+  menu = selections.map(selection => category_offer(selection, @category, @rules))
   prove every other: CategoryGrade {
-    if most_waivers is none
-        and is_proper(other, category, rules)
-        and other.fits(works)
-        and late_days_spent(other) <= allowance {
-      is_outscored(other, menu, category)
+    if @limits.waivers is none
+        and is_proper(other, @category, @rules)
+        and other.fits(@works)
+        and late_days_spent(other) <= @limits.late_days {
+      is_outscored(other, menu, @category)
     }
   } by {
-    plan_competes(other, menus, limits, category, rules)
-    best_outscores(other, menu, selections, menus, limits, category, rules)
+    plan_competes(other, @menus, @limits, @category, @rules)
+    best_outscores(other, menu, selections, @menus, @limits, @category, @rules)
   }
 
   menu
-}
-
-fn best_selections(
-  menus: [Menu<Treatment>],
-  limits: Limits,
-  scoring: Scoring,
-  is_draft: Bool,
-) -> List<Selection<Treatment>> {
-  proved require limits.par is none
-  claim knapsack.are_best(result, menus, limits)
-
-  // By points, nearly every choice of drops and waivers can leave a different size.
-  is_by_pars = scoring == :points
-    and (pars.is_quicker(menus, limits) or (is_draft and pars.has_many_late_days(menus, limits)))
-  if is_by_pars {
-    pars.best_by_late_days(menus, limits)
-  } else {
-    knapsack.best_by_late_days(menus, limits)
-  }
 }
 
 spec fn is_proper_selection(

@@ -11,51 +11,8 @@ import ./margins
 import ./ratios { exactly }
 import ./rivals { Pick, Rival, competes }
 
-// Each number of late days takes rounds of its own, which cost about as much as this many sizes.
-const sizes_per_late_day = 4.0
-
-// Estimates whether this is quicker than keeping sizes apart. Both give the same scores, but they
-// may choose different ones of the plans that tie, so changing this would change some reports.
-pub fn is_quicker<T: Owned>(menus: [Menu<T>], limits: Limits) -> Bool {
-  var sizes = F64(menus.size).powi(min(limits.drops, menus.size))
-  for menu in menus { sizes *= F64(kept_sizes(menu)) }
-  sizes > sizes_per_late_day * (spendable(menus, limits) + 1.0)
-}
-
-// With no more late days than this, rounds are always quick enough.
-pub const few_late_days = 10
-
-// Estimates whether one search of an envelope is quicker than rounds for each number of late days.
-// Each drop, and each choice of size, tends to add a selection to an envelope.
-pub fn has_many_late_days<T: Owned>(menus: [Menu<T>], limits: Limits) -> Bool {
-  if limits.late_days <= few_late_days { return false }
-  choices = min(limits.drops, menus.size) + menus.sum(menu => kept_sizes(menu) - 1)
-  spendable(menus, limits) > F64(few_late_days + choices)
-}
-
-fn kept_sizes<T: Owned>(menu: Menu<T>) -> Size {
-  Set.of(menu.filter(offer => offer.tally.drops == 0).map(offer => offer.tally.size)).size
-}
-
-fn spendable<T: Owned>(menus: [Menu<T>], limits: Limits) -> F64 {
-  wanted = menus.sum(menu => F64(menu.map(offer => offer.tally.late_days).max() else 0))
-  min(wanted, F64(limits.late_days))
-}
-
-// Returns the selection with the highest score, then the best one with fewer late days, and so on.
-pub fn best_by_late_days<T: Owned>(menus: [Menu<T>], limits: Limits) -> List<Selection<T>> {
-  proved require limits.par is none
-  claim are_best(result, menus, limits)
-
-  if has_many_late_days(menus, limits) {
-    by_envelope(menus, limits)
-  } else {
-    by_rounds(menus, limits)
-  }
-}
-
 // Returns just what `by_rounds` would, and leaves it only the scores that late days don't raise.
-fn by_envelope<T: Owned>(menus: [Menu<T>], limits: Limits) -> List<Selection<T>> {
+pub fn by_envelope<T: Owned>(menus: [Menu<T>], limits: Limits) -> List<Selection<T>> {
   proved require limits.par is none
   claim are_best(result, menus, limits)
 
@@ -97,7 +54,8 @@ fn at_no_cost<T: Owned>(menu: Menu<T>) -> Menu<Frozen<Offer<T>>> {
   menu.map(offer => Frozen.of(Offer { item: offer, tally: Tally { ..offer.tally, late_days: 0 } }))
 }
 
-fn by_rounds<T: Owned>(menus: [Menu<T>], limits: Limits) -> List<Selection<T>> {
+// Returns the selection with the highest score, then the best one with fewer late days, and so on.
+pub fn by_rounds<T: Owned>(menus: [Menu<T>], limits: Limits) -> List<Selection<T>> {
   claim are_best(result, menus, limits)
 
   var winners = List<Selection<T>>(), late_days = limits.late_days, par = whole(0)
@@ -121,7 +79,7 @@ fn by_rounds<T: Owned>(menus: [Menu<T>], limits: Limits) -> List<Selection<T>> {
 }
 
 // Returns the selection with the highest score, of those that have one and spend no more than this.
-fn highest<T: Owned>(found: [Selection<T>], late_days: Size) -> Selection<T>? {
+internal fn highest<T: Owned>(found: [Selection<T>], late_days: Size) -> Selection<T>? {
   claim if result is some(winner) {
     (any selection in found { identical(selection, winner) }) and can_win(winner, late_days)
   }

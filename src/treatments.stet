@@ -40,6 +40,30 @@ internal spec fn Treatment.fits(self, work: Work) -> Bool {
     and if @is_excused { work.can_be_excused() } else { work.can_count() }
 }
 
+// Each offer is one that the work can have, and no treatment within the limits beats them all.
+pub spec fn is_menu_for(
+  offers: Menu<Treatment>,
+  work: Work,
+  assignment: Assignment,
+  category: Category,
+  rules: Syllabus,
+  limits: Limits,
+) -> Bool {
+  (every offer in offers {
+    offer.item.is_allowed(assignment, category)
+      and offer.item.fits(work)
+      and is_honest(offer, category, rules)
+  })
+    and every other: Treatment {
+      if other.is_allowed(assignment, category)
+          and other.fits(work)
+          and other.late_days_spent <= limits.late_days
+          and limits.waivers is none {
+        is_offered(pick_of(other, category, rules), offers)
+      }
+    }
+}
+
 // Lists every treatment of this work that could be the best one.
 pub fn menu(
   work: Work,
@@ -49,20 +73,7 @@ pub fn menu(
   limits: Limits,
 ) -> Menu<Treatment> {
   proved require not (assignment.required and work.can_be_excused())
-  claim every offer in result {
-    offer.item.is_allowed(assignment, category)
-      and offer.item.fits(work)
-      and is_honest(offer, category, rules)
-  }
-
-  claim every other: Treatment {
-    if other.is_allowed(assignment, category)
-        and other.fits(work)
-        and other.late_days_spent <= limits.late_days
-        and limits.waivers is none {
-      is_offered(pick_of(other, category, rules), result)
-    }
-  }
+  claim is_menu_for(result, work, assignment, category, rules, limits)
 
   spendable = if category.takes_late_days { min(limits.late_days, work.days_late) } else { 0 }
   late_days = useful_late_days(work.days_late, spendable, rules)

@@ -1,4 +1,6 @@
 import random
+import ./fraction { whole }
+import ./knapsack { Offer, Tally }
 
 // The numbers are small, so that scores often tie, and some offers have no size.
 fn random_menu(edit rng: random.Rng) -> Menu<Size> {
@@ -18,18 +20,18 @@ fn random_menu(edit rng: random.Rng) -> Menu<Size> {
 
 // The score and the costs of the best selection that spends no more than this.
 fn best_within(found: [Selection<Size>], late_days: Size) -> Text? {
-  tally = (try highest(found, late_days)).tally
+  tally = (try pars.highest(found, late_days)).tally
   "{tally.score()} for {(tally.waivers, tally.late_days, tally.drops)}"
 }
 
-test "it agrees with the search of every size, down to how ties are broken" {
+test "every search finds the same scores, at the same costs" {
+  search = each(Search.rounds, Search.envelope)
   for seed in 0..3_000 {
     var rng = random.new(u64(seed))
     menus = List.filled_by(rng.below(7), _ => random_menu(edit rng))
     waivers: Size? = if rng.below(4) == 0 { rng.below(4) } else { none }
     limits = Limits { late_days: rng.below(8), drops: rng.below(4), waivers }
-    (by_par, by_size) =
-      (best_by_late_days(menus, limits), knapsack.best_by_late_days(menus, limits))
+    (by_par, by_size) = (search.run(menus, limits), Search.sizes.run(menus, limits))
     for late_days in 0..=limits.late_days {
       expect best_within(by_par, late_days) == best_within(by_size, late_days)
     }
@@ -71,6 +73,32 @@ test "an envelope gives the very offers that rounds do, in the same order" {
 
     waivers: Size? = if rng.below(4) == 0 { rng.below(4) } else { none }
     limits = Limits { late_days: rng.below(12), drops: rng.below(4), waivers }
-    expect items_of(by_envelope(menus, limits)) == items_of(by_rounds(menus, limits))
+    expect items_of(Search.envelope.run(menus, limits))
+      == items_of(Search.rounds.run(menus, limits))
   }
+}
+
+// This is the reason for drafts.
+test "of plans that tie on everything, the search by sizes may pick another one" {
+  tallies =
+    [(3, 3), (2, 1), (6, 3)].map(((gain, size)) => Tally { size: whole(size), gain: whole(gain) })
+  menu = List.filled_by(3, at => Frozen.of(Offer<Size> { item: at, tally: tallies[at] }))
+  expect items_of(Search.sizes.run([menu], Limits {})) == [[2]]
+  expect items_of(each(Search.rounds, Search.envelope).run([menu], Limits {})) == [[1]]
+}
+
+// The choice for 30 assignments that could each take a late day.
+fn choice_for(drops: Size, late_days: Size, scoring: Scoring = :points) -> (Search, Search) {
+  tally = Tally { size: whole(1), gain: whole(1), late_days: 1 }
+  menu: Menu<Size> = [Frozen.of(Offer<Size> { item: 0, tally })]
+  choice = choose(List.filled(30, menu), Limits { late_days, drops }, scoring)
+  (choice.for_reports, choice.quickest)
+}
+
+test "only a category by points with few sizes and many late days gets a draft" {
+  expect choice_for(drops: 1, late_days: 11) == (:sizes, :sizes)
+  expect choice_for(drops: 1, late_days: 12) == (:sizes, :envelope)
+  expect choice_for(drops: 2, late_days: 12) == (:rounds, :rounds)
+  expect choice_for(drops: 2, late_days: 13) == (:envelope, :envelope)
+  expect choice_for(each(1, 2), each(11, 13), :equal) == (:sizes, :sizes)
 }
