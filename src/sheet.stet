@@ -1,11 +1,10 @@
 // One student's marks, laid out in the syllabus's order, as amended so far.
-part open_questions, sheet_proofs
+part sheet_proofs
 
 import ./amendments { Amendment, Change, is_unvoided }
 import ./fraction { Fraction, whole }
-import ./knapsack { Limits, Menu, Offer, Selection, Tally }
 import ./marks { Student, Submission }
-import ./ratios { exactly, sum_of }
+import ./ratios { exactly }
 import ./rivals { Pick, Rival }
 import ./syllabus { Assignment, Category, Place, Syllabus }
 
@@ -85,7 +84,7 @@ pub fn Sheet.amend(edit self, amendment: Amendment, rules: Syllabus) -> Bool {
   work != before
 }
 
-fn Work.amend(edit self, amendment: Amendment) {
+internal fn Work.amend(edit self, amendment: Amendment) {
   claim @follows(old self, amendment.change is :excuse(_), amendment.harmless)
   claim if amendment.harmless { @keeps_choices_of(old self) } by { marks_remain(self, old self) }
   claim every name: Text {
@@ -113,7 +112,7 @@ fn Excusal.after(self, excuse: Amendment) -> Excusal {
 }
 
 // Names the excuses that are waived if the work counts.
-fn Excusal.waivers(self) -> List<Text> {
+internal fn Excusal.waivers(self) -> List<Text> {
   if self is :waivable(names) { names } else { [] }
 }
 
@@ -162,133 +161,6 @@ fn Marks.amended(self, change: Change, answer: Text?) -> Marks {
   marks
 }
 
-fn Marks.counted(self, is_handed_in: Bool) -> Marks {
+internal fn Marks.counted(self, is_handed_in: Bool) -> Marks {
   if is_handed_in { self } else { Marks { ..self, earned: whole(0) } }
-}
-
-// Returns the assignment's marks with every amendment applied.
-pub fn Work.fully_amended(self) -> Marks {
-  claim @can_have(result.points())
-
-  @add_up(@questions.map(question => question.readings[0].counted(@is_handed_in)))
-}
-
-// Lists the assignment's best marks for each number of points possible that waivers could leave.
-// They're for work that counts, so each also waives any harmless excuses.
-pub fn Work.versions(self, most_waivers: Size?) -> List<Marks> {
-  claim every marks in result { @can_have(marks.points()) }
-  claim every points: Pick {
-    if most_waivers is none and @can_have(points) {
-      any marks in result { marks.matches(points) }
-    }
-  }
-
-  open = @questions.filter(question => question.is_open())
-  menus = open.map(question => question.menu(@is_handed_in))
-  selections = knapsack.selections(menus, Limits { waivers: most_waivers })
-  settled = @settled_marks()
-  versions = selections.map(selection => @version(settled, selection))
-  prove every at, menu in menus { open[at].is_offered_by(menu, @is_handed_in) }
-  prove every at, selection in selections { versions[at].is_sum_of(settled, selection.tally) }
-
-  prove every rival: Rival {
-    if most_waivers is none and @can_read_as(rival) {
-      any marks in versions { marks.matches(rival.sum()) }
-    }
-  } by {
-    reading_is_matched(self, rival, menus, selections, settled, versions)
-  }
-
-  versions
-}
-
-// A question with only one reading is the same in every version, so it needs no search.
-fn Question.is_open(self) -> Bool { @readings.size != 1 }
-
-// Adds up the questions that aren't open. They waive nothing.
-fn Work.settled_marks(self) -> Marks {
-  claim result.points() == settled_among(@questions, @is_handed_in)
-
-  var sum = Marks { earned: whole(0), possible: whole(0) }
-  for question in @questions {
-    if question.is_open() { continue }
-    marks = question.readings[0].counted(@is_handed_in)
-    sum.earned = sum.earned.plus(marks.earned)
-    sum.possible = sum.possible.plus(marks.possible)
-  }
-
-  sum
-}
-
-spec fn Question.is_offered_by(self, menu: Menu<Marks>, is_handed_in: Bool) -> Bool {
-  every points: Pick {
-    if @can_have(points, is_handed_in) { rivals.is_offered(points, menu) }
-  }
-}
-
-fn Question.menu(self, is_handed_in: Bool) -> Menu<Marks> {
-  claim every offer in result {
-    @can_have(offer.item.points(), is_handed_in) and Pick.of(offer.tally) == offer.item.points()
-  }
-
-  claim @is_offered_by(result, is_handed_in)
-
-  @readings.map(reading => {
-    marks = reading.counted(is_handed_in)
-    tally = Tally { size: marks.possible, gain: marks.earned, waivers: marks.waived.size }
-    Frozen.of(Offer { item: marks, tally })
-  })
-}
-
-spec fn Marks.is_sum_of(self, settled: Marks, tally: Tally) -> Bool {
-  opaque
-  @possible.value() == settled.possible.value().plus(tally.size.value())
-    and @earned.value() == settled.earned.value().plus(tally.gain.value())
-}
-
-// `selection` has a reading of each open question.
-fn Work.version(self, settled: Marks, selection: Selection<Marks>) -> Marks {
-  spec picks = selection.offers.map(offer => Pick.of(offer.tally))
-
-  proved require knapsack.adds_up(selection), can_read(open_among(@questions), @is_handed_in, picks)
-  proved require settled.points() == settled_among(@questions, @is_handed_in)
-  claim @can_have(result.points())
-  claim result.is_sum_of(settled, selection.tally)
-
-  marks = Marks {
-    earned: settled.earned.plus(selection.tally.gain),
-    possible: settled.possible.plus(selection.tally.size),
-    waived: selection.offers.flat_map(offer => offer.item.waived) + @excusal.waivers(),
-  }
-
-  proof {
-    all_picks_add_up(@questions, @is_handed_in, picks)
-    prove picks.map(pick => pick.size) == selection.offers.map(offer => offer.tally.size.value())
-    prove picks.map(pick => pick.gain) == selection.offers.map(offer => offer.tally.gain.value())
-    prove Rival { picks }.sum().late_days == 0 and Rival { picks }.sum().drops == 0
-    rival = Rival { picks: all_picks(@questions, @is_handed_in, picks) }
-    prove @can_read_as(rival) and rival.sum() == marks.points()
-  }
-
-  marks
-}
-
-// Adds up one reading of each question.
-fn Work.add_up(self, parts: [Marks]) -> Marks {
-  spec rival = Rival { picks: parts.map(part => part.points()) }
-
-  proved require @can_read_as(rival)
-  claim result.possible.value() == sum_of(parts.map(part => part.possible.value()))
-  claim result.earned.value() == sum_of(parts.map(part => part.earned.value()))
-  claim @can_have(result.points()) by { prove rival.sum() == result.points() }
-
-  // The rival's sizes and gains are the very numbers that are added up.
-  prove rival.picks.map(pick => pick.size) == parts.map(part => part.possible.value())
-    and rival.picks.map(pick => pick.gain) == parts.map(part => part.earned.value())
-
-  Marks {
-    earned: fraction.sum(parts.map(part => part.earned)),
-    possible: fraction.sum(parts.map(part => part.possible)),
-    waived: parts.flat_map(part => part.waived),
-  }
 }

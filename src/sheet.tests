@@ -1,6 +1,5 @@
-import random
 import ./grading { Grader }
-import ./sample_amendments { accept, binding, correction, extension, full_credit, named, void }
+import ./sample_amendments { accept, binding, correction, extension, full_credit, void }
 import ./samples { handing_in, number, perfect, sample_syllabus }
 
 const final = `{"marks": {"q1": 40, "q2": 20, "q3": 0}, "answers": {"q3": "B"}, "days_late": 2}`
@@ -45,40 +44,4 @@ test "extensions add up, and early work earns no bonus" {
   expect anns_score([one_day]) == whole(54)
   expect anns_score([one_day, one_day, one_day]) == whole(60)
   expect anns_score([extension("final", 1, "Bo")]) == whole(48)
-}
-
-// The numbers are small, so that versions often tie.
-fn randomly_amended(edit rng: random.Rng) -> Work {
-  questions = List.filled_by(1 + rng.below(8), at => {
-    points = rng.below(3)
-    marks = Marks { earned: whole(rng.below(points + 1)), possible: whole(points) }
-    Question { name: "q{at}", answer: none, readings: [marks] }
-  })
-
-  var work = Work { is_handed_in: rng.below(5) > 0, days_late: 0, questions }
-  for at in 0..rng.below(8) {
-    question = "q{rng.below(work.questions.size)}"
-    amendment = named("f{at}", match rng.below(4) {
-      0 => full_credit("t", question)
-      1 => correction("t", "Ann", question, "0")
-      else => void("t", question)
-    })
-
-    work.amend(if rng.below(4) > 0 { amendment } else { binding(amendment) })
-  }
-
-  work
-}
-
-test "the versions are those of a search through every question, down to order and ties" {
-  for seed in 0..2_000 {
-    var rng = random.new(u64(seed))
-    work = randomly_amended(edit rng)
-    waivers: Size? = if rng.below(4) == 0 { rng.below(3) } else { none }
-    menus = work.questions.map(question => question.menu(work.is_handed_in))
-    expect work.versions(waivers) == knapsack.selections(menus, Limits { waivers }).map(each => {
-      waived = each.offers.flat_map(offer => offer.item.waived)
-      Marks { earned: each.tally.gain, possible: each.tally.size, waived }
-    })
-  }
 }

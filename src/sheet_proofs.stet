@@ -16,16 +16,16 @@ pub spec fn Work.can_have(self, points: Pick) -> Bool {
   any rival: Rival { @can_read_as(rival) and rival.sum() == points }
 }
 
-spec fn Work.can_read_as(self, rival: Rival) -> Bool {
+internal spec fn Work.can_read_as(self, rival: Rival) -> Bool {
   can_read(@questions, @is_handed_in, rival.picks)
 }
 
-spec fn can_read(questions: [Question], is_handed_in: Bool, picks: [Pick]) -> Bool {
+internal spec fn can_read(questions: [Question], is_handed_in: Bool, picks: [Pick]) -> Bool {
   picks.size == questions.size
     and every at, question in questions { question.can_have(picks[at], is_handed_in) }
 }
 
-spec fn Question.can_have(self, points: Pick, is_handed_in: Bool) -> Bool {
+internal spec fn Question.can_have(self, points: Pick, is_handed_in: Bool) -> Bool {
   points.late_days == 0
     and points.drops == 0
     and any marks in @readings { marks.counted(is_handed_in).matches(points) }

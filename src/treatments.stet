@@ -6,6 +6,7 @@ import ./rivals { Pick, is_offered }
 import ./scores { after_penalty, kept_by, pick_of }
 import ./sheet { Marks, Work }
 import ./syllabus { Assignment, Category, Syllabus }
+import ./versions { fully_amended, versions_of }
 
 pub data Treatment {
   assignment: Text,
@@ -79,7 +80,7 @@ pub fn menu(
   late_days = useful_late_days(work.days_late, spendable, rules)
   plain = Treatment {
     assignment: assignment.name,
-    marks: work.fully_amended(),
+    marks: fully_amended(work),
     days_late: work.days_late,
   }
 
@@ -87,7 +88,7 @@ pub fn menu(
     return [offer_of(Treatment { ..plain, is_excused: true }, category, rules)]
   }
 
-  versions = work.versions(limits.waivers)
+  versions = versions_of(work, limits.waivers)
   var offers = every_pairing(plain, versions, late_days, category, rules)
   prove every other: Treatment {
     if other.is_allowed(assignment, category)

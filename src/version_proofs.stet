@@ -1,8 +1,9 @@
-// Why only the open questions have to be searched for an assignment's versions.
-part of sheet
+// Why only the questions that have several readings have to be searched for an assignment's
+// versions. Only claims and proofs use this.
+part of versions
 
 spec fn open_among(questions: [Question]) -> [Question] {
-  questions.filter(question => question.is_open())
+  questions.filter(question => is_open(question))
 }
 
 // The points of the questions that aren't open.
@@ -12,13 +13,13 @@ spec fn settled_among(questions: [Question], is_handed_in: Bool) -> Pick {
   last = questions.last()
     else return Pick { size: exactly(0), gain: exactly(0), late_days: 0, drops: 0 }
   earlier = settled_among(questions[..questions.size - 1], is_handed_in)
-  if last.is_open() { earlier } else { earlier.plus(last.only_points(is_handed_in)) }
+  if is_open(last) { earlier } else { earlier.plus(only_points(last, is_handed_in)) }
 }
 
-spec fn Question.only_points(self, is_handed_in: Bool) -> Pick {
-  require not @is_open()
+spec fn only_points(question: Question, is_handed_in: Bool) -> Pick {
+  require not is_open(question)
 
-  @readings[0].counted(is_handed_in).points()
+  question.readings[0].counted(is_handed_in).points()
 }
 
 // Keeps the picks that are for open questions.
@@ -26,15 +27,15 @@ spec fn open_picks(questions: [Question], picks: [Pick]) -> [Pick] {
   last = questions.last() else return []
   pick = picks.last() else return []
   earlier = open_picks(questions[..questions.size - 1], picks[..picks.size - 1])
-  if last.is_open() { earlier + [pick] } else { earlier }
+  if is_open(last) { earlier + [pick] } else { earlier }
 }
 
 // Given picks for the open questions, adds those for the others.
 spec fn all_picks(questions: [Question], is_handed_in: Bool, picks: [Pick]) -> [Pick] {
   last = questions.last() else return []
   earlier = questions[..questions.size - 1]
-  if not last.is_open() {
-    return all_picks(earlier, is_handed_in, picks) + [last.only_points(is_handed_in)]
+  if not is_open(last) {
+    return all_picks(earlier, is_handed_in, picks) + [only_points(last, is_handed_in)]
   }
 
   pick = picks.last() else return []
@@ -56,8 +57,8 @@ proof fn open_picks_lose_nothing(questions: [Question], is_handed_in: Bool, pick
     pick = picks[picks.size - 1]
     open_picks_lose_nothing(earlier, is_handed_in, start)
     (settled, rest) = (settled_among(earlier, is_handed_in), open_picks(earlier, start))
-    taken = if last.is_open() { pick } else { last.only_points(is_handed_in) }
-    prove open_among(questions) == open_among(earlier) + if last.is_open() { [last] } else { [] }
+    taken = if is_open(last) { pick } else { only_points(last, is_handed_in) }
+    prove open_among(questions) == open_among(earlier) + if is_open(last) { [last] } else { [] }
     rivals.one_more_pick(start, pick)
     rivals.one_more_pick(rest, pick)
     prove start + [pick] == picks
@@ -83,13 +84,25 @@ proof fn all_picks_add_up(questions: [Question], is_handed_in: Bool, picks: [Pic
 
   if questions.last() is some(last) {
     earlier = questions[..questions.size - 1]
-    rest = if last.is_open() { picks[..picks.size - 1] } else { picks }
-    taken = if last.is_open() { picks[picks.size - 1] } else { last.only_points(is_handed_in) }
+    rest = if is_open(last) { picks[..picks.size - 1] } else { picks }
+    taken = if is_open(last) { picks[picks.size - 1] } else { only_points(last, is_handed_in) }
     all_picks_add_up(earlier, is_handed_in, rest)
     rivals.one_more_pick(all_picks(earlier, is_handed_in, rest), taken)
     rivals.one_more_pick(rest, taken)
     rivals.picks_regroup(settled_among(earlier, is_handed_in), Rival { picks: rest }.sum(), taken)
   }
+}
+
+spec fn is_offered_by(question: Question, menu: Menu<Marks>, is_handed_in: Bool) -> Bool {
+  every points: Pick {
+    if question.can_have(points, is_handed_in) { rivals.is_offered(points, menu) }
+  }
+}
+
+spec fn is_sum_of(marks: Marks, settled: Marks, tally: Tally) -> Bool {
+  opaque
+  marks.possible.value() == settled.possible.value().plus(tally.size.value())
+    and marks.earned.value() == settled.earned.value().plus(tally.gain.value())
 }
 
 // A search of the open questions matches any reading of them all, once the others are added.
@@ -105,11 +118,11 @@ proof fn reading_is_matched(
 
   require work.can_read_as(rival), rivals.matches_all(found, menus, Limits {})
   require menus.size == open.size
-  require every at, menu in menus { open[at].is_offered_by(menu, work.is_handed_in) }
+  require every at, menu in menus { is_offered_by(open[at], menu, work.is_handed_in) }
 
   require settled.points() == settled_among(work.questions, work.is_handed_in)
   require versions.size == found.size
-  require every at, selection in found { versions[at].is_sum_of(settled, selection.tally) }
+  require every at, selection in found { is_sum_of(versions[at], settled, selection.tally) }
 
   claim any marks in versions { marks.matches(rival.sum()) }
 
