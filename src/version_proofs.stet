@@ -2,6 +2,12 @@
 // versions. Only claims and proofs use this.
 part of versions
 
+spec fn as_rival(parts: [Marks]) -> Rival { Rival { picks: parts.map(part => part.points()) } }
+
+spec fn picks_in(selection: Selection<Marks>) -> [Pick] {
+  selection.offers.map(offer => Pick.of(offer.tally))
+}
+
 spec fn open_among(questions: [Question]) -> [Question] {
   questions.filter(question => is_open(question))
 }
@@ -20,6 +26,23 @@ spec fn only_points(question: Question, is_handed_in: Bool) -> Pick {
   require not is_open(question)
 
   question.readings[0].counted(is_handed_in).points()
+}
+
+proof fn settled_readings_add_up(questions: [Question], is_handed_in: Bool) {
+  spec parts = questions.filter_map(question => {
+    if is_open(question) { none } else { first_reading(question, is_handed_in) }
+  })
+
+  decreases questions.size
+
+  claim as_rival(parts).sum() == settled_among(questions, is_handed_in)
+
+  if questions.last() is some(last) {
+    settled_readings_add_up(questions[..questions.size - 1], is_handed_in)
+    if not is_open(last) {
+      rivals.one_more_pick(as_rival(parts[..parts.size - 1]).picks, only_points(last, is_handed_in))
+    }
+  }
 }
 
 // Keeps the picks that are for open questions.
@@ -103,6 +126,30 @@ spec fn is_sum_of(marks: Marks, settled: Marks, tally: Tally) -> Bool {
   opaque
   marks.possible.value() == settled.possible.value().plus(tally.size.value())
     and marks.earned.value() == settled.earned.value().plus(tally.gain.value())
+}
+
+// A reading of the open questions, with the others added, is a reading of them all.
+proof fn version_is_a_reading(
+  work: Work,
+  settled: Marks,
+  selection: Selection<Marks>,
+  marks: Marks,
+) {
+  spec picks = picks_in(selection)
+
+  require knapsack.adds_up(selection),
+    can_read(open_among(work.questions), work.is_handed_in, picks)
+  require settled.points() == settled_among(work.questions, work.is_handed_in)
+  require is_sum_of(marks, settled, selection.tally)
+
+  claim work.can_have(marks.points())
+
+  all_picks_add_up(work.questions, work.is_handed_in, picks)
+  prove picks.map(pick => pick.size) == selection.offers.map(offer => offer.tally.size.value())
+  prove picks.map(pick => pick.gain) == selection.offers.map(offer => offer.tally.gain.value())
+  prove Rival { picks }.sum().late_days == 0 and Rival { picks }.sum().drops == 0
+  rival = Rival { picks: all_picks(work.questions, work.is_handed_in, picks) }
+  prove work.can_read_as(rival) and rival.sum() == marks.points()
 }
 
 // A search of the open questions matches any reading of them all, once the others are added.

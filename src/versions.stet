@@ -4,7 +4,7 @@ part version_proofs
 
 import ./fraction { whole }
 import ./knapsack { Limits, Menu, Offer, Selection, Tally }
-import ./ratios { exactly, sum_of }
+import ./ratios { exactly }
 import ./rivals { Pick, Rival }
 import ./sheet { Marks, Question, Work, can_read }
 
@@ -12,7 +12,9 @@ import ./sheet { Marks, Question, Work, can_read }
 pub fn fully_amended(work: Work) -> Marks {
   claim work.can_have(result.points())
 
-  add_up(work, work.questions.map(question => question.readings[0].counted(work.is_handed_in)))
+  parts = work.questions.map(question => first_reading(question, work.is_handed_in))
+  prove work.can_read_as(as_rival(parts))
+  add_up(parts)
 }
 
 // Lists the assignment's best marks for each number of points possible that waivers could leave.
@@ -51,15 +53,14 @@ fn is_open(question: Question) -> Bool { question.readings.size != 1 }
 fn settled_marks(work: Work) -> Marks {
   claim result.points() == settled_among(work.questions, work.is_handed_in)
 
-  var sum = Marks { earned: whole(0), possible: whole(0) }
-  for question in work.questions {
-    if is_open(question) { continue }
-    marks = question.readings[0].counted(work.is_handed_in)
-    sum.earned = sum.earned.plus(marks.earned)
-    sum.possible = sum.possible.plus(marks.possible)
-  }
+  proof settled_readings_add_up(work.questions, work.is_handed_in)
+  add_up(work.questions.filter_map(question => {
+    if is_open(question) { none } else { first_reading(question, work.is_handed_in) }
+  }))
+}
 
-  sum
+fn first_reading(question: Question, is_handed_in: Bool) -> Marks {
+  question.readings[0].counted(is_handed_in)
 }
 
 fn menu_of(question: Question, is_handed_in: Bool) -> Menu<Marks> {
@@ -77,50 +78,42 @@ fn menu_of(question: Question, is_handed_in: Bool) -> Menu<Marks> {
   })
 }
 
-// `selection` has a reading of each open question.
+// `selection` has a reading of each open question, and its tally has their points.
 fn version(work: Work, settled: Marks, selection: Selection<Marks>) -> Marks {
-  spec picks = selection.offers.map(offer => Pick.of(offer.tally))
-
-  proved require knapsack.adds_up(selection),
-    can_read(open_among(work.questions), work.is_handed_in, picks)
+  proved require knapsack.adds_up(selection)
+  proved require can_read(open_among(work.questions), work.is_handed_in, picks_in(selection))
   proved require settled.points() == settled_among(work.questions, work.is_handed_in)
-  claim work.can_have(result.points())
   claim is_sum_of(result, settled, selection.tally)
+  claim work.can_have(result.points()) by { version_is_a_reading(work, settled, selection, result) }
 
-  marks = Marks {
-    earned: settled.earned.plus(selection.tally.gain),
-    possible: settled.possible.plus(selection.tally.size),
+  var marks = Marks {
+    earned: selection.tally.gain,
+    possible: selection.tally.size,
     waived: selection.offers.flat_map(offer => offer.item.waived) + work.excusal.waivers(),
   }
 
-  proof {
-    all_picks_add_up(work.questions, work.is_handed_in, picks)
-    prove picks.map(pick => pick.size) == selection.offers.map(offer => offer.tally.size.value())
-    prove picks.map(pick => pick.gain) == selection.offers.map(offer => offer.tally.gain.value())
-    prove Rival { picks }.sum().late_days == 0 and Rival { picks }.sum().drops == 0
-    rival = Rival { picks: all_picks(work.questions, work.is_handed_in, picks) }
-    prove work.can_read_as(rival) and rival.sum() == marks.points()
-  }
-
+  add(edit marks, settled)
   marks
 }
 
-// Adds up one reading of each question.
-fn add_up(work: Work, parts: [Marks]) -> Marks {
-  spec rival = Rival { picks: parts.map(part => part.points()) }
+fn add_up(parts: [Marks]) -> Marks {
+  claim result.points() == as_rival(parts).sum()
 
-  proved require work.can_read_as(rival)
-  claim result.possible.value() == sum_of(parts.map(part => part.possible.value()))
-  claim result.earned.value() == sum_of(parts.map(part => part.earned.value()))
-  claim work.can_have(result.points()) by { prove rival.sum() == result.points() }
+  var sum = Marks { earned: whole(0), possible: whole(0) }
+  for at, part in parts {
+    invariant sum.points() == as_rival(parts[..at]).sum()
 
-  // The rival's sizes and gains are the very numbers that are added up.
-  prove rival.picks.map(pick => pick.size) == parts.map(part => part.possible.value())
-    and rival.picks.map(pick => pick.gain) == parts.map(part => part.earned.value())
-
-  Marks {
-    earned: fraction.sum(parts.map(part => part.earned)),
-    possible: fraction.sum(parts.map(part => part.possible)),
-    waived: parts.flat_map(part => part.waived),
+    add(edit sum, part)
+    proof rivals.one_more_pick(as_rival(parts[..at]).picks, part.points())
   }
+
+  sum
+}
+
+fn add(edit sum: Marks, more: Marks) {
+  claim sum.points() == (old sum).points().plus(more.points())
+
+  sum.earned = sum.earned.plus(more.earned)
+  sum.possible = sum.possible.plus(more.possible)
+  sum.waived.extend(more.waived)
 }
