@@ -1,9 +1,11 @@
-// Corrections that are made after grades have been published.
+// Changes that are made after grades have been published.
+part points_left
+
 import json { Json }
-import ./fraction { Fraction, whole }
+import ./fraction { Fraction }
 import ./marks { Student }
 import ./refusal { Refusal, first_repeat }
-import ./syllabus { Category, Place, Syllabus }
+import ./syllabus { Assignment, Category, Place, Syllabus }
 
 pub data Amendment {
   name: Text,
@@ -143,73 +145,6 @@ fn Amendment.check_target(self, rules: Syllabus, students: [Student]) {
     else fail @refuse("{@assignment} has no question named {question}")
   if @change is :correct_mark(mark) and not points.is_at_least(mark.points) {
     fail @refuse("{question} is only worth {points} points")
-  }
-}
-
-// Required work with no points left would be as good as dropped, and the syllabus doesn't say where
-// the weight of a category with none would go.
-fn check_points_left(amendments: [Amendment], rules: Syllabus, students: [Student]) {
-  claim if succeeds { leave_required_points(amendments, rules) }
-
-  // `categories` loses the points that the whole class does. `excused` has the rest, by student.
-  var categories = copy rules.categories, excused = Map<Text, Set<Text>>()
-  for at, amendment in amendments {
-    invariant are_left_by(categories, amendments[..at], rules)
-
-    place = amendment.place(rules)
-    edit category = categories[place.category]
-    edit questions = category.assignments[place.assignment].questions
-    match amendment.change {
-      :void_question(target) => questions[target.question] = whole(0)
-      :excuse(Excuse { student: none }) => questions.clear()
-      :excuse(Excuse { student: some(name) }) => {
-        excused.get_or_insert(name, Set()).add(amendment.assignment)
-      }
-      else => continue
-    }
-
-    given = rules.assignment(place)
-    if given.required
-        and given.has_points()
-        and not category.assignments[place.assignment].has_points() {
-      fail amendment.refuse(
-        "it would leave {given.name}, which is required, with no points to earn"
-      )
-    }
-
-    left = category.assignments.filter_map(each => if each.has_points() { each.name } else { none })
-    stranded = students.filter_map(student => {
-      if excused.get(student.name) is some(theirs) and left.all(name => theirs.has(name)) {
-        student.name
-      } else {
-        none
-      }
-    })
-
-    if left.is_empty() or 1 < stranded.size == students.size {
-      fail amendment.refuse("it would leave {category.name} with no points to earn")
-    }
-
-    if stranded.first() is some(name) {
-      fail amendment.refuse("it would leave {category.name} with no points for {name} to earn")
-    }
-  }
-}
-
-// Required work still has points in these categories, and only on questions that aren't void.
-spec fn are_left_by(categories: [Category], amendments: [Amendment], rules: Syllabus) -> Bool {
-  categories.size == rules.categories.size and every category, each in rules.categories {
-    categories[category].assignments.size == each.assignments.size
-      and every assignment, given in each.assignments {
-        left = categories[category].assignments[assignment]
-        (if given.required and given.has_points() { left.has_points() })
-          and every question, points in left.questions {
-            if not points.is_zero() {
-              given.questions.get(question) == points
-                and is_unvoided(question, Place { category, assignment }, amendments, rules)
-            }
-          }
-      }
   }
 }
 

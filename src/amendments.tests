@@ -1,4 +1,5 @@
 import ./courses { random_course, with_excuses }
+import ./fraction { whole }
 import ./sample_amendments {
   accept, binding, correction, excuse, extension, full_credit, named, void,
 }
