@@ -34,8 +34,8 @@ fn Entry.of(outcome: Outcome, rules: Syllabus, corrections: [Amendment]) -> Entr
   })
 
   computed = Computed {
-    published: Result.of(Standing.of(outcome.computed.published), rules),
-    amended: Result.of(Standing.of(outcome.computed.amended), rules),
+    published: Result.of(outcome.computed.first(), rules),
+    amended: Result.of(outcome.computed.last(), rules),
   }
 
   Entry {

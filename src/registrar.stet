@@ -1,5 +1,6 @@
 // The registrar's list, which has the students whose letter has to be changed.
 import ./amendments { Amendment }
+import ./quoting { csv_field }
 import ./regrading { Outcome }
 import ./syllabus { Syllabus }
 
@@ -51,11 +52,4 @@ pub fn to_csv(rows: [LetterChange]) -> Text {
   }
 
   text
-}
-
-const needs_quotes = ascii_set(",\"\n\r")
-
-// The csv package would also quote a field that starts with a byte-order mark.
-fn csv_field(field: Str) -> Text {
-  if field.find_in(needs_quotes) is none { field } else { "\"{field.replace(`"`, `""`)}\"" }
 }

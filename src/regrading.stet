@@ -33,6 +33,10 @@ pub data Computed {
   history: List<Standing>,
 }
 
+// These are the totals and letters of `published` and of `amended`.
+internal fn Computed.first(self) -> read Standing { @history[0] }
+internal fn Computed.last(self) -> read Standing { @history[@history.size - 1] }
+
 // What one amendment did, on top of the ones before it. `amendment` is its place in the list, or
 // none for the recount, which raises a grade that was posted too low.
 pub data Step { amendment: Size?, before: Standing, after: Standing }
@@ -161,7 +165,7 @@ fn regrade_student(student: Student, rules: Syllabus, corrections: [Amendment]) 
   claim is_fair(result, student, rules, corrections)
 
   computed = compute(student, rules, corrections)
-  original = computed.history[0]
+  original = computed.first()
   var published = copy original, history = copy computed.history
   if student.posted is some(posted) {
     published = standings.published(posted, original, rules)
@@ -229,7 +233,7 @@ pub fn Outcome.waived(self) -> List<Text> { @computed.amended.waived() }
 
 // Says whether the published or the amended grade isn't the computed one.
 pub fn Outcome.departs_from_syllabus(self) -> Bool {
-  @published != Standing.of(@computed.published) or @amended != Standing.of(@computed.amended)
+  @published != @computed.first() or @amended != @computed.last()
 }
 
 // Lists the changes to the student's total or letter, in order.

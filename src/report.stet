@@ -1,6 +1,7 @@
 // The report for an instructor: whose grades changed, and what each amendment did.
 import printf
 import ./amendments { Amendment }
+import ./quoting { list_item }
 import ./regrading { Outcome }
 import ./standings { Standing }
 import ./syllabus { Syllabus }
@@ -15,23 +16,20 @@ pub fn summary(outcomes: [Outcome], rules: Syllabus, corrections: [Amendment]) -
   }
 
   if outcomes.any(outcome => outcome.is_posted) {
-    totals = outcomes.count(outcome => outcome.published.total != outcome.history[0].total)
-    letters = outcomes.count(outcome => outcome.published.rank != outcome.history[0].rank)
-    lines.push("{amendments.recount} changed {changes(totals, letters)}.")
+    changed = count_changes(outcomes, each => each.published, each => each.history[0])
+    lines.push("{amendments.recount} changed {changed}.")
   }
 
   for at, amendment in corrections {
-    totals = outcomes.count(outcome => outcome.history[at].total != outcome.history[at + 1].total)
-    letters = outcomes.count(outcome => outcome.history[at].rank != outcome.history[at + 1].rank)
+    changed = count_changes(outcomes, each => each.history[at], each => each.history[at + 1])
     waivers = outcomes.count(outcome => outcome.waived().has(amendment.name))
     waived = if waivers == 0 { "" } else { ", and was waived for {students(waivers)}" }
-    lines.push("{amendment.name} changed {changes(totals, letters)}{waived}.")
+    lines.push("{amendment.name} changed {changed}{waived}.")
     if unchecked_notice(amendment, outcomes) is some(notice) { lines.push("  {notice}") }
   }
 
-  totals = outcomes.count(outcome => outcome.published.total != outcome.amended.total)
-  letters = outcomes.count(outcome => outcome.published.rank != outcome.amended.rank)
-  lines.push("In all, {changes(totals, letters)} changed among {students(outcomes.size)}.")
+  changed = count_changes(outcomes, each => each.published, each => each.amended)
+  lines.push("In all, {changed} changed among {students(outcomes.size)}.")
   printable(lines)
 }
 
@@ -52,15 +50,21 @@ fn unchecked_notice(amendment: Amendment, outcomes: [Outcome]) -> Text? {
   "No answer is recorded for {names.join(", ")}. Check by hand."
 }
 
-// Quotes a name such as "Lee, Di", which would otherwise read as two.
-fn list_item(name: Str) -> Text {
-  if name.has(',') or name.has('"') { "\"{name.replace(`"`, `""`)}\"" } else { name }
-}
-
 fn has_block(outcome: Outcome) -> Bool {
   not outcome.steps().is_empty()
     or not outcome.waived().is_empty()
     or outcome.departs_from_syllabus()
+}
+
+// Says how many students' totals and letters differ between two of their standings.
+fn count_changes(
+  outcomes: [Outcome],
+  before: fn(Outcome) -> read Standing,
+  after: fn(Outcome) -> read Standing,
+) -> Text {
+  totals = outcomes.count(outcome => before(outcome).total != after(outcome).total)
+  letters = outcomes.count(outcome => before(outcome).rank != after(outcome).rank)
+  changes(totals, letters)
 }
 
 fn changes(totals: Int, letters: Int) -> Text {
@@ -78,8 +82,8 @@ pub fn student_lines(outcome: Outcome, rules: Syllabus, corrections: [Amendment]
 
   for name in outcome.waived() { lines.push("  {name}: waived, since it would have hurt") }
   if outcome.departs_from_syllabus() {
-    (before, after) = (outcome.computed.published, outcome.computed.amended)
-    lines.push("  by the syllabus: {movement(Standing.of(before), Standing.of(after), rules)}")
+    computed = movement(outcome.computed.first(), outcome.computed.last(), rules)
+    lines.push("  by the syllabus: {computed}")
   }
 
   lines
