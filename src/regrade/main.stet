@@ -45,7 +45,10 @@ fn load<T: Json + Owned>(file: cli.File, input: Input) -> T {
   }
 }
 
-fn run(options: Options) -> Text {
+// The text is for standard output, and the warnings are for standard error.
+data Output { text: Text, warnings: List<Text> = [] }
+
+fn run(options: Options) -> Output {
   rules = load<Syllabus>(options.syllabus, :syllabus)
   students = load<List<Student>>(options.marks, :marks)
   corrections = load<List<Amendment>>(options.amendments, :amendments)
@@ -53,19 +56,22 @@ fn run(options: Options) -> Text {
   if options.explain is some(name) {
     outcome = outcomes.first_where(each => each.student == name)
       else fail Refusal { input: :marks, reason: "there's no student named {name}" }
-    return explanation.explain(outcome, rules, corrections)
+    return Output { text: explanation.explain(outcome, rules, corrections) }
   }
 
-  if options.as_json { return json_report.encode(outcomes, rules, corrections) }
+  if options.as_json {
+    return Output { text: json_report.encode(outcomes, rules, corrections) }
+  }
+
   if options.for_registrar {
-    for warning in report.unchecked_warnings(outcomes, corrections) {
-      io.print_error("regrade: {warning}")
+    // The other reports say in their own text whose papers are unchecked.
+    return Output {
+      text: registrar.to_csv(registrar.list(outcomes, rules, corrections)),
+      warnings: report.unchecked_warnings(outcomes, corrections),
     }
-
-    return registrar.to_csv(registrar.list(outcomes, rules, corrections))
   }
 
-  report.summary(outcomes, rules, corrections)
+  Output { text: report.summary(outcomes, rules, corrections) }
 }
 
 fn complain(exit_code: u8, message: Str) -> u8 {
@@ -81,6 +87,7 @@ fn main() -> u8 {
     }
   }
 
-  io.write_stdout(output) catch e { return complain(3, "the output is incomplete: {e}") }
+  for warning in output.warnings { io.print_error("regrade: {warning}") }
+  io.write_stdout(output.text) catch e { return complain(3, "the output is incomplete: {e}") }
   0
 }
