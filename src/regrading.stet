@@ -1,4 +1,6 @@
 // Regrades a class, and says which amendment made each change.
+part fairness
+
 import ./amendments { Amendment }
 import ./grading {
   Grade, Grader, counts_required_work, has_the_best_plan, honors_excuses, keeps_the_rules,
@@ -56,112 +58,8 @@ pub fn regrade(rules: Syllabus, students: [Student], corrections: [Amendment]) -
   students.map(student => regrade_student(student, rules, corrections))
 }
 
-pub spec fn are_fair(
-  outcomes: [Outcome],
-  rules: Syllabus,
-  students: [Student],
-  corrections: [Amendment],
-) -> Bool {
-  outcomes.size == students.size
-    and rules.total_weight() == exactly(100)
-    and every at, student in students { is_fair(outcomes[at], student, rules, corrections) }
-}
-
-spec fn is_fair(
-  outcome: Outcome,
-  student: Student,
-  rules: Syllabus,
-  corrections: [Amendment],
-) -> Bool {
-  outcome.student == student.name
-    and is_computed_fairly(outcome.computed, student, rules, corrections)
-    and outcome.history.size == corrections.size + 1
-    and outcome.amended == outcome.history[corrections.size]
-    and follows_what_was_posted(outcome, student, rules)
-    and does_no_harm(outcome, student, corrections)
-    and outcome.unchecked == unchecked_among(corrections.size, student, rules, corrections)
-}
-
-spec fn follows_what_was_posted(outcome: Outcome, student: Student, rules: Syllabus) -> Bool {
-  computed = outcome.computed.history
-  original = computed.first() else return false
-  posted = student.posted
-    else return not outcome.is_posted
-      and outcome.published == original
-      and outcome.history == computed
-
-  outcome.is_posted
-    and is_as_posted(outcome.published, posted, original, rules)
-    and outcome.history.size == computed.size
-    and every at, grade in outcome.history {
-      stands(grade, posted, outcome.published, original, computed[at])
-    }
-}
-
-// What a student is promised about the grade that stands, however it's chosen.
-spec fn does_no_harm(outcome: Outcome, student: Student, corrections: [Amendment]) -> Bool {
-  keeps_promises(outcome.history, corrections)
-    and ignores_others(outcome.history, student, corrections)
-    and outcome.history[0].reaches(outcome.published)
-    and (if corrections.all(amendment => amendment.harmless) {
-      outcome.amended.reaches(outcome.published)
-    })
-    and if student.posted is some(posted) and posted.locked {
-      every grade in outcome.history { grade == outcome.published }
-    } else {
-      outcome.amended.total.reaches(outcome.computed.amended.total)
-        and outcome.amended.rank <= outcome.computed.amended.rank
-    }
-}
-
-spec fn is_computed_fairly(
-  computed: Computed,
-  student: Student,
-  rules: Syllabus,
-  corrections: [Amendment],
-) -> Bool {
-  allowance = student.free_late_days else rules.free_late_days
-  keeps_the_rules(computed.published, rules, allowance)
-    and keeps_the_rules(computed.amended, rules, allowance)
-    and has_the_best_plan(computed.published, rules, allowance)
-    and has_the_best_plan(computed.amended, rules, allowance)
-    and counts_required_work(computed.published, rules)
-    and counts_required_work(computed.amended, rules)
-    and honors_excuses(computed.published, student.name, [], rules)
-    and honors_excuses(computed.amended, student.name, corrections, rules)
-    and computed.history.size == corrections.size + 1
-    and is_standing_of(computed.history[0], computed.published)
-    and is_standing_of(computed.history[corrections.size], computed.amended)
-    and keeps_promises(computed.history, corrections)
-    and ignores_others(computed.history, student, corrections)
-    and if corrections.all(amendment => amendment.harmless) {
-      computed.amended.is_at_least(computed.published)
-    }
-}
-
-spec fn keeps_promises(history: [Standing], corrections: [Amendment]) -> Bool {
-  history.size == corrections.size + 1 and every at, amendment in corrections {
-    if amendment.harmless {
-      history[at + 1].total.reaches(history[at].total) and history[at + 1].rank <= history[at].rank
-    }
-  }
-}
-
-// An excuse, or any other amendment, that's for another student leaves this one's grade as it was.
-spec fn ignores_others(history: [Standing], student: Student, corrections: [Amendment]) -> Bool {
-  history.size == corrections.size + 1 and every at, amendment in corrections {
-    if amendment.is_for_another(student.name) { history[at + 1] == history[at] }
-  }
-}
-
-spec fn is_standing_of(standing: Standing, grade: Grade) -> Bool {
-  standing.total == grade.total and standing.rank == grade.rank
-}
-
 fn regrade_student(student: Student, rules: Syllabus, corrections: [Amendment]) -> Outcome {
-  proved require rules.minimums_take_no_late_days()
-  proved require every amendment in corrections { amendment.spares_required_work(rules) }
-  proved require amendments.leave_required_points(corrections, rules)
+  proved require were_checked(rules, corrections)
   claim is_fair(result, student, rules, corrections)
 
   computed = compute(student, rules, corrections)
@@ -183,48 +81,31 @@ fn regrade_student(student: Student, rules: Syllabus, corrections: [Amendment]) 
   }
 }
 
+// Grades the student before any amendment, and again after each.
 fn compute(student: Student, rules: Syllabus, corrections: [Amendment]) -> Computed {
-  proved require rules.minimums_take_no_late_days()
-  proved require every amendment in corrections { amendment.spares_required_work(rules) }
-  proved require amendments.leave_required_points(corrections, rules)
+  proved require were_checked(rules, corrections)
   claim is_computed_fairly(result, student, rules, corrections)
 
   var grader = Grader.new(student, rules)
   published = grader.grade()
-  proof grading.best_has_the_best_plan(grader, published)
-  proof grading.allowed_honors_excuses(grader, published, [])
-  proof grading.allowed_counts_required_work(grader, published, [])
+  proof best_is_fair(grader, published, student, [])
+
   var amended = copy published
   var history: List<Standing> = [Standing.of(published)]
   for at, amendment in corrections {
-    invariant grader.is_best(amended)
-    invariant grader.sheet.student == student.name
-      and grader.sheet.has_excuses_of(corrections[..at], rules)
-    invariant grader.sheet.has_points_left_by(corrections[..at], rules)
-    invariant ignores_others(history, student, corrections[..at])
-    invariant keeps_promises(history, corrections[..at]) and is_standing_of(history[at], amended)
-    invariant if corrections.all(each => each.harmless) { amended.is_at_least(published) }
+    invariant has_applied(grader, student, corrections[..at]) and grader.is_best(amended)
+    invariant is_fair_history(history, published, amended, student, corrections[..at])
 
     spec before = grader.sheet
-    spec earlier = amended
     if grader.amend(amendment) { amended = grader.grade() }
-    proof sheet.points_remain(grader.sheet, before, corrections, at, rules)
-    prove if amendment.harmless { amended.is_at_least(earlier) }
-    proof ratios.reaching_is_transitive(
-      amended.total.value(),
-      earlier.total.value(),
-      published.total.value(),
-    )
     history.push(Standing.of(amended))
+    proof sheet.points_remain(grader.sheet, before, corrections, at, rules)
   }
 
   amended = grader.without_drafts(amended)
   amended = grader.without_idle_waivers(amended)
-
-  // The best of all grades is also the best of those with the same marks.
-  proof grading.best_has_the_best_plan(grader, amended)
-  proof grading.allowed_honors_excuses(grader, amended, corrections)
-  proof grading.allowed_counts_required_work(grader, amended, corrections)
+  proof best_is_fair(grader, amended, student, corrections)
+  proof promises_add_up(history, corrections)
   Computed { published, amended, history }
 }
 
