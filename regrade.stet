@@ -1,4 +1,7 @@
-// Applies corrections to published course grades. This is all that a user of the library imports.
+// Applies amendments to published course grades. This is all that a user of the library imports.
+//
+// A parameter named `corrections` is the whole list of amendments. Users may pass it by that label,
+// so it keeps the name. Everywhere else, a correction is a `correct_mark`.
 
 pub module
 
@@ -52,7 +55,7 @@ pub type Student = marks.Student
 pub type Submission = marks.Submission
 pub type Posted = marks.Posted
 
-// The corrections.
+// The amendments.
 pub type Amendment = amendments.Amendment
 pub type Change = amendments.Change
 pub type WholeQuestion = amendments.WholeQuestion

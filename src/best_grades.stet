@@ -212,14 +212,14 @@ pub proof fn best_has_the_best_plan(grader: Grader, grade: Grade) {
   }
 }
 
-pub proof fn allowed_honors_excuses(grader: Grader, grade: Grade, corrections: [Amendment]) {
-  require grader.allows(grade), grader.sheet.has_excuses_of(corrections, grader.rules)
-  claim honors_excuses(grade, grader.sheet.student, corrections, grader.rules)
+pub proof fn allowed_honors_excuses(grader: Grader, grade: Grade, amendments: [Amendment]) {
+  require grader.allows(grade), grader.sheet.has_excuses_of(amendments, grader.rules)
+  claim honors_excuses(grade, grader.sheet.student, amendments, grader.rules)
 }
 
-pub proof fn allowed_counts_required_work(grader: Grader, grade: Grade, corrections: [Amendment]) {
-  require grader.allows(grade), grader.sheet.has_points_left_by(corrections, grader.rules)
-  require amendments.leave_required_points(corrections, grader.rules)
+pub proof fn allowed_counts_required_work(grader: Grader, grade: Grade, amendments: [Amendment]) {
+  require grader.allows(grade), grader.sheet.has_points_left_by(amendments, grader.rules)
+  require leave_required_points(amendments, grader.rules)
   claim counts_required_work(grade, grader.rules)
 
   prove every at, works in grader.sheet.categories {

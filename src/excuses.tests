@@ -65,17 +65,17 @@ fn cy() -> Student {
 fn di() -> Student { student("Di", "10 10 10 10 - 48") }
 fn class() -> List<Student> { [ann(), bo(), cy(), di()] }
 
-fn outcome(of: Student, corrections: [Amendment]) -> Outcome {
-  regrade(rules(), [of], corrections)[0]
+fn outcome(of: Student, amendments: [Amendment]) -> Outcome {
+  regrade(rules(), [of], amendments)[0]
 }
 
-fn block(of: Student, corrections: [Amendment]) -> List<Text> {
-  report.student_lines(outcome(of, corrections), rules(), corrections)
+fn block(of: Student, amendments: [Amendment]) -> List<Text> {
+  report.student_lines(outcome(of, amendments), rules(), amendments)
 }
 
 // What became of each piece of homework. For one that counts, it's the late days spent on it.
-fn homework(of: Student, corrections: [Amendment]) -> Text {
-  outcome(of, corrections).computed.amended.categories[0].treatments
+fn homework(of: Student, amendments: [Amendment]) -> Text {
+  outcome(of, amendments).computed.amended.categories[0].treatments
     .map(each => {
       match (each.is_excused, each.is_dropped, each.late_days_spent) {
         (true, false, 0) => Text("excused")
@@ -88,10 +88,10 @@ fn homework(of: Student, corrections: [Amendment]) -> Text {
 }
 
 test "an excuse for missing work leaves the drop for another score" {
-  corrections = [excuse("hw4", "Ann")]
-  outcomes = regrade(rules(), class(), corrections)
-  expect homework(ann(), corrections) == "0 0 dropped excused"
-  expect report.summary(outcomes, rules(), corrections) == """
+  amendments = [excuse("hw4", "Ann")]
+  outcomes = regrade(rules(), class(), amendments)
+  expect homework(ann(), amendments) == "0 0 dropped excused"
+  expect report.summary(outcomes, rules(), amendments) == """
     Ann: 76.66 C -> 85.00 B
       ann-ill: 76.66 C -> 85.00 B
 
@@ -99,13 +99,13 @@ test "an excuse for missing work leaves the drop for another score" {
     In all, 1 total and 1 letter changed among 4 students.
 
     """
-  expect registrar.to_csv(registrar.list(outcomes, rules(), corrections))
+  expect registrar.to_csv(registrar.list(outcomes, rules(), amendments))
     == "student,published,amended,cause\nAnn,C,B,ann-ill\n"
 }
 
 test "a harmless excuse for everyone is waived for those whom it would hurt" {
-  corrections = [excuse("hw4")]
-  expect report.summary(regrade(rules(), class(), corrections), rules(), corrections) == """
+  amendments = [excuse("hw4")]
+  expect report.summary(regrade(rules(), class(), amendments), rules(), amendments) == """
     Ann: 76.66 C -> 85.00 B
       no-hw4: 76.66 C -> 85.00 B
 
@@ -129,15 +129,15 @@ test "an excuse that isn't harmless may lower a grade, and outlasts later amendm
 }
 
 test "an excuse for late work leaves the late days for other work" {
-  corrections = [excuse("hw1", "Cy")]
-  expect block(cy(), corrections) == ["Cy: 85.00 B -> 87.50 B", "  cy-ill: 85.00 B -> 87.50 B"]
-  expect homework(cy(), corrections) == "excused 2 0 dropped"
+  amendments = [excuse("hw1", "Cy")]
+  expect block(cy(), amendments) == ["Cy: 85.00 B -> 87.50 B", "  cy-ill: 85.00 B -> 87.50 B"]
+  expect homework(cy(), amendments) == "excused 2 0 dropped"
 }
 
 test "a minimum is measured on the rest of the category, and a locked grade stays" {
-  corrections = [excuse("midterm", "Di")]
-  expect block(di(), corrections) == ["Di: 74.00 D -> 90.00 A", "  di-ill: 74.00 D -> 90.00 A"]
-  expect block(Student { ..di(), posted: Posted { letter: "D", locked: true } }, corrections)
+  amendments = [excuse("midterm", "Di")]
+  expect block(di(), amendments) == ["Di: 74.00 D -> 90.00 A", "  di-ill: 74.00 D -> 90.00 A"]
+  expect block(Student { ..di(), posted: Posted { letter: "D", locked: true } }, amendments)
     == ["Di: stays at 74.00 D", "  by the syllabus: 74.00 D -> 90.00 A"]
 }
 
@@ -159,8 +159,8 @@ test "work that's excused twice only counts if both excuses can be waived" {
 }
 
 test "a category keeps its last score, even if a drop is left" {
-  corrections = ["hw1", "hw2", "hw3"].map(name => named("no-{name}", binding(excuse(name, "Ann"))))
-  expect block(ann(), corrections) == [
+  amendments = ["hw1", "hw2", "hw3"].map(name => named("no-{name}", binding(excuse(name, "Ann"))))
+  expect block(ann(), amendments) == [
     "Ann: 76.66 C -> 40.00 F",
     "  no-hw1: 76.66 C -> 70.00 C",
     "  no-hw2: 70.00 C -> 60.00 D",
@@ -169,8 +169,8 @@ test "a category keeps its last score, even if a drop is left" {
 }
 
 // The rows for homework in the working for the amended grade.
-fn working(of: Student, corrections: [Amendment]) -> List<Text> {
-  text = explanation.explain(outcome(of, corrections), rules(), corrections)
+fn working(of: Student, amendments: [Amendment]) -> List<Text> {
+  text = explanation.explain(outcome(of, amendments), rules(), amendments)
   text.split_text("\nAmended: ").list()[1].lines()[2..6].map(line => Text(line.trim()))
 }
 
@@ -187,8 +187,8 @@ test "the working tells excused work from dropped work, and shows a waived excus
   expect working(bo(), no_hw4)[3] == "hw4      10 of 10  100.00  no-hw4 waived"
 }
 
-fn reason(students: [Student], corrections: [Amendment]) -> Text? {
-  _ = regrade(rules(), students, corrections) catch refusal { return refusal.reason }
+fn reason(students: [Student], amendments: [Amendment]) -> Text? {
+  _ = regrade(rules(), students, amendments) catch refusal { return refusal.reason }
   none
 }
 
@@ -215,7 +215,7 @@ test "the refusal names nobody if it's so for everyone" {
 }
 
 test "different students' excuses don't add up" {
-  corrections = [excuse("midterm", "Di"), excuse("final", "Bo")]
-  expect report.student_lines(regrade(rules(), class(), corrections)[1], rules(), corrections)
+  amendments = [excuse("midterm", "Di"), excuse("final", "Bo")]
+  expect report.student_lines(regrade(rules(), class(), amendments)[1], rules(), amendments)
     == ["Bo: stays at 85.00 B"]
 }

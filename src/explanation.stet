@@ -10,8 +10,8 @@ import ./standings { Standing }
 import ./syllabus { Syllabus }
 import ./treatments { Treatment }
 
-pub fn explain(outcome: Outcome, rules: Syllabus, corrections: [Amendment]) -> Text {
-  var lines = report.student_lines(outcome, rules, corrections)
+pub fn explain(outcome: Outcome, rules: Syllabus, amendments: [Amendment]) -> Text {
+  var lines = report.student_lines(outcome, rules, amendments)
   for name in outcome.unchecked {
     lines.push("  {name}: unchecked, since no answer is recorded")
   }

@@ -6,9 +6,9 @@ test "the working shows drops, late days, voids, waivers and a missed minimum" {
   var ann = handing_in(perfect("Ann"), "hw1", `{"marks": {"a": 2.5, "b": 0}}`)
   ann = handing_in(ann, "project", `{"marks": {"a": 50}, "days_late": 3}`)
   ann = handing_in(ann, "final", `{"marks": {"q1": 10, "q2": 10, "q3": 20}}`)
-  corrections = [named("no-hw2", binding(void("hw2", "a"))), named("no-q3", void("final", "q3"))]
-  outcomes = regrade(sample_syllabus(), [ann], corrections)
-  expect explain(outcomes[0], sample_syllabus(), corrections) == """
+  amendments = [named("no-hw2", binding(void("hw2", "a"))), named("no-q3", void("final", "q3"))]
+  outcomes = regrade(sample_syllabus(), [ann], amendments)
+  expect explain(outcomes[0], sample_syllabus(), amendments) == """
     Ann: 73.00 F -> 70.00 F
       no-hw2: 73.00 F -> 70.00 F
       no-q3: waived, since it would have hurt

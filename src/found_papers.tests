@@ -4,8 +4,8 @@ import ./courses { Course, course_with_a_found_paper, with_postings }
 import ./one_exam { exam_report, q3_free, sitting, unlisted }
 import ./sample_amendments { binding, correction }
 
-fn report_on(corrections: [Amendment]) -> Text {
-  exam_report([sitting("Ann", 0), unlisted("Eve"), unlisted("Fay")], corrections)
+fn report_on(amendments: [Amendment]) -> Text {
+  exam_report([sitting("Ann", 0), unlisted("Eve"), unlisted("Fay")], amendments)
 }
 
 test "a paper's first correction brings the full credit that was given before it" {

@@ -1,7 +1,7 @@
 // Finds a student's best grade, choosing the drops, the late days and the waivers together.
 part best_grades
 
-import ./amendments { Amendment }
+import ./amendments { Amendment, leave_required_points }
 import ./fraction { Fraction }
 import ./knapsack { Limits, Menu, Offer, Selection, Tally }
 import ./letters
@@ -79,7 +79,7 @@ pub spec fn counts_required_work(grade: Grade, rules: Syllabus) -> Bool {
 pub spec fn honors_excuses(
   grade: Grade,
   student: Str,
-  corrections: [Amendment],
+  amendments: [Amendment],
   rules: Syllabus,
 ) -> Bool {
   opaque
@@ -87,9 +87,9 @@ pub spec fn honors_excuses(
     every assignment, treatment in part.treatments {
       place = Place { category, assignment }
       if treatment.is_excused {
-        corrections.any(each => each.excuses(student, place, rules))
+        amendments.any(each => each.excuses(student, place, rules))
       } else {
-        corrections.all(each => each.harmless or not each.excuses(student, place, rules))
+        amendments.all(each => each.harmless or not each.excuses(student, place, rules))
       }
     }
   }

@@ -22,13 +22,13 @@ data Cause { amendment: Text, before: Result, after: Result }
 
 Entry is Json
 
-pub fn encode(outcomes: [Outcome], rules: Syllabus, corrections: [Amendment]) -> Text {
-  "{json.encode(outcomes.map(outcome => Entry.of(outcome, rules, corrections)))}\n"
+pub fn encode(outcomes: [Outcome], rules: Syllabus, amendments: [Amendment]) -> Text {
+  "{json.encode(outcomes.map(outcome => Entry.of(outcome, rules, amendments)))}\n"
 }
 
-fn Entry.of(outcome: Outcome, rules: Syllabus, corrections: [Amendment]) -> Entry {
+fn Entry.of(outcome: Outcome, rules: Syllabus, amendments: [Amendment]) -> Entry {
   changes = outcome.steps().map(step => Cause {
-    amendment: step.name(corrections),
+    amendment: step.name(amendments),
     before: Result.of(step.before, rules),
     after: Result.of(step.after, rules),
   })

@@ -54,8 +54,8 @@ test "a long course is regraded in time, and uses the drops and late days that h
   }
 
   rules = one_category(assignments, each(Scoring.all), drops, allowance)
-  corrections = List.filled_by(voids, nth_void) + List.filled_by(excuses, nth_excuse)
-  grade = regrade(rules, [student], corrections)[0].computed.amended
+  amendments = List.filled_by(voids, nth_void) + List.filled_by(excuses, nth_excuse)
+  grade = regrade(rules, [student], amendments)[0].computed.amended
   treatments = grade.categories[0].treatments
   expect treatments.count(treatment => treatment.is_dropped) == drops
   expect treatments.sum(treatment => treatment.late_days_spent) == allowance

@@ -59,6 +59,6 @@ pub fn ann_q1() -> Amendment { correction("final", "Ann", "q1", "37.2") }
 pub fn q3_free() -> Amendment { full_credit("final", "q3") }
 pub fn accept_c() -> Amendment { accept("final", "q3", "C") }
 
-pub fn exam_report(students: [Student], corrections: [Amendment]) -> Text {
-  report.summary(regrade(exam_rules(), students, corrections), exam_rules(), corrections)
+pub fn exam_report(students: [Student], amendments: [Amendment]) -> Text {
+  report.summary(regrade(exam_rules(), students, amendments), exam_rules(), amendments)
 }

@@ -46,8 +46,8 @@ test "the computed grades follow any waivers, and a recount that changed nothing
 }
 
 // The report's first paragraph, which is the counts if the student has no block.
-fn block(student: Student, corrections: [Amendment]) -> List<Text> {
-  exam_report([student], corrections).cut_text("\n\n").0.lines().map(line => Text(line))
+fn block(student: Student, amendments: [Amendment]) -> List<Text> {
+  exam_report([student], amendments).cut_text("\n\n").0.lines().map(line => Text(line))
 }
 
 test "losing protection and regaining it are both reported" {
@@ -90,8 +90,8 @@ test "a grade that was posted correctly only shows the computed ones if it's lef
     == ["Bo: stays at 80.00 B", "  by the syllabus: 80.00 B -> 86.00 B"]
 }
 
-fn explain(student: Student, corrections: [Amendment]) -> Text {
-  explanation.explain(regrade(exam_rules(), [student], corrections)[0], exam_rules(), corrections)
+fn explain(student: Student, amendments: [Amendment]) -> Text {
+  explanation.explain(regrade(exam_rules(), [student], amendments)[0], exam_rules(), amendments)
 }
 
 test "the working is of the computed grades, and follows the block and any unchecked lines" {

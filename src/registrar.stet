@@ -13,12 +13,12 @@ pub data LetterChange {
 }
 
 // Lists the students whose amended letter differs from their published one, in the same order.
-pub fn list(outcomes: [Outcome], rules: Syllabus, corrections: [Amendment]) -> List<LetterChange> {
+pub fn list(outcomes: [Outcome], rules: Syllabus, amendments: [Amendment]) -> List<LetterChange> {
   claim lists_changed_letters(result, outcomes, rules)
 
   outcomes
     .filter(outcome => outcome.published.rank != outcome.amended.rank)
-    .map(outcome => LetterChange.of(outcome, rules, corrections))
+    .map(outcome => LetterChange.of(outcome, rules, amendments))
 }
 
 pub spec fn lists_changed_letters(
@@ -34,13 +34,13 @@ pub spec fn lists_changed_letters(
   }
 }
 
-fn LetterChange.of(outcome: Outcome, rules: Syllabus, corrections: [Amendment]) -> LetterChange {
+fn LetterChange.of(outcome: Outcome, rules: Syllabus, amendments: [Amendment]) -> LetterChange {
   steps = outcome.steps().filter(step => step.before.rank != step.after.rank)
   LetterChange {
     student: outcome.student,
     published: outcome.published.letter(rules),
     amended: outcome.amended.letter(rules),
-    causes: steps.map(step => step.name(corrections)),
+    causes: steps.map(step => step.name(amendments)),
   }
 }
 

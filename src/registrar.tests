@@ -7,8 +7,8 @@ import ./sample_amendments { binding, correction, named, void }
 
 const header = "student,published,amended,cause\n"
 
-fn csv_for(students: [Student], corrections: [Amendment]) -> Text {
-  to_csv(list(regrade(exam_rules(), students, corrections), exam_rules(), corrections))
+fn csv_for(students: [Student], amendments: [Amendment]) -> Text {
+  to_csv(list(regrade(exam_rules(), students, amendments), exam_rules(), amendments))
 }
 
 test "only changed letters are listed, in the order of the marks, with what changed them" {
@@ -49,9 +49,9 @@ test "any of the four fields may be quoted" {
 test "the list has just those whose letter ends up different, and each change of their letter" {
   for seed in 0..500 {
     course = with_postings(random_course(u64(seed)), u64(seed))
-    (rules, students, corrections) = (course.syllabus(), course.students(), course.amendments())
+    (rules, students, amendments) = (course.syllabus(), course.students(), course.amendments())
     outcomes = course.outcomes() catch _ { continue }
-    names = [Text("recount")] + corrections.map(amendment => amendment.name)
+    names = [Text("recount")] + amendments.map(amendment => amendment.name)
     var expected = List<List<Text>>()
     for at, student in students {
       first = student.posted?.letter else outcomes[at].computed.published.letter(rules)
@@ -66,6 +66,6 @@ test "the list has just those whose letter ends up different, and each change of
       }
     }
 
-    expect csv.rows(to_csv(list(outcomes, rules, corrections)), ',')[1..] == expected
+    expect csv.rows(to_csv(list(outcomes, rules, amendments)), ',')[1..] == expected
   }
 }

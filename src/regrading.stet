@@ -1,7 +1,7 @@
 // Regrades a class, and says which amendment made each change.
 part fairness
 
-import ./amendments { Amendment }
+import ./amendments { Amendment, check, leave_required_points, recount }
 import ./grading {
   Grade, Grader, counts_required_work, has_the_best_plan, honors_excuses, keeps_the_rules,
 }
@@ -43,26 +43,27 @@ internal fn Computed.last(self) -> read Standing { @history[@history.size - 1] }
 // none for the recount, which raises a grade that was posted too low.
 pub data Step { amendment: Size?, before: Standing, after: Standing }
 
+// `corrections` is the list of amendments. Users may pass it by that label, so it keeps the name.
 pub fn Step.name(self, corrections: [Amendment]) -> Text {
-  if @amendment is some(at) { corrections[at].name } else { amendments.recount }
+  if @amendment is some(at) { corrections[at].name } else { recount }
 }
 
 // Applies the amendments in order. Returns an outcome for each student, in the same order.
-pub fn regrade(rules: Syllabus, students: [Student], corrections: [Amendment]) -> List<Outcome>
+pub fn regrade(rules: Syllabus, students: [Student], amendments: [Amendment]) -> List<Outcome>
     fails Refusal {
-  claim if succeeds { are_fair(result, rules, students, corrections) }
+  claim if succeeds { are_fair(result, rules, students, amendments) }
 
   rules.check()
   marks.check(students, rules)
-  amendments.check(corrections, rules, students)
-  students.map(student => regrade_student(student, rules, corrections))
+  check(amendments, rules, students)
+  students.map(student => regrade_student(student, rules, amendments))
 }
 
-fn regrade_student(student: Student, rules: Syllabus, corrections: [Amendment]) -> Outcome {
-  proved require were_checked(rules, corrections)
-  claim is_fair(result, student, rules, corrections)
+fn regrade_student(student: Student, rules: Syllabus, amendments: [Amendment]) -> Outcome {
+  proved require were_checked(rules, amendments)
+  claim is_fair(result, student, rules, amendments)
 
-  computed = compute(student, rules, corrections)
+  computed = compute(student, rules, amendments)
   original = computed.first()
   var published = copy original, history = copy computed.history
   if student.posted is some(posted) {
@@ -73,18 +74,18 @@ fn regrade_student(student: Student, rules: Syllabus, corrections: [Amendment]) 
   Outcome {
     student: student.name,
     published,
-    amended: history[corrections.size],
+    amended: history[amendments.size],
     history,
     is_posted: student.posted is not none,
     computed,
-    unchecked: unrecorded_answers.unchecked(student, rules, corrections),
+    unchecked: unrecorded_answers.unchecked(student, rules, amendments),
   }
 }
 
 // Grades the student before any amendment, and again after each.
-fn compute(student: Student, rules: Syllabus, corrections: [Amendment]) -> Computed {
-  proved require were_checked(rules, corrections)
-  claim is_computed_fairly(result, student, rules, corrections)
+fn compute(student: Student, rules: Syllabus, amendments: [Amendment]) -> Computed {
+  proved require were_checked(rules, amendments)
+  claim is_computed_fairly(result, student, rules, amendments)
 
   var grader = Grader.new(student, rules)
   published = grader.grade()
@@ -92,20 +93,20 @@ fn compute(student: Student, rules: Syllabus, corrections: [Amendment]) -> Compu
 
   var amended = copy published
   var history: List<Standing> = [Standing.of(published)]
-  for at, amendment in corrections {
-    invariant has_applied(grader, student, corrections[..at]) and grader.is_best(amended)
-    invariant is_fair_history(history, published, amended, student, corrections[..at])
+  for at, amendment in amendments {
+    invariant has_applied(grader, student, amendments[..at]) and grader.is_best(amended)
+    invariant is_fair_history(history, published, amended, student, amendments[..at])
 
     spec before = grader.sheet
     if grader.amend(amendment) { amended = grader.grade() }
     history.push(Standing.of(amended))
-    proof sheet.points_remain(grader.sheet, before, corrections, at, rules)
+    proof sheet.points_remain(grader.sheet, before, amendments, at, rules)
   }
 
   amended = grader.without_drafts(amended)
   amended = grader.without_idle_waivers(amended)
-  proof best_is_fair(grader, amended, student, corrections)
-  proof promises_add_up(history, corrections)
+  proof best_is_fair(grader, amended, student, amendments)
+  proof promises_add_up(history, amendments)
   Computed { published, amended, history }
 }
 
@@ -143,8 +144,8 @@ pub fn Outcome.steps(self) -> List<Step> {
   claim every at in 1..result.size { result[at - 1].position() < result[at].position() }
 
   var steps = List<Step>()
-  recount = Step { amendment: none, before: @published, after: @history[0] }
-  if recount.before != recount.after { steps.push(recount) }
+  first = Step { amendment: none, before: @published, after: @history[0] }
+  if first.before != first.after { steps.push(first) }
   for at in 0..@history.size - 1 {
     step = Step { amendment: at, before: @history[at], after: @history[at + 1] }
     if step.before != step.after { steps.push(step) }

@@ -2,14 +2,14 @@ import ./sample_amendments { accept, binding, correction, extension, named, void
 import ./samples { handing_in, perfect, sample_syllabus }
 import ./fraction
 
-fn outcome(student: Student, corrections: [Amendment]) -> Outcome {
-  regrade(sample_syllabus(), [student], corrections)[0]
+fn outcome(student: Student, amendments: [Amendment]) -> Outcome {
+  regrade(sample_syllabus(), [student], amendments)[0]
 }
 
 // Describes each step, as in "void-q3: 80 B to 90 A".
-fn story(student: Student, corrections: [Amendment]) -> List<Text> {
-  outcome(student, corrections).steps().map(step => {
-    "{step.name(corrections)}: {describe(step.before)} to {describe(step.after)}"
+fn story(student: Student, amendments: [Amendment]) -> List<Text> {
+  outcome(student, amendments).steps().map(step => {
+    "{step.name(amendments)}: {describe(step.before)} to {describe(step.after)}"
   })
 }
 
@@ -68,8 +68,8 @@ test "an extension frees late days for other work" {
   expect story(ann, [extend]) == ["extend-project: 82 B to 85 B"]
 }
 
-fn waived(student: Student, corrections: [Amendment]) -> List<Text> {
-  outcome(student, corrections).waived()
+fn waived(student: Student, amendments: [Amendment]) -> List<Text> {
+  outcome(student, amendments).waived()
 }
 
 test "a harmless amendment is waived only for those whom it would hurt" {
@@ -103,13 +103,13 @@ test "nothing is waived on work that the late penalty takes all of" {
 }
 
 // Regrades the student in the sample course, with all of its weight on one category.
-fn weighing_only(name: Str, student: Student, corrections: [Amendment]) -> Grade {
+fn weighing_only(name: Str, student: Student, amendments: [Amendment]) -> Grade {
   var rules = sample_syllabus()
   for edit category in rules.categories {
     category.weight = fraction.whole(if category.name == name { 100 } else { 0 })
   }
 
-  regrade(rules, [student], corrections)[0].computed.amended
+  regrade(rules, [student], amendments)[0].computed.amended
 }
 
 test "nothing is waived in a category with no weight and no minimum" {

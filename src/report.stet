@@ -1,26 +1,26 @@
 // The report for an instructor: whose grades changed, and what each amendment did.
 import printf
-import ./amendments { Amendment }
+import ./amendments { Amendment, recount }
 import ./quoting { list_item }
 import ./regrading { Outcome }
 import ./standings { Standing }
 import ./syllabus { Syllabus }
 
-pub fn summary(outcomes: [Outcome], rules: Syllabus, corrections: [Amendment]) -> Text {
+pub fn summary(outcomes: [Outcome], rules: Syllabus, amendments: [Amendment]) -> Text {
   var lines = List<Text>()
   for outcome in outcomes {
     if has_block(outcome) {
-      lines.append(student_lines(outcome, rules, corrections))
+      lines.append(student_lines(outcome, rules, amendments))
       lines.push("")
     }
   }
 
   if outcomes.any(outcome => outcome.is_posted) {
     changed = count_changes(outcomes, each => each.published, each => each.history[0])
-    lines.push("{amendments.recount} changed {changed}.")
+    lines.push("{recount} changed {changed}.")
   }
 
-  for at, amendment in corrections {
+  for at, amendment in amendments {
     changed = count_changes(outcomes, each => each.history[at], each => each.history[at + 1])
     waivers = outcomes.count(outcome => outcome.waived().has(amendment.name))
     waived = if waivers == 0 { "" } else { ", and was waived for {students(waivers)}" }
@@ -34,8 +34,8 @@ pub fn summary(outcomes: [Outcome], rules: Syllabus, corrections: [Amendment]) -
 }
 
 // Returns a printable line for each amendment that's unchecked for anyone, in order.
-pub fn unchecked_warnings(outcomes: [Outcome], corrections: [Amendment]) -> List<Text> {
-  corrections.filter_map(amendment => {
+pub fn unchecked_warnings(outcomes: [Outcome], amendments: [Amendment]) -> List<Text> {
+  amendments.filter_map(amendment => {
     notice = try unchecked_notice(amendment, outcomes)
     printf.replace_control_chars("{amendment.name}: {notice}")
   })
@@ -73,11 +73,11 @@ fn changes(totals: Int, letters: Int) -> Text {
 
 fn students(count: Int) -> Text { count.with_noun("student", "students") }
 
-pub fn student_lines(outcome: Outcome, rules: Syllabus, corrections: [Amendment]) -> List<Text> {
+pub fn student_lines(outcome: Outcome, rules: Syllabus, amendments: [Amendment]) -> List<Text> {
   overall = movement(outcome.published, outcome.amended, rules)
   var lines: List<Text> = ["{outcome.student}: {overall}"]
   for step in outcome.steps() {
-    lines.push("  {step.name(corrections)}: {movement(step.before, step.after, rules)}")
+    lines.push("  {step.name(amendments)}: {movement(step.before, step.after, rules)}")
   }
 
   for name in outcome.waived() { lines.push("  {name}: waived, since it would have hurt") }

@@ -7,11 +7,11 @@ fn mark(name: Str, points: Str) -> Amendment {
   named(name, binding(correction("final", "Ann", "q3", points)))
 }
 
-fn report_on(corrections: [Amendment]) -> List<Text> {
+fn report_on(amendments: [Amendment]) -> List<Text> {
   ann = handing_in(perfect("Ann"), "final", `{"marks": {"q1": 40, "q2": 40, "q3": 10}}`)
   rules = sample_syllabus()
-  outcomes = regrade(rules, [ann, perfect("Bo")], corrections)
-  summary(outcomes, rules, corrections).lines().map(line => Text(line))
+  outcomes = regrade(rules, [ann, perfect("Bo")], amendments)
+  summary(outcomes, rules, amendments).lines().map(line => Text(line))
 }
 
 test "amendments that cancel out are still reported, and untouched students aren't" {
@@ -52,10 +52,10 @@ test "every change and waiver is listed under its student, and counted" (seed: u
     with_postings(random_course(seed), seed),
     with_excuses(random_course(seed), seed),
   )
-  (rules, corrections) = (course.syllabus(), course.amendments())
+  (rules, amendments) = (course.syllabus(), course.amendments())
   outcomes = course.outcomes() catch _ { return }
-  report = summary(outcomes, rules, corrections)
-  for at, amendment in corrections {
+  report = summary(outcomes, rules, amendments)
+  for at, amendment in amendments {
     var totals = 0, letters = 0, waivers = 0
     for outcome in outcomes {
       (before, after) = (outcome.history[at], outcome.history[at + 1])
@@ -87,8 +87,8 @@ test "a letter that changes with no change to the total is reported" {
   rules.categories[0].weight = number("100")
   rules.categories[1].weight = number("0")
   ann = handing_in(perfect("Ann"), "final", `{"marks": {"q1": 40, "q2": 30, "q3": 0}}`)
-  corrections = [mark("up", "10")]
-  expect summary(regrade(rules, [ann], corrections), rules, corrections) == """
+  amendments = [mark("up", "10")]
+  expect summary(regrade(rules, [ann], amendments), rules, amendments) == """
     Ann: 100.00 B -> 100.00 A
       up: 100.00 B -> 100.00 A
 

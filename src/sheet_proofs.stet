@@ -84,13 +84,13 @@ pub spec fn suit(works: [Work], category: Category) -> Bool {
 }
 
 // The sheet has this student's excuses among these amendments, and no others.
-pub spec fn Sheet.has_excuses_of(self, corrections: [Amendment], rules: Syllabus) -> Bool {
+pub spec fn Sheet.has_excuses_of(self, amendments: [Amendment], rules: Syllabus) -> Bool {
   every category, works in @categories {
     every assignment, work in works {
       place = Place { category, assignment }
-      work.can_be_excused() == corrections.any(each => each.excuses(@student, place, rules))
+      work.can_be_excused() == amendments.any(each => each.excuses(@student, place, rules))
         and work.can_count()
-          == corrections.all(each => each.harmless or not each.excuses(@student, place, rules))
+          == amendments.all(each => each.harmless or not each.excuses(@student, place, rules))
     }
   }
 }
@@ -123,13 +123,13 @@ spec fn Question.has_points(self) -> Bool {
 }
 
 // A question that has points in the syllabus still has, unless one of these amendments voids it.
-pub spec fn Sheet.has_points_left_by(self, corrections: [Amendment], rules: Syllabus) -> Bool {
+pub spec fn Sheet.has_points_left_by(self, amendments: [Amendment], rules: Syllabus) -> Bool {
   opaque
   @suits(rules) and every category, works in @categories {
     every assignment, work in works {
       every question, points in rules.categories[category].assignments[assignment].questions {
         if not points.is_zero()
-            and is_unvoided(question, Place { category, assignment }, corrections, rules) {
+            and is_unvoided(question, Place { category, assignment }, amendments, rules) {
           work.has_points_on(question)
         }
       }
@@ -161,13 +161,13 @@ pub spec fn Sheet.keeps_points_of(
 pub proof fn points_remain(
   after: Sheet,
   before: Sheet,
-  corrections: [Amendment],
+  amendments: [Amendment],
   at: Int,
   rules: Syllabus,
 ) {
-  require 0 <= at < corrections.size, before.has_points_left_by(corrections[..at], rules)
-  require after.suits(rules), after.keeps_points_of(before, corrections[at], rules)
-  claim after.has_points_left_by(corrections[..at + 1], rules)
+  require 0 <= at < amendments.size, before.has_points_left_by(amendments[..at], rules)
+  require after.suits(rules), after.keeps_points_of(before, amendments[at], rules)
+  claim after.has_points_left_by(amendments[..at + 1], rules)
 }
 
 pub proof fn some_points_are_possible(work: Work, name: Str, points: Pick) {

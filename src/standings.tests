@@ -8,11 +8,11 @@ import ./sample_amendments { binding, correction, named, void }
 import ./samples { number }
 
 // Gives the published grade, and then each change to it.
-fn story(student: Student, corrections: [Amendment], rules: Syllabus = exam_rules()) -> List<Text> {
-  outcome = regrade(rules, [student], corrections)[0]
+fn story(student: Student, amendments: [Amendment], rules: Syllabus = exam_rules()) -> List<Text> {
+  outcome = regrade(rules, [student], amendments)[0]
   var lines: List<Text> = [describe(outcome.published, rules)]
   for step in outcome.steps() {
-    lines.push("{step.name(corrections)}: {describe(step.after, rules)}")
+    lines.push("{step.name(amendments)}: {describe(step.after, rules)}")
   }
 
   lines

@@ -63,8 +63,8 @@ test "the JSON ends each student's entry with their unchecked amendments" {
   ) == [`[]}`, `["accept-C"]}`, `[]}`, `[]}`, `[]}`]
 }
 
-fn explain_bo(corrections: [Amendment]) -> Text {
-  explanation.explain(regrade(exam_rules(), class(), corrections)[1], exam_rules(), corrections)
+fn explain_bo(amendments: [Amendment]) -> Text {
+  explanation.explain(regrade(exam_rules(), class(), amendments)[1], exam_rules(), amendments)
 }
 
 test "the working lists unchecked amendments after any waivers" {
@@ -142,8 +142,8 @@ test "each amendment's line names just those for whom it's unchecked, in order" 
   }
 }
 
-fn unchecked_for(student: Student, corrections: [Amendment]) -> List<Text> {
-  regrade(exam_rules(), [student], corrections)[0].unchecked
+fn unchecked_for(student: Student, amendments: [Amendment]) -> List<Text> {
+  regrade(exam_rules(), [student], amendments)[0].unchecked
 }
 
 test "the last mark that was entered decides, whatever is waived, voided or credited" {

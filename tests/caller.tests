@@ -40,7 +40,7 @@ fn on_final(name: Str, take change: Change) -> Amendment {
 }
 
 test "a user can make each kind of amendment, and read all of the outcome" {
-  corrections = [
+  amendments = [
     on_final("credit", :full_credit(WholeQuestion { question: "a" })),
     on_final("accept", :accept_answer(SecondAnswer { question: "b", answer: "yes" })),
     on_final("mark", :correct_mark(NewMark { student: "Ann", question: "c", points: number("7") })),
@@ -48,7 +48,7 @@ test "a user can make each kind of amendment, and read all of the outcome" {
     on_final("extend", :extend_deadline(Extension { days: 1 })),
   ]
 
-  outcome: Outcome = regrade(course(), [ann()], corrections)[0]
+  outcome: Outcome = regrade(course(), [ann()], amendments)[0]
   steps: List<Step> = outcome.steps()
   expect steps.map(step => step.after.total.to_decimal(2))
     == ["20.00", "30.00", "36.25", "45.00", "90.00"]
@@ -70,39 +70,46 @@ test "a user can excuse work, and tell it from work that's dropped" {
   }
 
   change: Change = :excuse(Excuse { student: "Ann" })
-  corrections = [Amendment { name: "ill", assignment: "quiz", change, harmless: true }]
-  treatments = regrade(rules, [ann()], corrections)[0].computed.amended.categories[0].treatments
+  amendments = [Amendment { name: "ill", assignment: "quiz", change, harmless: true }]
+  treatments = regrade(rules, [ann()], amendments)[0].computed.amended.categories[0].treatments
   expect treatments.map(each => each.is_excused) == [false, true, false]
   expect treatments.map(each => each.is_dropped) == [false, false, true]
 }
 
 test "a user can tell which second answers to check by hand" {
-  corrections = ["d", "b", "a"].map(question => {
+  amendments = ["d", "b", "a"].map(question => {
     on_final("accept {question}", :accept_answer(SecondAnswer { question, answer: "no" }))
   })
 
-  expect regrade(course(), [ann()], corrections)[0].unchecked == ["accept d", "accept a"]
+  expect regrade(course(), [ann()], amendments)[0].unchecked == ["accept d", "accept a"]
 }
 
 test "a user can post a grade, and get what stands, what's computed and the registrar's list" {
   student = Student { ..ann(), posted: Posted { letter: "F", total: number("5") } }
-  corrections = [
+  amendments = [
     on_final("credit a", :full_credit(WholeQuestion { question: "a" })),
     on_final("credit b", :full_credit(WholeQuestion { question: "b" })),
     on_final("extend", :extend_deadline(Extension { days: 1 })),
   ]
 
-  outcomes = regrade(course(), [student], corrections)
+  outcomes = regrade(course(), [student], amendments)
   outcome = outcomes[0]
   expect outcome.is_posted and outcome.departs_from_syllabus()
   expect outcome.published.total == number("5") and outcome.computed.published.total == number("10")
   expect outcome.amended.letter(course()) == "P"
-  expect outcome.steps().map(step => step.name(corrections))
+  expect outcome.steps().map(step => step.name(amendments))
     == ["recount", "credit a", "credit b", "extend"]
 
-  rows = registrar_list(outcomes, course(), corrections)
+  rows = registrar_list(outcomes, course(), amendments)
   expect rows == [LetterChange { student: "Ann", published: "F", amended: "P", causes: ["extend"] }]
   expect registrar_csv(rows) == "student,published,amended,cause\nAnn,F,P,extend\n"
+}
+
+test "a user can pass the amendments by their label" {
+  amendments = [on_final("credit", :full_credit(WholeQuestion { question: "a" }))]
+  outcomes = regrade(course(), [ann()], corrections: amendments)
+  expect outcomes[0].steps()[0].name(corrections: amendments) == "credit"
+  expect registrar_list(outcomes, course(), corrections: amendments).is_empty()
 }
 
 test "a user can tell which input was refused" {

@@ -51,27 +51,27 @@ data Output { text: Text, warnings: List<Text> = [] }
 fn run(options: Options) -> Output {
   rules = load<Syllabus>(options.syllabus, :syllabus)
   students = load<List<Student>>(options.marks, :marks)
-  corrections = load<List<Amendment>>(options.amendments, :amendments)
-  outcomes = regrade(rules, students, corrections)
+  amendments = load<List<Amendment>>(options.amendments, :amendments)
+  outcomes = regrade(rules, students, amendments)
   if options.explain is some(name) {
     outcome = outcomes.first_where(each => each.student == name)
       else fail Refusal { input: :marks, reason: "there's no student named {name}" }
-    return Output { text: explanation.explain(outcome, rules, corrections) }
+    return Output { text: explanation.explain(outcome, rules, amendments) }
   }
 
   if options.as_json {
-    return Output { text: json_report.encode(outcomes, rules, corrections) }
+    return Output { text: json_report.encode(outcomes, rules, amendments) }
   }
 
   if options.for_registrar {
     // The other reports say in their own text whose papers are unchecked.
     return Output {
-      text: registrar.to_csv(registrar.list(outcomes, rules, corrections)),
-      warnings: report.unchecked_warnings(outcomes, corrections),
+      text: registrar.to_csv(registrar.list(outcomes, rules, amendments)),
+      warnings: report.unchecked_warnings(outcomes, amendments),
     }
   }
 
-  Output { text: report.summary(outcomes, rules, corrections) }
+  Output { text: report.summary(outcomes, rules, amendments) }
 }
 
 fn complain(exit_code: u8, message: Str) -> u8 {
