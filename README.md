@@ -1,16 +1,28 @@
 # regrade
 
-A library and a command that apply corrections to published course grades. Given the syllabus, the marks and a list of amendments, it chooses each student's drops and late days afresh, and reports every changed total and letter with the amendment that caused it. An amendment that's marked harmless is waived for any student whom it would hurt.
+regrade is a library and a command for instructors who have to change grades that are already published, say because an exam question was faulty. You give it the syllabus, the marks and a list of *amendments*, such as voiding that question. It chooses each student's dropped scores and free late days afresh, and reports every changed total and letter with the amendment that caused it.
 
-**A grade that was changed by hand is protected if the marks give it as `posted`.** Harmless amendments never lower it, and a locked one never changes. For a student with no `posted`, the published grade is taken to be the one that the syllabus gives for the marks.
+If you mark an amendment as *harmless*, it lowers nobody's total or letter. It's *waived* for each student whom it would hurt, and applies to the rest. An amendment that isn't harmless applies to everyone that it names, even if it lowers their grade.
 
 ## Run it
 
-    stet build src/regrade/main.stet -o tmp/regrade
-    cd example
-    ../tmp/regrade syllabus.json marks.json amendments.json
+example/ has a syllabus, the marks of four students, and these amendments. They void a question on the final, accept a second answer on the midterm and give Cy an extension:
 
-That prints:
+    [
+      {"name": "void-q3", "assignment": "final", "harmless": true,
+       "change": {"type": "void_question", "question": "q3"}},
+      {"name": "accept-C", "assignment": "midterm", "harmless": true,
+       "change": {"type": "accept_answer", "question": "q2", "answer": "C"}},
+      {"name": "cy-was-ill", "assignment": "compiler", "harmless": true,
+       "change": {"type": "extend_deadline", "student": "Cy", "days": 3}}
+    ]
+
+From this folder, build the command and run it:
+
+    stet build src/regrade/main.stet -o tmp/regrade
+    tmp/regrade example/syllabus.json example/marks.json example/amendments.json
+
+It prints this report. Bo had full marks on q3, so that void is waived for him:
 
     Ann: 77.10 D -> 79.36 C
       void-q3: 77.10 D -> 79.36 C
@@ -28,23 +40,18 @@ That prints:
     cy-was-ill changed 1 total and 1 letter.
     In all, 2 totals and 2 letters changed among 4 students.
 
-Add one of `--explain Cy` for the working behind one student's grade, `--json` for every student's exact totals, or `--registrar` for the letters that changed. It exits with 1 if an input is refused, 2 for a wrong command line or a file that can't be read, and 3 if its output was lost.
+You can add one of these options:
+- `--explain Cy` shows the working behind one student's grade.
+- `--json` lists every student's exact totals.
+- `--registrar` prints CSV, with a row for each student whose letter changed and the changes that altered it. Names are written as they are, so a spreadsheet would take one that starts with `=` for a formula.
 
-`--registrar` prints CSV, with a row for each student whose amended letter differs from their published one. `cause` names each change that altered their letter, joined by `; `. Names are written as they are, so a spreadsheet would take one that starts with `=` for a formula.
-
-    student,published,amended,cause
-    Ann,D,C,void-q3
-    Cy,B,A,cy-was-ill
-
-The list may be incomplete while papers are [unchecked](#the-inputs). So for each amendment that's unchecked for anyone, `--registrar` also prints a line on standard error, and still exits with 0:
-
-    regrade: accept-C: No answer is recorded for Bo, "Lee, Di". Check by hand.
+The command exits with 1 if an input is refused, 2 for a wrong command line or a file that can't be read, and 3 if its output was lost.
 
 ## The inputs
 
-example/ has one of each. Weights, boundaries, minimums and penalties are percentages. A number is written as `7`, `89.5` or `"100/3"`, with no sign or exponent. An unknown field is refused.
+Weights, boundaries, minimums and penalties are percentages. A number is written as `7`, `89.5` or `"100/3"`, with no sign or exponent. An unknown field is refused.
 
-**The syllabus** has `categories`, `letters` (best first, the last `from` 0), `free_late_days` and `late_penalty_per_day`. Both of those are 0 if left out. Each category has a `name`, a `weight` and `assignments`, and may have:
+**The syllabus** has `categories`, `letters` (best first, the last `from` 0), `free_late_days` and `late_penalty_per_day`. The last two are 0 if left out. Each category has a `name`, a `weight` and `assignments`, which give the points for their `questions`. It may also have these fields:
 
 | Field | Meaning |
 |-|-|
@@ -53,7 +60,7 @@ example/ has one of each. Weights, boundaries, minimums and penalties are percen
 | `takes_late_days` | Free late days may be spent here. It can't be combined with `minimums` |
 | `minimums` | `{"C": 55}` means that a C or better needs 55% in this category |
 
-**The marks** list the students. Each has a `name`, their `work` by assignment, and perhaps their own `free_late_days` and a `posted` grade. A piece of work has `marks` for every question, and may have `answers` and `days_late`. Work that isn't listed scores 0, unless it's found and entered by `correct_mark`.
+**The marks** list the students. Each has a `name` and their `work` by assignment, and may have their own `free_late_days` and a [`posted` grade](#posted-grades). A piece of work has `marks` for every question, and may have `answers` and `days_late`. Work that isn't listed scores 0.
 
 **The amendments** apply in order. Each has a `name`, an `assignment`, `harmless` and a `change`:
 
@@ -64,86 +71,37 @@ example/ has one of each. Weights, boundaries, minimums and penalties are percen
 | `accept_answer` | `question`, `answer` | Gives its points to all whose recorded answer is exactly this |
 | `correct_mark` | `student`, `question`, `points` | Replaces one mark. If the work wasn't listed, it now counts as handed in, and gets any full credit, earlier or later |
 | `extend_deadline` | `days`, and `student` unless it's for everyone | Makes the work that many days less late |
-| `excuse` | `student` unless it's for everyone | Takes the whole assignment out of the computed grade, whether or not it was handed in |
+| `excuse` | `student` unless it's for everyone | Takes the assignment out of the grade, so the rest of its category carries the weight |
 
 To amend everyone's work, leave `student` out. `"student": null` is refused.
 
-With an `excuse`, the rest of the category carries its weight, and any minimum is measured on that rest. It uses no drop and no late days, and the category still keeps at least one score. `--explain` marks the work `excused`. **An excuse for `required` work is refused,** since that's never dropped. So are voids, harmless or not, that together would take all of its points. To cancel such work, take `required` off it in the syllabus. Excuses and voids that together would leave one of a student's categories with no points to earn are refused too.
+Required work is never dropped, so an excuse for it is refused, and so are voids that together would take all of its points. To cancel such work, take `required` off it in the syllabus. Voids and excuses that would leave one of a student's categories with no points to earn are refused too. All of those are refused even if they're harmless.
 
-An `accept_answer` can't help a student whose answer wasn't recorded, so the report names them under its counts, as in `No answer is recorded for Bo, Eve. Check by hand.` A name with a comma or a double quote is put in double quotes, with its own doubled. It's *unchecked* for a student when all of these hold:
-- Their work is listed, or is entered by a `correct_mark` anywhere in the list.
-- They have no recorded answer to that question.
-- No `correct_mark` of theirs on that question comes after it. So once you've looked at a paper, enter its mark, even if that's the same.
-- Their last entered mark on that question is below its points. That's their last `correct_mark` on it, or else what the marks give, or else 0.
+An `accept_answer` can't help a student whose answer wasn't recorded. If it might have, it's *unchecked* for them, and every report names them, as in `No answer is recorded for Bo. Check by hand.` `--registrar` says so on standard error, since its list may be incomplete. Once you've looked at the paper, add a `correct_mark`, even if the mark is the same.
 
-`--explain` has a line for each, and `--json` lists them in each student's `unchecked`. Waivers, voids, full credit and drops make no difference to this, and it changes neither a grade nor the exit status.
+### Posted grades
 
-## Posted grades
-
-Give a student `"posted": {"letter": "A"}` to start from the grade that you really posted. It may also have a `total`, which may exceed 100, and `"locked": true`. The letter has to be in the syllabus. The grade that the syllabus gives for the marks is the *computed* one, and drops, late days, waivers and unchecked answers all belong to it. The reports are of the grade that *stands*:
-- The published grade is the posted one. A total that's left out, or is less than 0.01 from the computed total before any amendment, is taken to be that total. A posted total earns no letter by itself.
+The grade that the syllabus gives for the marks is the *computed* one, and it's normally taken to be the one that you published. **If you changed a grade by hand, give it in the marks,** as in `"posted": {"letter": "A"}`. That may also have a `total` and `"locked": true`. The reports are then of the grade that *stands*:
+- The published grade is the posted one. A total that's left out, or is less than 0.01 from the computed total before any amendment, is taken to be that total, even if it's locked. A posted total earns no letter by itself.
 - A locked grade stands as published.
 - Otherwise the higher of the published and computed totals stands, and so does the better letter. So a grade that was posted too low rises at once, in a change named `recount`. If anyone has `posted`, no amendment may have that name.
 - While an amendment that isn't harmless leaves the computed total or letter below what it was before any amendment, the computed grade stands. The protection returns if both recover.
 
-A student whose published or amended grade isn't the computed one always has a block, which ends with the computed grades:
-
-    Bo: 78.00 C -> 86.00 B
-      recount: 78.00 C -> 80.00 B
-      q3-free: 80.00 B -> 86.00 B
-      by the syllabus: 80.00 B -> 86.00 B
-
-For a student with `posted`, `--explain` heads its working `Computed before:` and `Computed after:`, and `--json` adds `computed`.
-
 ## Limits that could mislead you
 
-- **`posted` is the grade from before every amendment in the list.** Giving a later posting there can hide a correction downward.
-- **A posted curve or bonus is a floor,** and isn't added on top of a correction. A student with 82 who was posted as 87 stays at 87 when full credit adds 5.
+- **`posted` is the grade from before every amendment in the list.** Giving a later posting there can hide an amendment that should lower it.
+- **A posted curve or bonus is a floor,** and isn't added on top of an amendment. A student with 82 who was posted as 87 stays at 87 when full credit adds 5.
 - **A grade that was lowered on purpose has to be locked,** or the recount raises it.
 - **Extensions add up.** With 2 days for the class and 3 for Ann, she has 5.
 - **A mark of `"81/90"` is 0.9 of a point,** and not 81 out of 90.
 
-NOTES.md has the finer rules.
+[NOTES.md](NOTES.md) has the finer rules.
 
-## The library
+### How long it takes
 
-Add it to your project with `stet add DIR course/regrade`, where DIR is this folder. regrade.stet has all that you can import, and its function `regrade` is the entry point. It reads no files, and fails with a `Refusal` that says which input is wrong and why. Its arguments are plain records, which can also be read from the JSON above. **Read them with `json.decode_strict`, as the command does.** `json.decode` skips a field that it doesn't know, so a misspelled `student` would give one student's excuse or extension to the whole class.
+On one machine, a class of 1,000 with 33 assignments and 20 amendments takes 7 seconds. With 3,200 excuses as well, it takes 11, and about 700 MB. A student with 100 harmless voids takes 0.2 seconds, and one with 30 late labs and 3 drops takes 0.5 to 4. Another machine may take two or three times as long.
 
-An outcome's `published`, `amended`, `history` and `steps()` are of the grade that stands, and a step whose `amendment` is none is the recount. Its `computed` has the computed grades, with their marks, drops and late days. There, a treatment's `is_excused` tells excused work from work that `is_dropped`. `waived()` and `unchecked` name the amendments that are waived and unchecked for that student. `registrar_list` returns the registrar's rows, and `registrar_csv` writes them.
-
-```
-import json
-import course/regrade { Amendment, Student, Syllabus, regrade }
-
-pub fn print_causes(syllabus_json: Str, marks_json: Str, amendments_json: Str) {
-  rules = json.decode_strict<Syllabus>(syllabus_json)
-  students = json.decode_strict<List<Student>>(marks_json)
-  corrections = json.decode_strict<List<Amendment>>(amendments_json)
-  for outcome in regrade(rules, students, corrections) {
-    // This is the letter that stands, which may be a posted one.
-    Console.print("{outcome.student} has {outcome.amended.letter(rules)}")
-    for step in outcome.steps() {
-      Console.print("  {step.name(corrections)} made the total {step.after.total}")
-    }
-  }
-}
-```
-
-## How long it takes
-
-These times are from one machine, and another may take two or three times as long. A class of 1,000, with 33 assignments and 20 amendments, takes 7 seconds. With 3,200 excuses as well, it takes 11, and about 700 MB.
-
-The times below are for one student. Each lab course is scored by points and has 20 amendments to its labs, and its student has 999 free late days.
-
-| The course | Seconds |
-|-|-|
-| 60 harmless voids on three exams | 0.1 |
-| 100 harmless voids among one assignment's 500 questions | 0.2 |
-| 30 labs that are each 7 days late, with 3 drops | 0.5 |
-| The same with uneven points, whole or in hundredths | 1 or 2 |
-| The same 14 days late, with even, uneven or hundredths of points | 1, 2 or 4 |
-
-These are still slow:
+The courses below are still slow, and their times are for one student. Each lab course is scored by points and has 20 amendments, and its student has 999 free late days.
 
 | The course | Seconds |
 |-|-|
@@ -153,6 +111,30 @@ These are still slow:
 | 30 labs in hundredths of a point, each 14 days late, with just 2 drops. It takes 300 MB | 10 |
 | 60 uneven labs, each 14 days late, with 5 drops | 18 |
 | The best 50 of 100 uneven labs, each a day late | 26 |
+
+## The library
+
+Add it to your project with `stet add DIR course/regrade`, where DIR is this folder. regrade.stet has all that you can import. Its function `regrade` returns an outcome for each student, or fails with a `Refusal` that says which input is wrong and why. Its arguments are plain records, which can also be read from the JSON above. **Read them with `json.decode_strict`.** `json.decode` skips a field that it doesn't know, so a misspelled `student` would give one student's excuse or extension to the whole class.
+
+```
+import json
+import course/regrade { Amendment, Student, Syllabus, regrade }
+
+pub fn print_causes(syllabus_json: Str, marks_json: Str, amendments_json: Str) {
+  rules = json.decode_strict<Syllabus>(syllabus_json)
+  students = json.decode_strict<List<Student>>(marks_json)
+  amendments = json.decode_strict<List<Amendment>>(amendments_json)
+  for outcome in regrade(rules, students, amendments) {
+    // This is the letter that stands, which may be a posted one.
+    Console.print("{outcome.student} has {outcome.amended.letter(rules)}")
+    for step in outcome.steps() {
+      Console.print("  {step.name(amendments)} made the total {step.after.total}")
+    }
+  }
+}
+```
+
+An outcome's `published`, `amended`, `history` and `steps()` are of the grade that stands, and a step with no `amendment` is the recount. Its `computed` has the computed grades, with their marks, drops, excuses and late days. `waived()` and `unchecked` name amendments. `registrar_list` returns the registrar's rows, and `registrar_csv` writes them.
 
 ## What's proved
 
@@ -179,19 +161,20 @@ The published grade and the one that stands follow the four rules under [Posted 
 These lists are complete and in order, and have nothing extra:
 - `steps()` has each amendment, and any recount, at which the student's total or letter changed.
 - The registrar's list has each student whose amended letter isn't their published one, with both letters. Its causes are only tested.
-- `unchecked` has each `accept_answer` that meets the four conditions under [The inputs](#the-inputs) for that student.
+- `unchecked` has each `accept_answer` that meets the four conditions in [NOTES.md](NOTES.md#unchecked-answers) for that student.
 
 Adding, subtracting, multiplying, dividing and comparing fractions is exact. Two fractions are `==` just when they're the same number.
 
 ## What's only tested
 
-Much of what isn't proved is compared with a model that tries every plan. Its 4,000 or more small random courses have up to three students, fractional numbers and every kind of amendment, and over 800 of them have posted grades.
-- The marks and lateness that a grade lists are the student's own, with every amendment applied but those listed as waived. A harmless excuse is either applied or listed as waived.
-- A paper that's entered by corrections gets the grade that it would have had, had the marks listed it with zeros. The grades before its first correction aren't affected.
-- The computed total and letter recorded after each amendment are the best that any waivers, drops and late days give at that point.
-- Ties go to the fewest waivers, and then the fewest late days. Each drop raises its category's score.
-- An amendment that's reported as waived would have lowered the computed total or letter, with the other waivers as they are.
-- Voids and excuses that leave a student's category with no points are refused.
-- Valid input is accepted, and gets a result. The library still panics if an assumption about checked input fails, such as that each category has points to earn, and it isn't proved that none can.
+A slow model tries every plan on over 4,000 small random courses. It and other tests check these rules:
+- A grade has the student's own marks, with every amendment applied but those listed as waived.
+- The computed grade after each amendment is the best that any waivers, drops and late days give.
+- Nothing is waived, dropped or spent without a reason, and nobody would be better off without a harmless amendment.
+- A paper that's entered by `correct_mark` gets the grade that it would have had if the marks had listed it.
+- Bad input is refused, and valid input gets a result. The library would panic if an assumption about checked input failed, and it isn't proved that none can.
+- Each report shows what the library returned, and long courses finish in time.
 
-Long courses test that drops, late days, voids and excuses are chosen in time, and test/speed.py times many voids and many late days. The quicker searches for those are tested to choose the same plans as the plain ones, even in a tie. Random courses also test that nobody would be better off without a harmless amendment, that other marks or lateness on work that stays excused give the same computed grade, that excuses don't change which answers are unchecked, that the text report lists and counts every amendment's changes and waivers, that the registrar's list names the right causes, that `--registrar` warns of just those whom the text report names as unchecked, and that the text report names whoever might have gained by a second answer and wasn't marked again. Random amendments test that their JSON reads back the same, and is refused if `student` is null or misspelled. Examples test which inputs are refused, how numbers are read and printed, the report's lines for the recount and the computed grades, CSV quoting, `--explain` and `--json`.
+One of three searches plans each category's waivers, late days and drops. src/searches.stet calls them sizes, rounds and the envelope. All three are proved to find the best score, and tested to use the same number of waivers, late days and drops to reach it. Rounds and the envelope are also tested to pick the very same plan. Of plans that tie completely, the search by sizes may pick another.
+
+[AGENTS.md](AGENTS.md) has a map of the code.

@@ -5,6 +5,7 @@ set -eu
 folder=$(mktemp -d)
 trap 'rm -rf "$folder"' EXIT
 cp "$(dirname "$0")"/../example/* "$folder"
+sed 's/^    //' "$(dirname "$0")/../README.md" > "$folder/readme"
 cd "$folder"
 
 # Runs a command, saves what it prints in the files out and err, and checks its exit code.
@@ -25,6 +26,14 @@ expect_text() {
 
 expect_exit 0 "$PROGRAM" syllabus.json marks.json amendments.json
 diff report.txt out
+
+# README.md shows the example's amendments and its report, each as one block.
+for shown in amendments.json report.txt; do
+  case $(cat readme) in
+    *"$(cat $shown)"*) ;;
+    *) echo "README.md doesn't show example/$shown"; exit 1 ;;
+  esac
+done
 
 expect_exit 0 "$PROGRAM" syllabus.json marks.json amendments.json --explain Cy
 expect_text out '3 days late, 3 late days spent'
