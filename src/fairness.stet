@@ -161,10 +161,5 @@ proof fn promises_add_up(history: [Standing], amendments: [Amendment]) {
   if not amendments.is_empty() {
     last = amendments.size - 1
     promises_add_up(history[..last + 1], amendments[..last])
-    ratios.reaching_is_transitive(
-      history[last + 1].total.value(),
-      history[last].total.value(),
-      history[0].total.value(),
-    )
   }
 }

@@ -105,7 +105,6 @@ pub fn menu(
       other.days_late - other.late_days_spent,
       rules,
     )
-    prove saves_as_much(late_days, spent, work.days_late, rules)
     a_pairing_matches(other, offers, plain, versions, late_days, category, rules)
   }
 

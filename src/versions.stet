@@ -12,9 +12,7 @@ import ./sheet { Marks, Question, Work, can_read }
 pub fn fully_amended(work: Work) -> Marks {
   claim work.can_have(result.points())
 
-  parts = work.questions.map(question => first_reading(question, work.is_handed_in))
-  prove work.can_read_as(as_rival(parts))
-  add_up(parts)
+  add_up(work.questions.map(question => first_reading(question, work.is_handed_in)))
 }
 
 // Lists the assignment's best marks for each number of points possible that waivers could leave.
@@ -32,7 +30,11 @@ pub fn versions_of(work: Work, most_waivers: Size?) -> List<Marks> {
   selections = knapsack.selections(menus, Limits { waivers: most_waivers })
   settled = settled_marks(work)
   versions = selections.map(selection => version(work, settled, selection))
+
+  // The search is offered every reading of each open question.
   prove every at, menu in menus { is_offered_by(open[at], menu, work.is_handed_in) }
+
+  // Each version is what it found, with the settled marks added.
   prove every at, selection in selections { is_sum_of(versions[at], settled, selection.tally) }
 
   prove every rival: Rival {
