@@ -19,14 +19,15 @@ sed -e 's/"Di",/& "posted": {"letter": "B"},/' \
   awk '/^```/ { inside = !inside; next } inside' "$library/README.md"
   cat << 'END'
 
-const syllabus: Str = embed "syllabus.json"
-const marks: Str = embed "marks.json"
-const amendments: Str = embed "amendments.json"
+const example_syllabus: Str = embed "syllabus.json"
+const example_marks: Str = embed "marks.json"
+const example_amendments: Str = embed "amendments.json"
 
 fn main() {
-  print_causes(syllabus, marks, amendments)
+  print_causes(example_syllabus, example_marks, example_amendments)
   for lost in [`"studnet": "Cy"`, `"student": null`] {
-    print_causes(syllabus, marks, amendments.replace(`"student": "Cy"`, lost)) catch _ {
+    damaged = example_amendments.replace(`"student": "Cy"`, lost)
+    print_causes(example_syllabus, example_marks, damaged) catch _ {
       Console.print("refused {lost}")
     }
   }
